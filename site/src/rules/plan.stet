@@ -138,3 +138,10 @@ fn Board.has_room_for(self, piece: Piece, saw: Saw) -> Bool {
 pub fn Supply.holds(self, piece: Piece, saw: Saw) -> Bool {
   piece.lumber == @lumber and saw.fits(@length, piece.length, 1)
 }
+
+pub fn Supply.count(self) -> Int {
+  match @origin {
+    :stock(on_hand) => on_hand
+    :leftover(_) => 1
+  }
+}

@@ -1,0 +1,180 @@
+// Looks for the cheapest way to cut pieces of one type of lumber. Nothing here is trusted, since
+// plan.stet takes only as much of a proposal as is valid.
+//
+// Each step chooses a board for the longest piece that's left. The first pass always takes the best
+// value. Later passes allow more and more detours from that, until they have tried everything or
+// the effort runs out. The effort is counted and not timed, so an order always gets the same plan.
+import ./length { Length }
+import ./patterns { Need, Pattern }
+import ./plan { Layout, Supply }
+import ./saw { Saw }
+
+const usual_effort = 150_000
+
+// A larger order is first brought down to this many pieces by best value alone.
+const max_searched_pieces = 60
+
+data Choice { supply: Size, pattern: Pattern }
+
+// A lower score is better, and the earlier fields matter more.
+data Score { missing_wood: Int = 0, cents: Int = 0, boards: Int = 0 }
+Score is Ordered
+
+type Search {
+  saw: Saw,
+  needs: List<Need>,
+  supplies: List<Supply>,
+  spare: List<Int>,
+  effort_left: Int,
+  chosen: List<Choice> = [],
+  score: Score = Score {},
+  best: (Score, List<Choice>)? = none,
+  has_skipped_choices: Bool = false,
+}
+
+pub fn propose(
+  lengths: [Length],
+  supplies: [Supply],
+  saw: Saw,
+  effort: Int = usual_effort,
+) -> List<Layout> {
+  var search = Search(lengths, supplies, saw)
+  search.cut_the_bulk()
+  search.effort_left = effort
+  var detours = 0
+  loop {
+    search.has_skipped_choices = false
+    search.explore(detours)
+    if search.effort_left <= 0 or not search.has_skipped_choices { break }
+    detours += 1 + detours / 2
+  }
+
+  (_, choices) = search.best else panic("the first pass always finishes")
+  choices.map(choice => search.layout_of(choice))
+}
+
+fn Search.new(lengths: [Length], supplies: [Supply], saw: Saw) -> Search {
+  by_value = supplies
+    .filter(supply => supply.count() > 0)
+    .sorted_by(supply => (rate(supply, supply.length + saw.blade), supply.length))
+  var counts = Map<Length, Int>()
+  for length in lengths.sorted().reversed() {
+    if by_value.any(supply => saw.fits(supply.length, length, 1)) {
+      counts.get_or_insert(length, 0) += 1
+    }
+  }
+
+  Search {
+    saw,
+    needs: counts.map((length, count) => Need { length, count }),
+    supplies: by_value,
+    spare: by_value.map(supply => supply.count()),
+    effort_left: 0,
+  }
+}
+
+// What a board costs for each length of it that's used, in units that are only for comparing.
+fn rate(supply: Supply, used: Int) -> Int { supply.price.units * 1_000_000 / used }
+
+fn Search.cut_the_bulk(edit self) {
+  while @is_large() and @longest_need() is some(longest) {
+    if @choices(longest).first() is some(choice) {
+      while @is_large() and @can_repeat(choice) { @choose(choice) }
+    } else {
+      @needs[longest].count = 0
+    }
+  }
+}
+
+fn Search.is_large(self) -> Bool { @needs.sum(need => need.count) > max_searched_pieces }
+
+fn Search.can_repeat(self, choice: Choice) -> Bool {
+  @spare[choice.supply] > 0 and choice.pattern.picks.all(((at, count)) => @needs[at].count >= count)
+}
+
+fn Search.explore(edit self, detours: Int) {
+  if @best is some((score, _)) and (@effort_left <= 0 or @lowest_possible() >= score) { return }
+  longest = @longest_need() else {
+    @best = (@score, @chosen)
+    return
+  }
+
+  choices = @choices(longest)
+  for rank, choice in choices[..min(choices.size, detours + 1)] {
+    @choose(choice)
+    @explore(detours - rank)
+    @take_back(choice)
+  }
+
+  // When boards run short, going without this piece may leave room for more wood in all.
+  if choices.is_empty() or @best is some((score, _)) and score.missing_wood > 0 {
+    @go_without(longest, 1)
+    @explore(detours)
+    @go_without(longest, -1)
+  }
+
+  if choices.size > detours + 1 { @has_skipped_choices = true }
+}
+
+fn Search.longest_need(self) -> Size? { @needs.find_where(need => need.count > 0) }
+
+// The boards that the longest piece could go on, each filled in several ways, by best value.
+fn Search.choices(edit self, longest: Size) -> List<Choice> {
+  var choices = List<Choice>(), last_length = 0
+  for at in 0..@supplies.size {
+    // A rack can have many leftovers of one length, and only the cheapest is worth trying.
+    if @spare[at] == 0 or @supplies[at].length == last_length { continue }
+    last_length = @supplies[at].length
+    (found, tries) = patterns.find(@needs, longest, @supplies[at].length, @saw)
+    @effort_left -= tries + 1
+    for pattern in take found { choices.push(Choice { supply: at, pattern }) }
+  }
+
+  choices.sort_by(choice => rate(@supplies[choice.supply], choice.pattern.wood))
+  choices
+}
+
+// No way of going on from here can score lower than this, which pretends that boards can be bought
+// by the inch and that nothing is wasted.
+fn Search.lowest_possible(self) -> Score {
+  var wanted = @needs.sum(need => need.count * (need.length + @saw.blade))
+  var lowest = Score { ..@score, boards: @score.boards + min(wanted, 1) }
+  for at, supply in @supplies {
+    if wanted == 0 { break }
+    each = supply.length + @saw.blade
+    bought = min(wanted, @spare[at] * each)
+    lowest.cents += supply.price.units * bought / each
+    wanted -= bought
+  }
+
+  lowest
+}
+
+fn Search.choose(edit self, choice: Choice) {
+  @chosen.push(choice)
+  @count_in(choice, 1)
+}
+
+fn Search.take_back(edit self, choice: Choice) {
+  _ = @chosen.pop()
+  @count_in(choice, -1)
+}
+
+fn Search.count_in(edit self, choice: Choice, boards: Int) {
+  for (at, count) in choice.pattern.picks { @needs[at].count -= boards * count }
+  @spare[choice.supply] -= boards
+  @score.cents += boards * @supplies[choice.supply].price.units
+  @score.boards += boards
+}
+
+fn Search.go_without(edit self, at: Size, pieces: Int) {
+  @needs[at].count -= pieces
+  @score.missing_wood += pieces * @needs[at].length
+}
+
+fn Search.layout_of(self, choice: Choice) -> Layout {
+  Layout {
+    supply: @supplies[choice.supply],
+    lengths: choice.pattern.picks.flat_map(((at, count)) => List.filled(count, @needs[at].length)),
+  }
+}
