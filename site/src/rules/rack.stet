@@ -1,0 +1,36 @@
+// The rack of leftovers. Each has a numbered tag, and a number is never given out again. So once a
+// leftover has been taken, nothing can bring it back.
+import json { Json }
+import ./length { Length }
+
+pub data Leftover is Json { lumber: Text, length: Length }
+
+pub type Rack { pub readonly leftovers: Map<Int, Leftover>, pub readonly next_tag: Int }
+  claim every tag, _ in @leftovers { tag < @next_tag }
+
+pub Rack is Json
+
+pub fn Rack.new() -> Rack { Rack { leftovers: Map(), next_tag: 1 } }
+
+// Whether a leftover with this tag has been taken off the rack.
+pub spec fn Rack.is_spent(self, tag: Int) -> Bool { tag < @next_tag and not @leftovers.has(tag) }
+
+// Returns the new leftover's tag.
+pub fn Rack.add(edit self, take leftover: Leftover) -> Int {
+  claim every tag: Int { @is_spent(tag) == (old self).is_spent(tag) }
+  claim result == old @next_tag and @leftovers.get(result) == leftover
+
+  @leftovers[@next_tag] = leftover
+  @next_tag += 1
+  @next_tag - 1
+}
+
+// Returns false if it isn't there.
+pub fn Rack.remove(edit self, tag: Int) -> Bool {
+  claim result == (old @leftovers).has(tag)
+  claim every other: Int {
+    @is_spent(other) == ((old self).is_spent(other) or (result and other == tag))
+  }
+
+  @leftovers.swap_remove(tag) is not none
+}

@@ -1,0 +1,115 @@
+// What the yard has to sell, and how it cuts and charges.
+import json { Json }
+import ./length { Gap, Length, foot }
+import ./money { Price, TaxRate, Usd }
+import ./plan { Board, Plan, Supply }
+import ./rack { Rack }
+import ./saw { Allowance, Saw }
+
+pub data Stack is Json { price: Price, on_hand: Size }
+
+// A type of board. Leftovers are sold by the foot, and new boards by the stack that they're from.
+pub data Lumber is Json { leftover_rate: Price, stacks: Map<Length, Stack> }
+
+pub data Settings is Json {
+  name: Text,
+  saw: Saw,
+  shortest_leftover: Length,
+  max_shortening: Allowance,
+  cutting_fee: Price,
+  tax_rate: TaxRate,
+}
+
+pub data Yard is Json { settings: Settings, lumber: Map<Text, Lumber>, rack: Rack }
+
+// The plan needs a board that has gone since it was made.
+pub data OutOfDate {}
+
+// Every stack and leftover of one type.
+pub fn Yard.supplies(self, name: Str) -> List<Supply> {
+  lumber = @lumber.get(name) else return []
+  var supplies = lumber.stacks.map((length, stack) => Supply {
+    lumber: name,
+    length,
+    price: stack.price,
+    origin: :stock(stack.on_hand),
+  })
+
+  for tag, leftover in @rack.leftovers {
+    if leftover.lumber != name { continue }
+    price = lumber.leftover_price(leftover.length)
+    supplies.push(Supply { lumber: name, length: leftover.length, price, origin: :leftover(tag) })
+  }
+
+  supplies
+}
+
+pub fn Lumber.leftover_price(self, length: Length) -> Price {
+  cents = (@leftover_rate.units * length + foot / 2) / foot
+  Price.of(Usd.units(cents)) else 99_999.99
+}
+
+// Takes a plan's boards out of the stacks and off the rack. If it fails, it may have taken some.
+pub fn Yard.take_boards(edit self, plan: Plan) {
+  // A plan is refused if it has a leftover that was used before, and its own can't be used again.
+  claim if succeeds {
+    every board in plan.boards {
+      if board.supply.origin is :leftover(tag) {
+        not (old @rack).is_spent(tag) and @rack.is_spent(tag)
+      }
+    }
+  }
+
+  claim every tag: Int {
+    if (old @rack).is_spent(tag) { @rack.is_spent(tag) }
+  }
+
+  for board in plan.boards {
+    match board.supply.origin {
+      :leftover(tag) => if not @rack.remove(tag) { fail OutOfDate {} }
+      :stock(_) => {
+        edit lumber = @lumber.get(board.supply.lumber) else fail OutOfDate {}
+        edit stack = lumber.stacks.get(board.supply.length) else fail OutOfDate {}
+        if stack.on_hand == 0 { fail OutOfDate {} }
+        stack.on_hand -= 1
+      }
+    }
+  }
+}
+
+// Its leftovers go with it.
+pub fn Yard.remove_lumber(edit self, name: Str) {
+  @lumber.retain((other, _) => other != name)
+  for tag, leftover in copy @rack.leftovers {
+    if leftover.lumber == name { _ = @rack.remove(tag) }
+  }
+}
+
+// The types that a clerk may mean, in the yard's order. Each typed word has to begin a word of the
+// name, so "2x4 t" finds "2x4 Treated".
+pub fn Yard.lumber_matching(self, typed: Str) -> List<Text> {
+  wanted = words_of(typed)
+  @lumber.keys()
+    .filter(name => wanted.all(word => words_of(name).any(it => it.starts_with(word))))
+    .sorted_by(name => words_of(name) != wanted)
+}
+
+// The type that a text can only mean, or else the text itself.
+pub fn Yard.resolve(self, typed: Str) -> Text {
+  match @lumber_matching(typed) {
+    _ if typed.is_blank() => ""
+    [only] => only
+    [first, ..] if words_of(first) == words_of(typed) => first
+    else => typed.trim()
+  }
+}
+
+// Whether the yard already has a type that a clerk couldn't tell from this name.
+pub fn Yard.has_lumber_like(self, name: Str) -> Bool {
+  @lumber.any((other, _) => words_of(other) == words_of(name))
+}
+
+fn words_of(name: Str) -> List<Text> {
+  plain = name.lower_ascii().replace("×", "x").replace(" by ", "x").replace(" x ", "x")
+  plain.words().list().map(word => Text(word))
+}

@@ -1,0 +1,51 @@
+import ./length { inch }
+import ./plan { Piece }
+import ./rack { Leftover }
+import ./sample
+import ./search
+
+fn oak_plan(yard: Yard, inches: [Int]) -> Plan {
+  lengths = inches.map(it => Length(it * inch))
+  pieces = lengths.map(length => Piece { mark: "A", lumber: "1x10 Oak", length })
+  supplies = yard.supplies("1x10 Oak")
+  Plan(pieces, supplies, yard.settings.saw, search.propose(lengths, supplies, yard.settings.saw))
+}
+
+test "a leftover is priced by the foot, to the nearest cent" {
+  // 29 inches at $4.50 a foot is $10.875.
+  expect sample.yard().supplies("1x10 Oak").map(it => (it.origin, it.price.units))
+    == [(:stock(9), 5800), (:leftover(5), 1088)]
+  expect sample.yard().supplies("Teak") == []
+}
+
+test "a plan's boards leave the yard, and it can't be taken twice" {
+  var yard = sample.yard()
+  plan = oak_plan(yard, [90, 25])
+  yard.take_boards(plan)
+  expect yard.supplies("1x10 Oak").map(it => it.origin) == [:stock(8)]
+  expect yard.take_boards(plan) fails OutOfDate {}
+}
+
+test "a plan is refused once its stack has run out" {
+  var yard = sample.yard()
+  plan = oak_plan(yard, List.filled(5, 90))
+  yard.take_boards(plan)
+  expect yard.take_boards(plan) fails OutOfDate {}
+}
+
+test "a tag isn't given out again" {
+  var yard = sample.yard()
+  yard.remove_lumber("1x10 Oak")
+  expect yard.rack.leftovers.keys().sorted() == [1, 2, 3, 4]
+  expect yard.rack.add(Leftover { lumber: "2x4 Fir", length: 1000 }) == 6
+}
+
+test "a type is found from the start of its words" {
+  yard = sample.yard()
+  expect yard.lumber_matching("2 by 4") == ["2x4 Fir", "2x4 Treated"]
+  expect yard.resolve("2×4 t") == "2x4 Treated"
+  expect yard.resolve("OAK") == "1x10 Oak"
+  expect yard.resolve("2x4 ") == "2x4"
+  expect yard.resolve("teak") == "teak"
+  expect yard.resolve(" ") == ""
+}
