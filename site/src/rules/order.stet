@@ -1,0 +1,183 @@
+// An order is kept as it was typed, so a half-finished row or a mistake stays there to be mended.
+import json { Json }
+import ./length { Length }
+import ./tape
+
+pub const max_quantity = 999
+
+pub type Quantity = Int where 1 <= it <= max_quantity
+pub type Field = quantity | lumber | length | note
+
+// What the customer has said about cutting a row's pieces shorter.
+pub type Answer = not_asked | declined | approved(Length)
+pub Answer is Json
+
+pub data Row is Json {
+  id: Int,
+  quantity: Text = "",
+  lumber: Text = "",
+  length: Text = "",
+  note: Text = "",
+  answer: Answer = :not_asked,
+}
+
+pub type Order {
+  pub readonly number: Int,
+  pub customer: Text = "",
+  pub takes_offcuts: Bool = false,
+  pub readonly rows: List<Row> = [],
+  pub readonly next_id: Int = 1,
+}
+
+pub Order is Json
+
+pub fn Row.text(self, field: Field) -> Str {
+  match field {
+    :quantity => @quantity
+    :lumber => @lumber
+    :length => @length
+    :note => @note
+  }
+}
+
+pub fn Row.is_blank(self) -> Bool { Field.all.all(field => @text(field).is_blank()) }
+
+// A quantity that's left out means one.
+pub fn Row.count(self) -> Quantity? {
+  if @quantity.is_blank() { 1 } else { Quantity.of(try @quantity.trim().parse_digits(10)) }
+}
+
+pub fn Row.asked_length(self) -> Length? {
+  tape.read_length(@length) catch _ { none }
+}
+
+pub fn Order.new(number: Int) -> Order { Order { number } }
+
+pub fn Order.is_blank(self) -> Bool { @customer.is_blank() and @rows.all(row => row.is_blank()) }
+
+// Stores what was typed in a cell. The id `next_id` stands for the empty row at the end of the
+// grid.
+pub fn Order.enter(edit self, id: Int, field: Field, text: Str) {
+  // Typing never approves anything, and only changes a length if it's typed in that length's cell.
+  claim every at, before in old @rows {
+    (@rows[at].length == before.length and @rows[at].answer == before.answer)
+      or (before.id == id
+        and field == :length
+        and @rows[at].length == text
+        and @rows[at].answer == :not_asked)
+  }
+
+  claim every at in (old @rows.size)..@rows.size { @rows[at].answer == :not_asked }
+
+  if id == @next_id and not text.is_blank() {
+    @rows.push(Row { id })
+    @next_id += 1
+  }
+
+  at = @position_of(id) else return
+  if @rows[at].text(field) == text { return }
+  match field {
+    :quantity => @rows[at].quantity = text
+    :lumber => @rows[at].lumber = text
+    :length => (@rows[at].length, @rows[at].answer) = (text, :not_asked)
+    :note => @rows[at].note = text
+  }
+
+  // A customer usually reads out several lengths of one type, so the type is carried down.
+  if field == :length and @rows[at].lumber.is_blank() { @rows[at].lumber = @lumber_above(at) }
+}
+
+pub fn Order.lumber_above(self, at: Size) -> Text {
+  @rows[..at].last_where(row => not row.lumber.is_blank())?.lumber else ""
+}
+
+pub fn Order.remove(edit self, id: Int) {
+  claim @rows == (old @rows).filter(row => row.id != id)
+
+  @rows.retain(row => row.id != id)
+}
+
+// The customer agreed about the row as it was `seen`, so nothing happens if it has changed since.
+pub fn Order.approve(edit self, seen: Row, shorter: Length) {
+  claim @rows.size == old @rows.size
+  claim every at, before in old @rows {
+    @rows[at] == before
+      or (before == seen and @rows[at] == Row { ..seen, answer: :approved(shorter) })
+  }
+
+  at = @rows.find(seen) else return
+  @rows[at].answer = :approved(shorter)
+}
+
+// Puts a row back to the length that was asked for, and stops the offers to shorten it.
+pub fn Order.keep_as_asked(edit self, id: Int) {
+  claim @rows.size == old @rows.size
+  claim every at, before in old @rows {
+    @rows[at] == before or (before.id == id and @rows[at] == Row { ..before, answer: :declined })
+  }
+
+  at = @position_of(id) else return
+  @rows[at].answer = :declined
+}
+
+pub fn Order.position_of(self, id: Int) -> Size? { @rows.find_where(row => row.id == id) }
+
+// A row that's ready to be planned. `length` is what's cut, and `asked` is what was typed.
+pub data Request is Json {
+  mark: Text,
+  quantity: Quantity,
+  lumber: Text,
+  length: Length,
+  asked: Length,
+  note: Text,
+}
+
+pub fn Row.request(self, mark: Str) -> Request? {
+  // A piece is cut to the length that was typed, unless the customer has approved another.
+  claim if result is some(request) {
+    request.asked == @asked_length()
+      and request.quantity == @count()
+      and request.lumber == @lumber
+      and if @answer is :approved(shorter) {
+        request.length == shorter
+      } else {
+        request.length == request.asked
+      }
+  }
+
+  claim (result is none) == (@lumber.is_blank() or @count() is none or @asked_length() is none)
+
+  if @lumber.is_blank() { return none }
+  asked = try @asked_length()
+  length = if @answer is :approved(shorter) { shorter } else { asked }
+  Request { mark, quantity: try @count(), lumber: @lumber, length, asked, note: @note }
+}
+
+pub fn Order.requests(self) -> List<Request> {
+  claim result == range_list(0, @rows.size).filter_map(at => @rows[at].request(mark_of(at)))
+
+  var requests = List<Request>()
+  for at, row in @rows {
+    if row.request(mark_of(at)) is some(request) { requests.push(request) }
+  }
+
+  requests
+}
+
+// The marks of the rows that have something in them, but can't be planned yet.
+pub fn Order.unfinished(self) -> List<Text> {
+  var marks = List<Text>()
+  for at, row in @rows {
+    if not row.is_blank() and row.request("") is none { marks.push(mark_of(at)) }
+  }
+
+  marks
+}
+
+// Rows are lettered as a spreadsheet's columns are, since a number could be taken for a length.
+pub fn mark_of(position: Int) -> Text {
+  letter = "{Char(u8(65 + position % 26))}"
+  if position < 26 { letter } else { mark_of(position / 26 - 1) + letter }
+}
+
+expect [0, 25, 26, 27, 701, 702].map(mark_of) == ["A", "Z", "AA", "AB", "ZZ", "AAA"]
