@@ -1,6 +1,7 @@
 // An order is kept as it was typed, so a half-finished row or a mistake stays there to be mended.
 import json { Json }
 import ./length { Length }
+import ./plan { Piece }
 import ./tape
 
 pub const max_quantity = 999
@@ -131,6 +132,8 @@ pub data Request is Json {
   asked: Length,
   note: Text,
 }
+
+pub fn Request.piece(self) -> Piece { Piece { mark: @mark, lumber: @lumber, length: @length } }
 
 pub fn Row.request(self, mark: Str) -> Request? {
   // A piece is cut to the length that was typed, unless the customer has approved another.

@@ -61,6 +61,8 @@ pub spec fn Board.is_sound(self, saw: Saw) -> Bool {
 
 pub fn Board.used(self) -> Int { @pieces.sum(piece => piece.length) }
 
+pub fn Board.is_sold_whole(self) -> Bool { @pieces.size == 1 and @used() == @supply.length }
+
 pub fn Plan.new(pieces: [Piece], supplies: [Supply], saw: Saw, layouts: [Layout]) -> Plan {
   claim result.requested == pieces and result.supplies == supplies and result.saw == saw
 

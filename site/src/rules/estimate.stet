@@ -1,0 +1,120 @@
+// Works an order out against the yard: its plan, and all that the page shows and prints of that.
+import json { Json }
+import ./length { Length }
+import ./order { Order, Request }
+import ./plan { Board, Layout, Piece, Plan, Supply }
+import ./quote { Quote }
+import ./saw { Saw, Stretch }
+import ./search
+import ./yard { Yard }
+
+// Boards that are cut alike are drawn once.
+pub data Batch is Json { board: Board, count: Int }
+
+// This is complete in itself, so that a sale can be printed again after the yard has changed.
+pub data Estimate is Json {
+  number: Int,
+  customer: Text,
+  requests: List<Request>,
+  unfinished: List<Text>,
+  batches: List<Batch>,
+  unavailable: List<Piece>,
+  quote: Quote,
+  saw: Saw,
+  shortest_leftover: Length,
+  takes_offcuts: Bool,
+}
+
+pub fn plan_for(requests: [Request], yard: Yard) -> Plan {
+  claim result.saw == yard.settings.saw
+  claim every piece: Piece {
+    result.requested.count_of(piece)
+      == requests.sum(request => if request.piece() == piece { request.quantity } else { 0 })
+  }
+
+  var pieces = List<Piece>()
+  for request in requests { pieces += List.filled(request.quantity, request.piece()) }
+
+  var supplies = List<Supply>(), layouts = List<Layout>()
+  for lumber in Set.of(requests.map(request => request.lumber)) {
+    lengths = pieces.filter(piece => piece.lumber == lumber).map(piece => piece.length)
+    of_this_type = yard.supplies(lumber)
+    layouts += search.propose(lengths, of_this_type, yard.settings.saw)
+    supplies += of_this_type
+  }
+
+  Plan(pieces, supplies, yard.settings.saw, layouts)
+}
+
+pub fn Estimate.new(order: Order, plan: Plan, yard: Yard) -> Estimate {
+  settings = yard.settings
+  Estimate {
+    number: order.number,
+    customer: order.customer,
+    requests: order.requests(),
+    unfinished: order.unfinished(),
+    batches: batches_of(plan.boards),
+    unavailable: plan.unavailable,
+    quote: Quote(plan.boards, settings.cutting_fee, settings.tax_rate),
+    saw: plan.saw,
+    shortest_leftover: settings.shortest_leftover,
+    takes_offcuts: order.takes_offcuts,
+  }
+}
+
+fn batches_of(boards: [Board]) -> List<Batch> {
+  claim every board: Board {
+    result.sum(batch => if batch.board == board { batch.count } else { 0 })
+      == boards.count_of(board)
+  }
+
+  var batches = List<Batch>()
+  for board in boards {
+    if batches.find_where(batch => batch.board == board) is some(at) {
+      batches[at].count += 1
+    } else {
+      batches.push(Batch { board, count: 1 })
+    }
+  }
+
+  batches
+}
+
+pub fn Estimate.board_count(self) -> Int { @batches.sum(batch => batch.count) }
+
+pub fn Estimate.piece_count(self) -> Int {
+  @batches.sum(batch => batch.count * batch.board.pieces.size)
+}
+
+// How much of the boards' length ends up in pieces, rounded down so that only no waste is 100.
+pub fn Estimate.percent_used(self) -> Int {
+  bought = @batches.sum(batch => batch.count * batch.board.supply.length)
+  if bought == 0 {
+    0
+  } else {
+    100 * @batches.sum(it => it.count * it.board.used()) / bought
+  }
+}
+
+pub fn Estimate.missing(self, mark: Str) -> Int { @unavailable.count(piece => piece.mark == mark) }
+
+pub fn Estimate.stretches(self, board: Board) -> List<Stretch> {
+  @saw.lay_out(board.supply.length, board.pieces.map(piece => piece.length))
+}
+
+pub type Fate = scrap | rack | customer
+
+// What's left of a board, and where that goes.
+pub fn Estimate.offcut(self, board: Board) -> (Length, Fate)? {
+  last = try @stretches(board).last()
+  if last.part is not :offcut { return none }
+  fate: Fate = if last.length < @shortest_leftover {
+    :scrap
+  } else if @takes_offcuts {
+    :customer
+  } else {
+    :rack
+  }
+
+  (Length(last.length), fate)
+}
