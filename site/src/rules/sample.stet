@@ -1,9 +1,33 @@
 // What a first visit starts with, so that there's something to try the page on.
 import ./length { Length, foot, inch }
 import ./money { Price }
+import ./order { Order }
 import ./rack { Leftover, Rack }
 import ./saw { Saw }
+import ./shop { Shop }
 import ./yard { Lumber, Settings, Stack, Yard }
+
+pub fn shop() -> Shop { Shop { yard: yard(), order: order() } }
+
+fn order() -> Order {
+  var order = Order(1001)
+  order.customer = "Sample: a workbench"
+  for (quantity, lumber, length, note) in [
+    ("4", "4x4 Cedar", "2 ft 8", "Legs"),
+    ("4", "2x4 Fir", "3 ft 7 5/8", "Long rails"),
+    ("5", "2x4 Fir", "21 1/2", "Short rails"),
+    ("2", "2x4 Fir", "2' 9 3/4", "Braces"),
+    ("5", "2x6 Fir", "4 ft 10", "Top"),
+  ] {
+    id = order.next_id
+    order.enter(id, :quantity, quantity)
+    order.enter(id, :lumber, lumber)
+    order.enter(id, :length, length)
+    order.enter(id, :note, note)
+  }
+
+  order
+}
 
 pub fn yard() -> Yard {
   var lumber = Map<Text, Lumber>()

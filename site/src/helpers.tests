@@ -1,0 +1,28 @@
+import json
+import test_tabs { BrowserTab, css, open_blank_tab }
+import ./rules/order { Order }
+import ./rules/sample
+import ./rules/shop { Shop }
+
+// Opens the page on the sample yard, with nothing ordered.
+pub fn open_empty() -> BrowserTab {
+  tab = open_blank_tab()
+  tab.store(:local, "shop", json.encode(Shop { ..sample.shop(), order: Order(1001) }))
+  tab.visit("/")
+  tab
+}
+
+pub fn enter(tab: BrowserTab, target: Str, text: Str) {
+  tab.type(target, text)
+  tab.press("enter")
+}
+
+pub fn add_row(tab: BrowserTab, mark: Str, quantity: Str, lumber: Str, length: Str) {
+  enter(tab, "Quantity {mark}", quantity)
+  enter(tab, "Board {mark}", lumber)
+  enter(tab, "Length {mark}", length)
+}
+
+pub fn readings(tab: BrowserTab) -> List<Text> {
+  tab.texts(css(".reading")).filter(text => not text.is_empty())
+}

@@ -1,0 +1,75 @@
+// The fields of the order's grid.
+import browser
+import widgets/combobox
+import ../rules/order { Field, Row }
+import ../state
+import ../typing
+
+table label_of(field: Field) -> Str {
+  :quantity => "Quantity"
+  :lumber   => "Board"
+  :length   => "Length"
+  :note     => "Note"
+}
+
+pub view Cell(row: Row, mark: Str, field: Field, on.key: KeyEvent, ...input) {
+  <input
+    id={typing.cell_id(row.id, field)}
+    aria-label="{label_of(field)} {mark}"
+    autocomplete="off"
+    spellcheck="false"
+    value={typing.text_in(row, field) else row.text(field)}
+    on.input={typing.set(row, field, value)}
+    on.focus={browser.event_of(event.handle)?.target?.as<HTMLInputElement>()?.select()}
+    on.blur={typing.finish()}
+    on.keydown={on.key(event)}
+    ...
+  />
+}
+
+pub fn press(event: KeyEvent, row: Row, field: Field) {
+  match event.key {
+    "Enter" => typing.move_on(row, field)
+    "ArrowDown" => typing.move(row, 1, field)
+    "ArrowUp" => typing.move(row, -1, field)
+    "Escape" => typing.cancel()
+    else => return
+  }
+
+  event.prevent_default()
+}
+
+// `above` is the type that the row takes if this is left empty.
+pub view LumberCell(row: Row, mark: Str, above: Str) {
+  live typed = typing.text_in(row, :lumber) else ""
+
+  // Until something is typed, the row's own type comes first, so that Enter or Tab keeps it.
+  live own: Text = if row.lumber.is_empty() { above } else { row.lumber }
+  live options =
+    state.yard.lumber_matching(@typed).sorted_by(name => @typed.is_blank() and name != @own)
+  live list = combobox.choices(@options, mode: :in_text, on.pick: pick(value))
+
+  fn pick(name: Str) {
+    typing.set(row, :lumber, name)
+    typing.move_on(row, :lumber)
+  }
+
+  <Cell
+    row={row}
+    mark={mark}
+    field={:lumber}
+    placeholder={if above.is_empty() { "2x4" } else { above }}
+    role="combobox"
+    aria-autocomplete="list"
+    aria-expanded={@list.is_showing}
+    aria-controls={@list.id}
+    aria-activedescendant={@list.active_id}
+    on.input={@list.start_over()}
+    on.click={@list.open()}
+    on.blur={@list.close()}
+    on.key={if not @list.press(value) { press(value, row, :lumber) }}
+  />
+  <combobox.Listbox list={@list} no_options="Not stocked">
+    view row(name) { {name} }
+  </combobox.Listbox>
+}

@@ -1,0 +1,80 @@
+import test_tabs { css }
+import ../helpers { add_row, enter, open_empty, readings }
+
+with test_tabs
+
+test "Enter goes from quantity to board to length, and on to a new row" {
+  tab = open_empty()
+  enter(tab, "Quantity A", "4")
+  expect tab.is_focused("Board A")
+  enter(tab, "Board A", "2x4 t")
+  expect tab.is_focused("Length A") and tab.value("Board A") == "2x4 Treated"
+  enter(tab, "Length A", "3 ft 7 5/8")
+  expect tab.is_focused("Quantity B")
+  expect readings(tab) == ["3 ft 7 5/8 in 43 5/8 in"]
+}
+
+test "Tab picks the first match, and an empty board cell takes the type above" {
+  tab = open_empty()
+  tab.type("Board A", "2x4")
+  tab.press("tab")
+  expect tab.is_focused("Length A") and tab.value("Board A") == "2x4 Fir"
+  enter(tab, "Length A", "11")
+  enter(tab, "Length B", "12")
+  expect tab.value("Board B") == "2x4 Fir"
+  expect readings(tab) == ["11 in", "1 ft 12 in"]
+}
+
+test "opening the list of types and pressing Enter keeps the row's type" {
+  tab = open_empty()
+  add_row(tab, "A", "1", "oak", "11")
+  tab.click("Board A")
+  expect tab.count(css("[role=option]")) == 6
+  tab.press("enter")
+  expect tab.value("Board A") == "1x10 Oak"
+}
+
+test "the arrows move between rows, and Escape takes back what was typed" {
+  tab = open_empty()
+  add_row(tab, "A", "1", "oak", "11")
+  tab.press("up")
+  expect tab.is_focused("Quantity A")
+  tab.type("Length A", "20")
+  expect readings(tab) == ["1 ft 8 in 20 in"]
+  tab.press("escape")
+  tab.press("down")
+  expect tab.is_focused("Length B") and readings(tab) == ["11 in"]
+}
+
+test "each kind of mistake is explained in its row" {
+  tab = open_empty()
+  enter(tab, "Length A", "10")
+  add_row(tab, "B", "0", "oak", "10")
+  add_row(tab, "C", "1", "oak", "3 ft 75/8")
+  add_row(tab, "D", "2", "teak", "10")
+  enter(tab, "Quantity E", "3")
+  expect readings(tab) == [
+    "Needs a board type.",
+    "The quantity has to be from 1 to 999.",
+    "Put a space before the fraction, as in 7 5/8.",
+    "10 in 2 unavailable",
+    "Needs a length.",
+  ]
+}
+
+test "a length between the marks is rounded only by a choice" {
+  tab = open_empty()
+  add_row(tab, "A", "1", "oak", "7.3")
+  expect tab.texts(css(".marks button")) == ["Use 7 1/4 in", "Use 7 5/16 in"]
+  tab.click("Use 7 5/16 in")
+  expect readings(tab) == ["7 5/16 in"]
+}
+
+test "rows can be removed, and the rest are there after a reload" {
+  tab = open_empty()
+  add_row(tab, "A", "1", "oak", "10")
+  add_row(tab, "B", "1", "oak", "11")
+  tab.click("Remove row A")
+  tab.reload()
+  expect tab.value("Length A") == "11" and readings(tab) == ["11 in"]
+}

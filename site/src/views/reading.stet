@@ -1,0 +1,56 @@
+// Says how a row has been understood, or what's wrong with it.
+import ../rules/length { Length, foot, in_feet, in_inches }
+import ../rules/order { Row, max_quantity }
+import ../rules/tape { Misreading }
+import ../state
+import ../typing
+
+pub view Reading(row: Row, mark: Str) {
+  <div class="reading">
+    if typing.text_in(row, :length) is some(typed) {
+      // Half a length isn't a mistake yet.
+      if (Row { ..row, length: typed }).asked_length() is some(length) {
+        <Measure length={length}/>
+      }
+    } else if row.count() is none {
+      <span class="problem">"The quantity has to be from 1 to {max_quantity}."</span>
+    } else if row.length.is_blank() {
+      if not row.is_blank() { <span class="muted">"Needs a length."</span> }
+    } else if misreading(row.length) is some(problem) {
+      <span class="problem">{problem.explanation()}</span>
+      if problem is :between_marks(below, above) { <Marks row={row} lengths={[below, above]}/> }
+    } else if row.request(mark) is some(request) {
+      <Measure length={request.length}/>
+      missing = state.estimate.missing(mark)
+      if missing > 0 { <span class="problem">"{missing} unavailable"</span> }
+    } else {
+      <span class="problem">"Needs a board type."</span>
+    }
+  </div>
+}
+
+fn misreading(text: Str) -> Misreading? {
+  _ = tape.read_length(text) catch problem { return problem }
+  none
+}
+
+view Measure(length: Length) {
+  <span class="measure">
+    <b>{in_feet(length)}</b>
+    if length >= foot { " " <small>{in_inches(length)}</small> }
+  </span>
+}
+
+// The page never rounds, so the clerk chooses which way to go.
+view Marks(row: Row, lengths: List<Int>) {
+  fn choose(text: Str) {
+    typing.set(row, :length, text)
+    typing.move_on(row, :length)
+  }
+
+  <span class="marks">
+    for length in lengths if Length.of(length) is not none {
+      <button class="small" on.click={choose(in_feet(length))}>"Use {in_feet(length)}"</button>
+    }
+  </span>
+}

@@ -1,0 +1,53 @@
+/* The order's grid is ruled like a counter pad, with fields that fill their cells. */
+.cut-list table { width: 100%; table-layout: fixed }
+.cut-list th { padding-inline: 0.5rem }
+.cut-list th:nth-child(1) { width: 3.2rem }
+.cut-list th:nth-child(2) { width: 3.2rem }
+.cut-list th:nth-child(7) { width: 2.4rem }
+.cut-list th:nth-child(5) { width: 27% }
+
+.cut-list td {
+  height: 2.6rem;
+  padding: 0;
+  white-space: normal;
+  vertical-align: middle;
+}
+
+.cut-list td:not(:first-child, :last-child) { border-left: 1px solid var(--border) }
+.cut-list td.is-mark { text-align: center }
+.cut-list td.is-reading { background: var(--muted) }
+
+.cut-list input {
+  width: 100%;
+  min-width: 0;
+  height: 2.6rem;
+  padding: 0 0.5rem;
+  border: 0;
+  border-radius: 0;
+  background: none;
+  box-shadow: none;
+  text-overflow: ellipsis;
+  scroll-margin-block: 6rem;
+}
+
+.cut-list input:focus {
+  outline: 2px solid var(--ring);
+  outline-offset: -2px;
+  background: var(--selected);
+}
+
+.cut-list input::placeholder { opacity: 0.6; font-style: italic }
+.cut-list .is-quantity input { text-align: right }
+
+.reading {
+  display: grid;
+  gap: 0.2rem;
+  padding: 0.25rem 0.5rem;
+  line-height: 1.25;
+}
+
+.reading > :is(.problem, .muted) { font-size: 0.85em }
+.measure { display: flex; flex-wrap: wrap; align-items: baseline; justify-content: space-between; column-gap: 0.5rem }
+.measure > * { white-space: nowrap }
+.measure small { color: var(--muted-foreground) }
+.marks { display: flex; flex-wrap: wrap; gap: 0.25rem }
