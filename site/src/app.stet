@@ -1,10 +1,14 @@
+import icons { Icon }
+import widgets/tooltips
 import ./state
-import ./views/grid { Grid }
+import ./views/counter { Counter }
 
 view Page() {
-  <main class="counter">
-    <section class="order">
-      <Grid/>
-    </section>
-  </main>
+  <div class="app">
+    <header class="top-bar">
+      <h1><Icon name={icons.ruler}/>{state.yard.settings.name}</h1>
+    </header>
+    <main><Counter/></main>
+    <tooltips.Tooltips/>
+  </div>
 }

@@ -1,11 +1,22 @@
 // The cell that's being typed in. Its text joins the order when the clerk moves on, so the plan
 // doesn't jump about through "3", "3 f" and "3 ft 7 5/".
-import ./rules/order { Field, Row }
+import ./rules/order { Field, Row, mark_of }
 import ./state
 
 data Draft { row_id: Int, field: Field, text: Text }
 
 var draft: Draft? = none
+var focused_row: Int? = none
+
+// The drawing picks out this row's pieces.
+pub live focused_mark = state.order.position_of(@focused_row else 0).map(at => mark_of(at))
+
+pub fn arrive(row: Row) { @focused_row = row.id }
+
+pub fn leave() {
+  finish()
+  @focused_row = none
+}
 
 pub fn text_in(row: Row, field: Field) -> Text? {
   typed = try @draft

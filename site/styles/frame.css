@@ -6,7 +6,7 @@
   --desk: light-dark(#f4efe6, #171512);
 }
 
-body {
+html, body {
   background: var(--desk);
   font-variant-numeric: tabular-nums;
 }
@@ -41,3 +41,69 @@ body {
 }
 
 .problem { color: var(--destructive) }
+
+.top-bar {
+  display: flex;
+  align-items: center;
+  gap: 0.5rem 2rem;
+  min-height: 3.4rem;
+  padding-inline: 1.25rem;
+  border-bottom: 3px solid #d9a441;
+  background: #17392d;
+  color: #f7f1e3;
+}
+
+.top-bar h1 {
+  display: flex;
+  align-items: center;
+  gap: 0.6rem;
+  margin: 0;
+  font-size: 1.2rem;
+}
+
+.top-bar h1 svg { color: #f0c05a }
+
+main { max-width: 110rem; margin-inline: auto; padding: 1rem 1.25rem }
+
+.counter {
+  display: grid;
+  grid-template-columns: minmax(0, 11fr) minmax(0, 10fr);
+  align-items: start;
+  gap: 1rem;
+}
+
+.counter > .stack { gap: 1rem }
+
+.sheet {
+  display: grid;
+  grid-template-columns: minmax(0, 1fr);
+  gap: 0.75rem;
+  padding: 1rem;
+  border: 1px solid var(--border);
+  border-radius: 10px;
+  background: var(--card);
+  box-shadow: 0 1px 2px rgb(60 40 10 / 0.08);
+}
+
+.sheet > header { display: flex; flex-wrap: wrap; align-items: center; gap: 0.5rem 0.75rem }
+.sheet h2 { margin: 0; font-size: 1.15rem; white-space: nowrap }
+.sheet p { margin: 0 }
+.customer { flex: 1; min-width: 8rem }
+.allowances { flex: 1; font-size: 0.85em; text-align: right }
+.hint { color: var(--muted-foreground); font-size: 0.85em }
+.hint code { white-space: nowrap }
+
+.nothing-yet {
+  display: grid;
+  justify-items: center;
+  gap: 0.75rem;
+  padding: 3rem 1rem;
+  color: var(--muted-foreground);
+  text-align: center;
+}
+
+.nothing-yet svg { width: 2.5rem; height: 2.5rem; opacity: 0.5 }
+
+@media (width < 64rem) {
+  .counter { grid-template-columns: minmax(0, 1fr) }
+}

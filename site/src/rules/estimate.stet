@@ -98,6 +98,16 @@ pub fn Estimate.percent_used(self) -> Int {
 
 pub fn Estimate.missing(self, mark: Str) -> Int { @unavailable.count(piece => piece.mark == mark) }
 
+// The types of lumber that are cut, in the order that they were asked for.
+pub fn Estimate.lumber(self) -> List<Text> {
+  var names = List<Text>()
+  for batch in @batches {
+    if not names.has(batch.board.supply.lumber) { names.push(batch.board.supply.lumber) }
+  }
+
+  names
+}
+
 pub fn Estimate.stretches(self, board: Board) -> List<Stretch> {
   @saw.lay_out(board.supply.length, board.pieces.map(piece => piece.length))
 }

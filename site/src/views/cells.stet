@@ -20,8 +20,11 @@ pub view Cell(row: Row, mark: Str, field: Field, on.key: KeyEvent, ...input) {
     spellcheck="false"
     value={typing.text_in(row, field) else row.text(field)}
     on.input={typing.set(row, field, value)}
-    on.focus={browser.event_of(event.handle)?.target?.as<HTMLInputElement>()?.select()}
-    on.blur={typing.finish()}
+    on.focus={
+      typing.arrive(row)
+      browser.event_of(event.handle)?.target?.as<HTMLInputElement>()?.select()
+    }
+    on.blur={typing.leave()}
     on.keydown={on.key(event)}
     ...
   />
