@@ -2,5 +2,6 @@
 @import "./styles/frame.css";
 @import "./styles/grid.css";
 @import "./styles/drawing.css";
+@import "./styles/quote.css";
 
 @palette { color: #1f5c45; gray: warm }

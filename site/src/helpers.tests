@@ -26,3 +26,5 @@ pub fn add_row(tab: BrowserTab, mark: Str, quantity: Str, lumber: Str, length: S
 pub fn readings(tab: BrowserTab) -> List<Text> {
   tab.texts(css(".reading")).filter(text => not text.is_empty())
 }
+
+pub fn total(tab: BrowserTab) -> Text { tab.texts(css(".grand-total")).join("") }

@@ -11,6 +11,12 @@ import ./yard { Yard }
 // Boards that are cut alike are drawn once.
 pub data Batch is Json { board: Board, count: Int }
 
+pub type Reason = not_stocked | too_long(longest_board: Length) | ran_out
+pub Reason is Json
+
+// The pieces of a row that are unavailable.
+pub data Shortage is Json { request: Request, count: Int, reason: Reason }
+
 // This is complete in itself, so that a sale can be printed again after the yard has changed.
 pub data Estimate is Json {
   number: Int,
@@ -18,7 +24,7 @@ pub data Estimate is Json {
   requests: List<Request>,
   unfinished: List<Text>,
   batches: List<Batch>,
-  unavailable: List<Piece>,
+  shortages: List<Shortage>,
   quote: Quote,
   saw: Saw,
   shortest_leftover: Length,
@@ -54,7 +60,7 @@ pub fn Estimate.new(order: Order, plan: Plan, yard: Yard) -> Estimate {
     requests: order.requests(),
     unfinished: order.unfinished(),
     batches: batches_of(plan.boards),
-    unavailable: plan.unavailable,
+    shortages: shortages_in(order.requests(), plan, yard),
     quote: Quote(plan.boards, settings.cutting_fee, settings.tax_rate),
     saw: plan.saw,
     shortest_leftover: settings.shortest_leftover,
@@ -80,6 +86,30 @@ fn batches_of(boards: [Board]) -> List<Batch> {
   batches
 }
 
+fn shortages_in(requests: [Request], plan: Plan, yard: Yard) -> List<Shortage> {
+  claim every request in requests {
+    count = plan.unavailable.count_of(request.piece())
+    count == 0 or any shortage in result { shortage.request == request and shortage.count == count }
+  }
+
+  var shortages = List<Shortage>()
+  for request in requests {
+    count = plan.unavailable.count(piece => piece == request.piece())
+    if count > 0 {
+      shortages.push(Shortage { request, count, reason: reason_for(request, yard) })
+    }
+  }
+
+  shortages
+}
+
+fn reason_for(request: Request, yard: Yard) -> Reason {
+  supplies = yard.supplies(request.lumber)
+  longest = supplies.map(supply => supply.length).max() else return :not_stocked
+  if supplies.any(supply => supply.holds(request.piece(), yard.settings.saw)) { return :ran_out }
+  :too_long(longest)
+}
+
 pub fn Estimate.board_count(self) -> Int { @batches.sum(batch => batch.count) }
 
 pub fn Estimate.piece_count(self) -> Int {
@@ -96,7 +126,9 @@ pub fn Estimate.percent_used(self) -> Int {
   }
 }
 
-pub fn Estimate.missing(self, mark: Str) -> Int { @unavailable.count(piece => piece.mark == mark) }
+pub fn Estimate.missing(self, mark: Str) -> Int {
+  @shortages.first_where(it => it.request.mark == mark)?.count else 0
+}
 
 // The types of lumber that are cut, in the order that they were asked for.
 pub fn Estimate.lumber(self) -> List<Text> {

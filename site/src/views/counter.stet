@@ -5,6 +5,8 @@ import ../state
 import ../typing
 import ./drawing { Drawing }
 import ./grid { Grid }
+import ./parts { dollars }
+import ./quote { Omissions, QuoteTable }
 
 pub view Counter() {
   <div class="counter">
@@ -18,11 +20,11 @@ pub view Counter() {
           ". " <kbd>"Enter"</kbd> " moves on."
         </p>
       </section>
+      <QuoteSheet/>
     </div>
-    <div class="stack">
-      <Boards/>
-    </div>
+    <Boards/>
   </div>
+  <TotalBar/>
 }
 
 view OrderHeader() {
@@ -52,6 +54,7 @@ view Boards() {
         "Blade {length.in_inches(@saw.blade)}, trim {length.in_inches(@saw.trim)} each end"
       </p>
     </header>
+    <Omissions estimate={state.estimate}/>
     if state.estimate.batches.is_empty() {
       <p class="nothing-yet">
         <Icon name={icons.ruler}/>
@@ -61,4 +64,44 @@ view Boards() {
       <Drawing estimate={state.estimate} picked={typing.focused_mark}/>
     }
   </section>
+}
+
+view QuoteSheet() {
+  fn set_takes_offcuts(takes: Bool) { state.change_order(order => order.takes_offcuts = takes) }
+
+  <section class="sheet" aria-label="Quote">
+    <header>
+      <h2>"Quote"</h2>
+      <label class="end">
+        <input
+          type="checkbox"
+          checked={state.order.takes_offcuts}
+          on.change={set_takes_offcuts(checked)}
+        />
+        "Customer takes the offcuts"
+      </label>
+    </header>
+    <QuoteTable quote={state.estimate.quote}/>
+  </section>
+}
+
+// This stays in view however long the order grows.
+view TotalBar() {
+  estimate = state.estimate
+  left_out = estimate.shortages.size + estimate.unfinished.size
+
+  <footer class="total-bar">
+    <p class="grand-total" role="status">
+      <small>"Total"</small> " " {dollars(estimate.quote.total())}
+    </p>
+    <p class="tally">
+      if estimate.board_count() > 0 {
+        "{estimate.piece_count().with_noun("piece", "pieces")} from "
+        "{estimate.board_count().with_noun("board", "boards")}, {estimate.percent_used()}% used"
+      }
+      if left_out > 0 {
+        " " <span class="badge danger">"{left_out.with_noun("row", "rows")} to check"</span>
+      }
+    </p>
+  </footer>
 }

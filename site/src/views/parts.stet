@@ -1,5 +1,7 @@
 // Small parts that several screens share.
+import locale
 import extra/data_table
+import ../rules/money { Usd }
 
 // One page that's long enough for any table here. Unlike a list that scrolls, it draws every row,
 // so any of them can take the focus or be printed.
@@ -14,3 +16,5 @@ pub fn column(name: Str, label: Str, numeric: Bool = false) -> data_table.Column
 pub view Mark(mark: Str, ...span) {<span class="mark paint-{paint_of(mark)}" ...>{mark}</span>}
 
 pub fn paint_of(mark: Str) -> Int { (Int(mark[mark.size - 1]) - 65) % 8 }
+
+pub fn dollars(amount: Usd) -> Text { locale.money(amount, "USD") }
