@@ -1,0 +1,90 @@
+// Finds rows whose pieces would need fewer or cheaper boards if they were slightly shorter. These
+// are only offers. Each is worked out by planning the order again, so approving one gives what it
+// says.
+import ./estimate { plan_for }
+import ./length { Length, sixteenth }
+import ./money { Usd }
+import ./order { Order, Request, Row, mark_of }
+import ./plan { Plan }
+import ./quote { Quote }
+import ./yard { Yard }
+
+// `amount` is before tax. `boards` is 0 if the saving comes from shorter boards, and not fewer.
+pub data Saving { row: Row, request: Request, shorter: Length, boards: Int, amount: Usd }
+
+data Outcome { new_boards: Int, boards: Int, cost: Usd, unavailable: Int }
+
+// The largest saving comes first.
+pub fn find_all(order: Order, yard: Yard) -> List<Saving> {
+  requests = order.requests()
+  var savings = List<Saving>(), outcomes = Map<Text, Outcome>()
+  for at, row in order.rows {
+    if row.answer is not :not_asked { continue }
+    request = row.request(mark_of(at)) else continue
+
+    // Other types are planned apart from this one, so they can be left out.
+    rivals = requests.filter(other => other.lumber == request.lumber)
+    before = outcomes.get(request.lumber) else outcome_of(plan_for(rivals, yard), yard)
+    outcomes[request.lumber] = before
+    if Trial { row, request, rivals, before }.best_saving(yard) is some(saving) {
+      savings.push(saving)
+    }
+  }
+
+  savings.sorted_by(saving => (-saving.amount.units, saving.request.length - saving.shorter))
+}
+
+data Trial { row: Row, request: Request, rivals: List<Request>, before: Outcome }
+
+// Tries the most that's allowed, and then halves its way to the least that does as much good.
+fn Trial.best_saving(self, yard: Yard) -> Saving? {
+  // An inch is slight on a stud, but not on a three-inch block.
+  allowed = min(yard.settings.max_shortening, @request.length / 20)
+
+  // Lengths here are in sixteenths, since an offer has to be on a mark that's easy to measure.
+  var works = (@request.length - allowed).ceil_div(sixteenth)
+  var too_long = @request.length.ceil_div(sixteenth)
+  if works >= too_long { return none }
+  var best = try @saving_at(works * sixteenth, yard)
+  while too_long - works > 1 {
+    middle = (works + too_long) / 2
+    if @saving_at(middle * sixteenth, yard) is some(saving) and saving.does_as_well_as(best) {
+      (works, best) = (middle, saving)
+    } else {
+      too_long = middle
+    }
+  }
+
+  best
+}
+
+// A whole board is worth asking about sooner than a few more cents are.
+fn Saving.does_as_well_as(self, other: Saving) -> Bool {
+  if other.boards > 0 { @boards >= other.boards } else { @boards > 0 or @amount >= other.amount }
+}
+
+fn Trial.saving_at(self, shorter: Length, yard: Yard) -> Saving? {
+  changed =
+    @rivals.map(it => if it.mark == @request.mark { Request { ..it, length: shorter } } else { it })
+  after = outcome_of(plan_for(changed, yard), yard)
+  amount = @before.cost - after.cost
+  boards = if after.new_boards == @before.new_boards {
+    @before.boards - after.boards
+  } else {
+    @before.new_boards - after.new_boards
+  }
+
+  // Going without a piece is no saving, and a small change isn't worth the customer's time.
+  if after.unavailable > @before.unavailable or amount <= 0.00 { return none }
+  if boards <= 0 and (amount < 1.00 or amount * 20 < @before.cost) { return none }
+  Saving { row: @row, request: @request, shorter, boards: max(boards, 0), amount }
+}
+
+fn outcome_of(plan: Plan, yard: Yard) -> Outcome {
+  Outcome {
+    new_boards: plan.boards.count(board => board.supply.origin is :stock(_)),
+    boards: plan.boards.size,
+    cost: Quote(plan.boards, yard.settings.cutting_fee, yard.settings.tax_rate).subtotal(),
+    unavailable: plan.unavailable.size,
+  }
+}
