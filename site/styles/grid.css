@@ -51,3 +51,26 @@
 .measure > * { white-space: nowrap }
 .measure small { color: var(--muted-foreground) }
 .marks { display: flex; flex-wrap: wrap; gap: 0.25rem }
+.approval { color: var(--success); font-size: 0.8em }
+.approval button { font-size: inherit }
+
+/* An offer to shorten a row sits under the grid, like a note stuck to the pad. */
+.offers { display: grid; gap: 0.5rem }
+.offers:not(:has(.offer)) { display: none }
+
+.offer {
+  display: flex;
+  flex-wrap: wrap;
+  align-items: center;
+  gap: 0.5rem 0.8rem;
+  padding: 0.7rem 1rem;
+  border: 1px solid var(--warning-mark);
+  border-radius: 10px;
+  background: var(--warning-soft);
+}
+
+.offer > svg { width: 1.5rem; height: 1.5rem; color: var(--warning) }
+.offer > div:not(.row) { flex: 1 1 15rem }
+.offer > .row { --gap: 0.25rem; margin-left: auto }
+.offer h3 { margin: 0 0 0.15rem; font-size: 1rem }
+.offer p { margin: 0 }

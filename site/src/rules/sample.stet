@@ -13,10 +13,10 @@ fn order() -> Order {
   var order = Order(1001)
   order.customer = "Sample: a workbench"
   for (quantity, lumber, length, note) in [
-    ("4", "4x4 Cedar", "2 ft 8", "Legs"),
+    ("2", "1x10 Oak", "4 ft", "Shelves"),
+    ("4", "4x4 Cedar", "2 ft 7 1/2", "Legs"),
     ("4", "2x4 Fir", "3 ft 7 5/8", "Long rails"),
-    ("5", "2x4 Fir", "21 1/2", "Short rails"),
-    ("2", "2x4 Fir", "2' 9 3/4", "Braces"),
+    ("5", "2x4 Fir", "1' 9 1/2", "Short rails"),
     ("5", "2x6 Fir", "4 ft 10", "Top"),
   ] {
     id = order.next_id

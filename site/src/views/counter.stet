@@ -5,6 +5,7 @@ import ../state
 import ../typing
 import ./drawing { Drawing }
 import ./grid { Grid }
+import ./offer_cards { OfferCards }
 import ./parts { dollars }
 import ./quote { Omissions, QuoteTable }
 
@@ -20,6 +21,7 @@ pub view Counter() {
           ". " <kbd>"Enter"</kbd> " moves on."
         </p>
       </section>
+      <OfferCards/>
       <QuoteSheet/>
     </div>
     <Boards/>

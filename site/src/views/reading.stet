@@ -1,6 +1,7 @@
 // Says how a row has been understood, or what's wrong with it.
+import ../offers
 import ../rules/length { Length, foot, in_feet, in_inches }
-import ../rules/order { Row, max_quantity }
+import ../rules/order { Request, Row, max_quantity }
 import ../rules/tape { Misreading }
 import ../state
 import ../typing
@@ -21,6 +22,7 @@ pub view Reading(row: Row, mark: Str) {
       if problem is :between_marks(below, above) { <Marks row={row} lengths={[below, above]}/> }
     } else if row.request(mark) is some(request) {
       <Measure length={request.length}/>
+      if request.length != request.asked { <Approval row={row} request={request}/> }
       missing = state.estimate.missing(mark)
       if missing > 0 { <span class="problem">"{missing} unavailable"</span> }
     } else {
@@ -38,6 +40,19 @@ view Measure(length: Length) {
   <span class="measure">
     <b>{in_feet(length)}</b>
     if length >= foot { " " <small>{in_inches(length)}</small> }
+  </span>
+}
+
+view Approval(row: Row, request: Request) {
+  <span class="approval">
+    "{in_inches(request.asked - request.length)} off, approved. "
+    <button
+      class="link"
+      aria-label="Restore {request.mark}"
+      on.click={offers.keep_as_asked(row.id)}
+    >
+      "Restore"
+    </button>
   </span>
 }
 

@@ -1,0 +1,40 @@
+// Offers to shorten a row, and the customer's answers to them.
+import worker
+import widgets/dialog
+import ./rules/length { in_feet, in_inches }
+import ./rules/savings { Saving }
+import ./state
+
+pub var found: List<Saving> = []
+
+// The offers are for an earlier state of the order, and can't be taken until new ones replace them.
+pub var is_stale = false
+
+// This plans the order many times over, so it's kept away from the clerk's typing.
+task look_for_savings {
+  restart on state.order.rows, state.yard
+
+  (order, yard) = (copy state.order, copy state.yard)
+  @is_stale = true
+
+  // If the browser can't start a worker, the page does the work itself.
+  @found = await worker.run(() => savings.find_all(order, yard)) else savings.find_all(order, yard)
+  @is_stale = false
+}
+
+pub action ask_customer(saving: Saving) {
+  skip if running
+
+  request = saving.request
+  pieces = request.quantity.with_noun("piece", "pieces")
+  is_approved = await dialog.confirm(
+    "Cut row {request.mark} to {in_feet(saving.shorter)}?",
+    detail: "That’s {pieces} of {request.lumber}, {in_inches(request.asked - saving.shorter)} shorter than the {in_feet(request.asked)} that the customer asked for.",
+    accept: "Customer approves",
+  )
+  if is_approved {
+    state.change_order(order => order.approve(saving.row, saving.shorter))
+  }
+}
+
+pub fn keep_as_asked(row_id: Int) { state.change_order(order => order.keep_as_asked(row_id)) }

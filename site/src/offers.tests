@@ -1,0 +1,61 @@
+import test_tabs { BrowserTab, css, open_tab, wait }
+import ./helpers { add_row, enter, open_empty, readings, total }
+
+with test_tabs
+
+// Two 4 ft pieces miss fitting on one 8 ft board by the trims and the cuts.
+fn open_shelves() -> BrowserTab {
+  tab = open_empty()
+  add_row(tab, "A", "2", "oak", "4 ft")
+  wait(1s)
+  tab
+}
+
+test "an offer changes nothing until the customer approves it" {
+  tab = open_shelves()
+  expect tab.texts(css(".offer h3")) == ["Save a whole board: $58.00 less"]
+  expect tab.texts(css(".offer p")) == ["Take 7/16 in off A, and cut each to 3 ft 11 9/16 in."]
+  tab.click("Shorten A")
+  expect tab.is_visible("Cut row A to 3 ft 11 9/16 in?")
+  tab.click("Cancel")
+  expect readings(tab) == ["4 ft 48 in"] and total(tab) == "Total $125.48"
+
+  tab.click("Shorten A")
+  tab.click("Customer approves")
+  wait(1s)
+  expect readings(tab) == ["3 ft 11 9/16 in 47 9/16 in 7/16 in off, approved. Restore"]
+  expect tab.value("Length A") == "4 ft" and total(tab) == "Total $63.28"
+  expect tab.count(css(".offer")) == 0
+}
+
+test "an approval can be taken back" {
+  tab = open_shelves()
+  tab.click("Shorten A")
+  tab.click("Customer approves")
+  tab.click("Restore A")
+  expect readings(tab) == ["4 ft 48 in"] and total(tab) == "Total $125.48"
+}
+
+test "an offer that's turned down stays away until the length changes" {
+  tab = open_shelves()
+  tab.click("Keep A as it is")
+  wait(1s)
+  expect tab.count(css(".offer")) == 0
+  enter(tab, "Length A", "47 3/4")
+  wait(1s)
+  expect tab.texts(css(".offer p b")) == ["3/16 in"]
+}
+
+test "a yes doesn't apply to a length that another tab has changed meanwhile" {
+  tab = open_shelves()
+  tab.click("Shorten A")
+  enter(open_tab("/"), "Length A", "5 ft")
+  tab.click("Customer approves")
+  expect readings(tab) == ["5 ft 60 in"]
+}
+
+test "the first visit has an offer to try" {
+  tab = open_tab("/")
+  wait(1s)
+  expect tab.texts(css(".offer h3")).first() == "Save a whole board: $58.00 less"
+}
