@@ -69,6 +69,7 @@ pub fn Estimate.new(order: Order, plan: Plan, yard: Yard) -> Estimate {
 }
 
 fn batches_of(boards: [Board]) -> List<Batch> {
+  claim every batch in result { boards.has(batch.board) }
   claim every board: Board {
     result.sum(batch => if batch.board == board { batch.count } else { 0 })
       == boards.count_of(board)

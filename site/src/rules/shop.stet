@@ -1,6 +1,87 @@
-// All that the page saves.
+// All that the page saves: the yard, the order at the counter, those on hold, and past sales.
 import json { Json }
+import ./estimate { Estimate, plan_for }
 import ./order { Order }
-import ./yard { Yard }
+import ./rack { Leftover }
+import ./yard { OutOfDate, Yard }
 
-pub data Shop is Json { yard: Yard, order: Order }
+// A browser gives a site about 5 MB, so only the latest sales are kept.
+pub const max_sales = 100
+
+// The offcuts that went on the rack were tagged in the order of the batches, from `first_tag`.
+pub data Sale is Json { estimate: Estimate, sold_at: Moment, first_tag: Int }
+
+pub data Shop is Json {
+  yard: Yard,
+  order: Order,
+  next_number: Int,
+  held: List<Order> = [],
+  sales: List<Sale> = [],
+}
+
+// Sends the order at the counter to the saw, provided that it still works out as the clerk saw it.
+pub fn Shop.sell(edit self, seen: Estimate, now: Moment) -> Sale {
+  // Each leftover on the saw ticket had never been used before, and can never be used again.
+  claim if succeeds {
+    every batch in result.estimate.batches {
+      if batch.board.supply.origin is :leftover(tag) {
+        not (old @yard.rack).is_spent(tag) and @yard.rack.is_spent(tag)
+      }
+    }
+  }
+
+  claim every tag: Int {
+    if (old @yard.rack).is_spent(tag) { @yard.rack.is_spent(tag) }
+  }
+
+  plan = plan_for(@order.requests(), @yard)
+  estimate = Estimate(@order, plan, @yard)
+  if estimate != seen { fail OutOfDate {} }
+
+  @yard.take_boards(plan)
+  sale = Sale { estimate, sold_at: now, first_tag: @yard.rack.next_tag }
+  for leftover in new_leftovers(seen) { _ = @yard.rack.add(leftover) }
+  @sales.insert(0, sale)
+  @sales.truncate(max_sales)
+  @order = Order(@next_number)
+  @next_number += 1
+  sale
+}
+
+fn new_leftovers(estimate: Estimate) -> List<Leftover> {
+  var leftovers = List<Leftover>()
+  for batch in estimate.batches {
+    if estimate.offcut(batch.board) is some((length, :rack)) {
+      leftovers += List.filled(batch.count, Leftover { lumber: batch.board.supply.lumber, length })
+    }
+  }
+
+  leftovers
+}
+
+// The first and last tags for the offcuts of one batch, if they go on the rack.
+pub fn Sale.tags_for(self, at: Size) -> (Int, Int)? {
+  batch = @estimate.batches[at]
+  if @estimate.offcut(batch.board) is not some((_, :rack)) { return none }
+  first = @first_tag + @estimate.batches[..at].sum(earlier => {
+    if @estimate.offcut(earlier.board) is some((_, :rack)) { earlier.count } else { 0 }
+  })
+
+  (first, first + batch.count - 1)
+}
+
+// An order on hold reserves nothing. It's planned afresh when it comes back to the counter.
+pub fn Shop.start_order(edit self) {
+  if @order.is_blank() { return }
+  @held.insert(0, replace(edit @order, Order(@next_number)))
+  @next_number += 1
+}
+
+pub fn Shop.resume(edit self, number: Int) {
+  at = @held.find_where(order => order.number == number) else return
+  resumed = @held.remove(at)
+  set_aside = replace(edit @order, resumed)
+  if not set_aside.is_blank() { @held.insert(0, set_aside) }
+}
+
+pub fn Shop.discard(edit self, number: Int) { @held.retain(order => order.number != number) }

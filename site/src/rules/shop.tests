@@ -1,0 +1,70 @@
+import ./helpers { order_of }
+import ./length { inch }
+import ./sample
+
+const noon = Moment.checked_from_ms(1_800_000_000_000) else panic("this is in range")
+
+fn Shop.estimate(self) -> Estimate { Estimate(@order, plan_for(@order.requests(), @yard), @yard) }
+
+fn Shop.sell_now(edit self) -> Sale { @sell(@estimate(), noon) }
+
+test "a sale takes its boards, and racks its long offcuts under the tags on its ticket" {
+  var shop = sample.shop()
+  shop.order =
+    order_of([("2", "1x10 Oak", "60"), ("1", "4x4 Cedar", "37"), ("1", "1x4 Pine", "40")])
+  sale = shop.sell_now()
+  expect [0, 1, 2].map(at => sale.tags_for(at)) == [(6, 7), none, (8, 8)]
+  expect shop.yard.rack.leftovers.keys().sorted() == [1, 2, 3, 5, 6, 7, 8]
+  expect shop.yard.rack.leftovers.get(7) == Leftover { lumber: "1x10 Oak", length: 35 * inch + 32 }
+  expect shop.yard.rack.leftovers.get(8) == Leftover { lumber: "1x4 Pine", length: 31 * inch + 32 }
+  expect shop.yard.supplies("1x10 Oak")[0].origin == :stock(7)
+  expect shop.order == Order(1002)
+}
+
+test "nothing is sold if the order or the yard has changed since it was shown" {
+  var shop = sample.shop()
+  seen = shop.estimate()
+  _ = shop.yard.rack.remove(4)
+  before = copy shop
+  expect shop.sell(seen, noon) fails OutOfDate {}
+  expect shop == before
+}
+
+test "only the latest sales are kept" {
+  var shop = sample.shop()
+  for _ in 0..=max_sales { _ = shop.sell_now() }
+  expect shop.sales.size == 100 and shop.sales[0].estimate.number == 1101
+}
+
+test "an order on hold comes back as it was, and a blank one isn't held" {
+  var shop = sample.shop()
+  shop.start_order()
+  shop.start_order()
+  expect shop.order.number == 1002 and shop.held.size == 1
+  shop.resume(1001)
+  expect shop.order == sample.shop().order and shop.held == []
+}
+
+type Inches = Int where 5 <= it <= 70
+type Turn = order(Inches) | hold | resume | sell
+
+test "through a day's trade, no leftover is on two saw tickets" (turns: List<Turn>) {
+  var shop = sample.shop(), used = Set<Int>()
+  for turn in turns[..min(turns.size, 14)] {
+    match turn {
+      :order(inches) => {
+        id = shop.order.next_id
+        shop.order.enter(id, :lumber, "2x4 Fir")
+        shop.order.enter(id, :length, "{inches}")
+      }
+      :hold => shop.start_order()
+      :resume => shop.resume(shop.held.last()?.number else 0)
+      :sell => for batch in shop.sell_now().estimate.batches {
+        if batch.board.supply.origin is :leftover(tag) {
+          expect batch.count == 1 and not used.has(tag)
+          used.add(tag)
+        }
+      }
+    }
+  }
+}
