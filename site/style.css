@@ -3,5 +3,6 @@
 @import "./styles/grid.css";
 @import "./styles/drawing.css";
 @import "./styles/quote.css";
+@import "./styles/paper.css";
 
 @palette { color: #1f5c45; gray: warm }

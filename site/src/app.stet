@@ -1,9 +1,14 @@
 import icons { Icon }
 import widgets/dialog
+import widgets/tabs
+import widgets/toasts
 import widgets/tooltips
+import ./desk
 import ./rules/order { Order }
 import ./state
 import ./views/counter { Counter }
+import ./views/orders { Orders }
+import ./views/papers { Papers }
 
 // Nothing on the page shortens a row until the clerk has answered the question about it with a yes.
 claim before Order.approve(_, _, _) { dialog.confirm returned true }
@@ -12,8 +17,26 @@ view Page() {
   <div class="app">
     <header class="top-bar">
       <h1><Icon name={icons.ruler}/>{state.yard.settings.name}</h1>
+      <tabs.Tabs
+        id="screens"
+        aria-label="Screens"
+        items={desk.Screen.all}
+        selected={desk.screen}
+        on.select={desk.show(value)}
+      >
+        view label(screen) { "{screen.label}" }
+      </tabs.Tabs>
     </header>
-    <main><Counter/></main>
+    <main>
+      <tabs.Panel id="screens">
+        match desk.screen {
+          :counter => <Counter/>
+          :orders => <Orders/>
+        }
+      </tabs.Panel>
+    </main>
+    if desk.paperwork is some(paperwork) { <Papers paperwork={paperwork}/> }
+    <toasts.ToastList/>
     <dialog.ConfirmDialog/>
     <tooltips.Tooltips/>
   </div>

@@ -1,14 +1,14 @@
 import json
-import test_tabs { BrowserTab, css, open_blank_tab }
+import test_tabs { BrowserTab, css, open_tab }
 import ./rules/order { Order }
 import ./rules/sample
 import ./rules/shop { Shop }
 
 // Opens the page on the sample yard, with nothing ordered.
 pub fn open_empty() -> BrowserTab {
-  tab = open_blank_tab()
-  tab.store(:local, "shop", json.encode(Shop { ..sample.shop(), order: Order(1001) }))
-  tab.visit("/")
+  tab = open_tab("/")
+  tab.store(:unsent, "shop", json.encode(Shop { ..sample.shop(), order: Order(1001) }))
+  tab.reload()
   tab
 }
 
@@ -28,3 +28,8 @@ pub fn readings(tab: BrowserTab) -> List<Text> {
 }
 
 pub fn total(tab: BrowserTab) -> Text { tab.texts(css(".grand-total")).join("") }
+
+pub fn send_to_saw(tab: BrowserTab) {
+  tab.click("Send to saw")
+  tab.click("Send it")
+}

@@ -3,11 +3,15 @@ import storage
 import ./rules/estimate { Estimate, plan_for }
 import ./rules/order { Order }
 import ./rules/sample
+import ./rules/shop { Sale }
 
-live store = storage.slot("shop", sample.shop())
+// This area outlasts a crash, which could otherwise put a sold leftover back on the rack.
+live store = storage.slot("shop", sample.shop(), area: :unsent)
 
 pub live yard = @store.value.yard
 pub live order = @store.value.order
+pub live held = @store.value.held
+pub live sales = @store.value.sales
 
 live requests = @order.requests()
 live plan = plan_for(@requests, @yard)
@@ -15,4 +19,28 @@ pub live estimate = Estimate(@order, @plan, @yard)
 
 pub fn change_order(make_change: pure fn(edit Order)) {
   @store.change(shop => make_change(edit shop.order))
+}
+
+pub fn start_order() { @store.change(shop => shop.start_order()) }
+
+pub fn resume(number: Int) { @store.change(shop => shop.resume(number)) }
+
+pub fn discard(number: Int) { @store.change(shop => shop.discard(number)) }
+
+pub type Refusal = out_of_date | not_saved
+
+// The order may no longer work out as it was `seen`, as when another tab has sold a leftover.
+pub fn sell(seen: Estimate) -> Sale {
+  now = Clock.now()
+  (before, sale) = @store.change(shop => (copy shop, shop.sell(seen, now))) catch _ {
+    fail Refusal.out_of_date
+  }
+
+  // After a reload, the leftovers of an unsaved sale would be back on the rack, so it's called off.
+  if @store.has_failed {
+    @store.change(shop => shop = copy before)
+    fail Refusal.not_saved
+  }
+
+  sale
 }

@@ -62,7 +62,23 @@ html, body {
 }
 
 .top-bar h1 svg { color: #f0c05a }
+.top-bar [role=tablist] { gap: 0.25rem; margin: 0; padding: 0; border: 0; background: none; box-shadow: none }
 
+.top-bar [role=tab] {
+  margin: 0;
+  padding: 0.4rem 0.9rem;
+  border: 0;
+  border-radius: var(--radius);
+  box-shadow: none;
+  color: #cfdcd2;
+  outline-color: #f0c05a;
+}
+
+.top-bar [role=tab]:hover { color: #fff }
+.top-bar [role=tab][aria-selected=true] { background: rgb(255 255 255 / 0.15); color: #fff }
+
+main > [role=tabpanel] { margin: 0; padding: 0 }
+.orders { max-width: 60rem; margin-inline: auto }
 main { max-width: 110rem; margin-inline: auto; padding: 1rem 1.25rem }
 
 .counter {

@@ -1,7 +1,7 @@
 /* Tables of figures, the totals, and the bar that keeps the total in view. */
 .ledger table { width: 100% }
 .ledger :is(th, td) { height: auto; padding: 0.35rem 0.5rem; white-space: normal }
-.ledger, .cut-list { --background: var(--card); --row-background: var(--card) }
+.sheet, .paper { --background: var(--card); --row-background: var(--card) }
 
 .totals { display: grid; gap: 0.2rem; width: min(100%, 17rem); margin: 0 0 0 auto; padding-right: 0.5rem }
 .totals div { display: flex; justify-content: space-between }
@@ -39,3 +39,4 @@
 .grand-total small { color: var(--muted-foreground); font-size: 0.9rem; font-weight: 400 }
 .tally { flex: 1; color: var(--muted-foreground) }
 .counter { padding-bottom: 4.5rem }
+.toasts { --toasts-inset: auto 1rem 4.75rem auto }

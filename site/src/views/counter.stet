@@ -1,5 +1,6 @@
 // The main screen: the order on one side, and its boards on the other.
 import icons { Icon }
+import ../desk
 import ../rules/length
 import ../state
 import ../typing
@@ -35,6 +36,7 @@ view OrderHeader() {
   <header>
     <h2>"Order {state.order.number}"</h2>
     <input
+      id="customer"
       class="customer"
       aria-label="Customer"
       placeholder="Customer or job"
@@ -42,7 +44,9 @@ view OrderHeader() {
       key={state.order.number}
       value={state.order.customer}
       on.change={set_customer(value)}
+      on.keydown.enter={Window.focus(typing.cell_id(state.order.next_id, :quantity))}
     />
+    <button on.click={desk.start_order()}><Icon name={icons.plus}/>"New order"</button>
   </header>
 }
 
@@ -105,5 +109,13 @@ view TotalBar() {
         " " <span class="badge danger">"{left_out.with_noun("row", "rows")} to check"</span>
       }
     </p>
+    <div class="row">
+      <button disabled={estimate.requests.is_empty()} on.click={desk.show_quote()}>
+        <Icon name={icons.printer}/>"Print quote"
+      </button>
+      <button class="primary" disabled={estimate.batches.is_empty()} on.click={desk.send_to_saw()}>
+        "Send to saw"
+      </button>
+    </div>
   </footer>
 }

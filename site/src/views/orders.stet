@@ -1,0 +1,116 @@
+// Orders that are on hold, and those that have gone to the saw.
+import fields
+import locale
+import extra/data_table { DataTable }
+import ../desk
+import ../rules/money { Usd }
+import ../rules/shop { max_sales }
+import ../state
+import ./parts { dollars, every_row }
+
+pub view Orders() {
+  <div class="stack orders">
+    <section class="sheet">
+      <h2>"On hold"</h2>
+      <p class="hint">
+        "These reserve nothing. Each is priced afresh when it comes back to the counter."
+      </p>
+      <Held/>
+    </section>
+    <section class="sheet">
+      <h2>"Sent to the saw"</h2>
+      <p class="hint">"The latest {max_sales} are kept, as they were printed."</p>
+      <Sold/>
+    </section>
+  </div>
+}
+
+data HeldOrder is fields.Fields { number: Int, customer: Text, pieces: Int }
+
+const held_columns = [
+  data_table.column("number", "Order", sortable: false),
+  data_table.column("customer", "Customer", sortable: false),
+  data_table.column("pieces", "Pieces", sortable: false),
+  data_table.actions_column("Actions", width: 190),
+]
+
+view Held() {
+  live rows = state.held.map(order => HeldOrder {
+    number: order.number,
+    customer: order.customer,
+    pieces: order.requests().sum(request => request.quantity),
+  })
+
+  live table = data_table.table(@rows, row => "{row.number}", held_columns, every_row)
+
+  <data_table.Table
+    table={@table}
+    label="Orders on hold"
+    class="held"
+    empty="New order puts the one at the counter here."
+  >
+    view cell(row, name) {
+      number = row.number
+      match name {
+        "number" => "{number}"
+        "customer" => "{row.customer}"
+        "pieces" => "{row.pieces}"
+        else => {
+          <button class="ghost small" aria-label="Discard {number}" on.click={desk.discard(number)}>
+            "Discard"
+          </button>
+          " "
+          <button class="small" aria-label="Resume {number}" on.click={desk.resume(number)}>
+            "Resume"
+          </button>
+        }
+      }
+    }
+  </data_table.Table>
+}
+
+data SoldOrder is fields.Fields { number: Int, customer: Text, sold_at: Moment, total: Usd }
+
+const sold_columns = [
+  data_table.column("number", "Order"),
+  data_table.column("customer", "Customer"),
+  data_table.column("sold_at", "Sent"),
+  data_table.column("total", "Total"),
+  data_table.actions_column("Actions", width: 130),
+]
+
+view Sold() {
+  live rows = state.sales.map(sale => SoldOrder {
+    number: sale.estimate.number,
+    customer: sale.estimate.customer,
+    sold_at: sale.sold_at,
+    total: sale.estimate.quote.total(),
+  })
+
+  live table =
+    data_table.table(@rows, row => "{row.number}", sold_columns, default_sort: "-sold_at")
+
+  fn reprint(number: Int) {
+    if state.sales.first_where(it => it.estimate.number == number) is some(sale) {
+      desk.show_sale(sale)
+    }
+  }
+
+  <DataTable table={@table} label="Sales" class="sold" empty="Nothing has been sent yet.">
+    view cell(row, name) {
+      match name {
+        "number" => "{row.number}"
+        "customer" => "{row.customer}"
+        "sold_at" => "{locale.date_time(row.sold_at)}"
+        "total" => "{dollars(row.total)}"
+        else => <button
+          class="small"
+          aria-label="Paperwork for {row.number}"
+          on.click={reprint(row.number)}
+        >
+          "Paperwork"
+        </button>
+      }
+    }
+  </DataTable>
+}

@@ -1,0 +1,107 @@
+// The quote and the saw ticket, shown as they'll be printed.
+import fields
+import icons { Icon }
+import locale
+import extra/data_table
+import widgets/dialog
+import widgets/tabs
+import ../desk { Paperwork }
+import ../rules/estimate { Estimate }
+import ../rules/length { in_feet, in_inches }
+import ../rules/order { Request }
+import ../state
+import ./parts { every_row }
+import ./quote { Omissions, QuoteTable }
+import ./ticket { TicketBody }
+
+table Sheet | title: Str {
+  ticket    | "Saw ticket"
+  quote     | "Quote"
+}
+
+pub view Papers(paperwork: Paperwork) {
+  var sheet = Sheet.ticket
+
+  <dialog.Dialog class="papers" aria-label="Paperwork" on.close={desk.close_paperwork()}>
+    <div class="paper-tools">
+      if paperwork is :sale(_) {
+        <tabs.Tabs
+          id="sheets"
+          aria-label="Sheets"
+          items={Sheet.all}
+          selected={@sheet}
+          on.select={@sheet = value}
+        >
+          view label(choice) { "{choice.title}" }
+        </tabs.Tabs>
+      }
+      <button class="ghost end" on.click={desk.close_paperwork()}>"Close"</button>
+      <button class="primary" autofocus on.click={Window.print()}>
+        <Icon name={icons.printer}/>"Print"
+      </button>
+    </div>
+    match paperwork {
+      :quote(at) => <Paper sheet={:quote} estimate={state.estimate} at={at}>
+        <QuoteBody estimate={state.estimate}/>
+        <p class="small-print">
+          "Boards and leftovers aren’t reserved until the order goes to the saw."
+        </p>
+      </Paper>
+      :sale(sale) => <tabs.Panel id="sheets">
+        <Paper sheet={@sheet} estimate={sale.estimate} at={sale.sold_at}>
+          if @sheet == :ticket {
+            <TicketBody sale={sale}/>
+          } else {
+            <QuoteBody estimate={sale.estimate}/>
+          }
+        </Paper>
+      </tabs.Panel>
+    }
+  </dialog.Dialog>
+}
+
+view Paper(sheet: Sheet, estimate: Estimate, at: Moment, children: view()) {
+  <article class="paper light">
+    <header>
+      <div><h2>"{sheet.title} {estimate.number}"</h2><p>{estimate.customer}</p></div>
+      <div><b>{state.yard.settings.name}</b><p>{locale.date_time(at)}</p></div>
+    </header>
+    <Omissions estimate={estimate}/>
+    children()
+  </article>
+}
+
+data Item is fields.Fields { mark: Text, count: Text, lumber: Text, length: Text, note: Text }
+
+const columns = [
+  data_table.column("mark", "Mark", sortable: false),
+  data_table.column("count", "Qty", sortable: false, numeric: true),
+  data_table.column("lumber", "Board", sortable: false),
+  data_table.column("length", "Length", sortable: false),
+  data_table.column("note", "Note", sortable: false),
+]
+
+view QuoteBody(estimate: Estimate) {
+  live items = estimate.requests.map(request => item_for(request, estimate.missing(request.mark)))
+  live table = data_table.table(@items, item => item.mark, columns, every_row)
+
+  <h3>"Pieces"</h3>
+  <data_table.Table table={@table} label="Pieces" cards={false} class="ledger pieces"/>
+  <h3>"Charges"</h3>
+  <QuoteTable quote={estimate.quote}/>
+}
+
+fn item_for(request: Request, missing: Int) -> Item {
+  var length = in_feet(request.length)
+  if request.length != request.asked {
+    length += " ({in_inches(request.asked - request.length)} off {in_feet(request.asked)}, as approved)"
+  }
+
+  count = if missing == 0 {
+    "{request.quantity}"
+  } else {
+    "{request.quantity - missing} of {request.quantity}"
+  }
+
+  Item { mark: request.mark, count, lumber: request.lumber, length, note: request.note }
+}

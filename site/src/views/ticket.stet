@@ -1,0 +1,61 @@
+// The saw ticket: for each board, what to fetch, what to cut, and what to do with the rest.
+import ../rules/length { foot, in_feet, in_inches }
+import ../rules/plan { Board, Piece }
+import ../rules/shop { Sale }
+import ./drawing { Plank, Source, offcut_text }
+import ./parts { Mark }
+
+pub view TicketBody(sale: Sale) {
+  estimate = sale.estimate
+
+  <p class="ticket-summary">
+    "{estimate.piece_count().with_noun("piece", "pieces")} from "
+    "{estimate.board_count().with_noun("board", "boards")}. "
+    "The blade is {in_inches(estimate.saw.blade)}, so cut on the waste side of each line."
+  </p>
+  for at, batch in estimate.batches key at {
+    <section class="job">
+      <h3>"{batch.board.supply.lumber}: " <Source batch={batch}/></h3>
+      <Plank estimate={estimate} board={batch.board}/>
+      <Steps sale={sale} at={at}/>
+    </section>
+  }
+}
+
+view Steps(sale: Sale, at: Size) {
+  estimate = sale.estimate
+  batch = estimate.batches[at]
+
+  <ul class="steps">
+    if estimate.stretches(batch.board).any(stretch => stretch.part is :trim) {
+      <li>"Trim {in_inches(estimate.saw.trim)} off the end"</li>
+    }
+    for index, (piece, count) in runs_of(batch.board) key index {
+      <li>
+        <Mark mark={piece.mark}/>
+        " " <b>"{count} × {in_inches(piece.length)}"</b>
+        if piece.length >= foot { " ({in_feet(piece.length)})" }
+        if batch.count > 1 { " from each board" }
+        " " <i>{estimate.requests.first_where(it => it.mark == piece.mark)?.note else ""}</i>
+      </li>
+    }
+    <li>
+      {offcut_text(estimate, batch)}
+      match sale.tags_for(at) {
+        some((first, last)) if first == last => <b>", tag #{first}"</b>
+        some((first, last)) => <b>", tags #{first} to #{last}"</b>
+        none => {}
+      }
+    </li>
+  </ul>
+}
+
+// Like pieces that follow each other are one step, since the stop is only set once.
+fn runs_of(board: Board) -> List<(Piece, Int)> {
+  var runs = List<(Piece, Int)>()
+  for piece in board.pieces {
+    if runs.last()?.0 == piece { runs[runs.size - 1].1 += 1 } else { runs.push((piece, 1)) }
+  }
+
+  runs
+}
