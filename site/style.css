@@ -4,5 +4,6 @@
 @import "./styles/drawing.css";
 @import "./styles/quote.css";
 @import "./styles/paper.css";
+@import "./styles/stock.css";
 
 @palette { color: #1f5c45; gray: warm }

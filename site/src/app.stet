@@ -9,6 +9,7 @@ import ./state
 import ./views/counter { Counter }
 import ./views/orders { Orders }
 import ./views/papers { Papers }
+import ./views/stock { Stock }
 
 // Nothing on the page shortens a row until the clerk has answered the question about it with a yes.
 claim before Order.approve(_, _, _) { dialog.confirm returned true }
@@ -32,6 +33,7 @@ view Page() {
         match desk.screen {
           :counter => <Counter/>
           :orders => <Orders/>
+          :stock => <Stock/>
         }
       </tabs.Panel>
     </main>

@@ -10,6 +10,7 @@ import ./views/parts { dollars }
 pub table Screen | label: Str {
   counter        | "Counter"
   orders         | "Orders"
+  stock          | "Stock"
 }
 
 // Only a sale has a saw ticket, so two tickets can never call for the same leftover.

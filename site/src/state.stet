@@ -4,6 +4,7 @@ import ./rules/estimate { Estimate, plan_for }
 import ./rules/order { Order }
 import ./rules/sample
 import ./rules/shop { Sale }
+import ./rules/yard { Yard }
 
 // This area outlasts a crash, which could otherwise put a sold leftover back on the rack.
 live store = storage.slot("shop", sample.shop(), area: :unsent)
@@ -19,6 +20,10 @@ pub live estimate = Estimate(@order, @plan, @yard)
 
 pub fn change_order(make_change: pure fn(edit Order)) {
   @store.change(shop => make_change(edit shop.order))
+}
+
+pub fn change_yard(make_change: pure fn(edit Yard)) {
+  @store.change(shop => make_change(edit shop.yard))
 }
 
 pub fn start_order() { @store.change(shop => shop.start_order()) }

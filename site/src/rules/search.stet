@@ -142,7 +142,7 @@ fn Search.lowest_possible(self) -> Score {
   for at, supply in @supplies {
     if wanted == 0 { break }
     each = supply.length + @saw.blade
-    bought = min(wanted, @spare[at] * each)
+    bought = min(wanted, min(@spare[at], wanted) * each)
     lowest.cents += supply.price.units * bought / each
     wanted -= bought
   }

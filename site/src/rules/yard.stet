@@ -77,6 +77,16 @@ pub fn Yard.take_boards(edit self, plan: Plan) {
   }
 }
 
+// Another tab may have removed the type, and then there's nothing to change.
+pub fn Yard.change_lumber(edit self, name: Str, make_change: fn(edit Lumber)) {
+  if edit @lumber.get(name) is some(lumber) { make_change(edit lumber) }
+}
+
+pub fn Yard.change_stack(edit self, name: Str, length: Length, make_change: fn(edit Stack)) {
+  edit lumber = @lumber.get(name) else return
+  if edit lumber.stacks.get(length) is some(stack) { make_change(edit stack) }
+}
+
 // Its leftovers go with it.
 pub fn Yard.remove_lumber(edit self, name: Str) {
   @lumber.retain((other, _) => other != name)

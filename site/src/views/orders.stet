@@ -28,7 +28,7 @@ pub view Orders() {
 data HeldOrder is fields.Fields { number: Int, customer: Text, pieces: Int }
 
 const held_columns = [
-  data_table.column("number", "Order", sortable: false),
+  data_table.column("number", "Order", sortable: false, width: 90),
   data_table.column("customer", "Customer", sortable: false),
   data_table.column("pieces", "Pieces", sortable: false),
   data_table.actions_column("Actions", width: 190),
@@ -72,7 +72,7 @@ view Held() {
 data SoldOrder is fields.Fields { number: Int, customer: Text, sold_at: Moment, total: Usd }
 
 const sold_columns = [
-  data_table.column("number", "Order"),
+  data_table.column("number", "Order", width: 90),
   data_table.column("customer", "Customer"),
   data_table.column("sold_at", "Sent"),
   data_table.column("total", "Total"),

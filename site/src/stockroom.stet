@@ -1,0 +1,90 @@
+// Changes to the yard's stock. Those that take typed text fail with a sentence for the clerk.
+import widgets/dialog
+import ./rules/length { Length, foot, in_feet }
+import ./rules/money { Price }
+import ./rules/rack { Leftover }
+import ./rules/tape
+import ./rules/yard { Lumber, Stack }
+import ./state
+
+pub data Mistake { advice: Text }
+
+pub fn add_lumber(typed: Str) {
+  name = typed.words().list().join(" ")
+  if name.is_empty() {
+    fail Mistake { advice: "Give the type a name, such as 2x8 Fir." }
+  }
+
+  if state.yard.has_lumber_like(name) { fail Mistake { advice: "That type is already listed." } }
+  state.change_yard(yard => _ =
+    yard.lumber.get_or_insert(name, Lumber { leftover_rate: 0.50, stacks: Map() }))
+}
+
+pub action remove_lumber(name: Text) {
+  skip if running
+
+  detail = "Its boards, prices and leftovers all go with it."
+  if await dialog.confirm(
+    "Remove {name}?",
+    detail: detail,
+    accept: "Remove",
+    is_destructive: true,
+  ) {
+    state.change_yard(yard => yard.remove_lumber(name))
+  }
+}
+
+pub fn set_leftover_rate(name: Str, rate: Price) {
+  state.change_yard(yard => yard.change_lumber(name, lumber => lumber.leftover_rate = rate))
+}
+
+pub fn add_stack(name: Str, typed: Str, price: Price?, on_hand: Size?) {
+  length = board_length(typed)
+  if state.yard.lumber.get(name)?.stacks.has(length) else false {
+    fail Mistake { advice: "{in_feet(length)} is already listed." }
+  }
+
+  stack = Stack {
+    price: price else fail Mistake { advice: "Give the price of one board." },
+    on_hand: on_hand else fail Mistake { advice: "Say how many are on hand." },
+  }
+
+  state.change_yard(yard => yard.change_lumber(name, lumber => lumber.stacks[length] = stack))
+}
+
+pub fn set_price(name: Str, length: Length, price: Price) {
+  state.change_yard(yard => yard.change_stack(name, length, stack => stack.price = price))
+}
+
+pub fn set_on_hand(name: Str, length: Length, on_hand: Size) {
+  state.change_yard(yard => yard.change_stack(name, length, stack => stack.on_hand = on_hand))
+}
+
+pub fn remove_stack(name: Str, length: Length) {
+  state.change_yard(
+    yard => yard.change_lumber(name, lumber => _ = lumber.stacks.swap_remove(length))
+  )
+}
+
+pub fn add_leftover(name: Str, typed: Str) {
+  leftover = Leftover { lumber: name, length: board_length(typed) }
+  state.change_yard(yard => _ = yard.rack.add(leftover))
+}
+
+pub action scrap_leftover(tag: Int) {
+  skip if running
+
+  if await dialog.confirm("Take leftover #{tag} off the rack?", accept: "Take it off") {
+    state.change_yard(yard => _ = yard.rack.remove(tag))
+  }
+}
+
+// A bare number is inches everywhere, but someone who lists a board as "8" surely means feet.
+fn board_length(typed: Str) -> Length {
+  length = tape.read_length(typed) catch problem { fail Mistake { advice: problem.explanation() } }
+  if typed.trim().to_int() is some(number) and length < 2 * foot {
+    fail Mistake { advice: "Is that {number} ft or {number} in? Add the unit." }
+  }
+
+  length
+}

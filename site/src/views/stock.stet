@@ -1,0 +1,201 @@
+// The yard's stock: for each type of lumber, its stacks of new boards and its leftovers.
+import fields
+import icons { Icon }
+import extra/data_table
+import ../rules/length { Length, in_feet }
+import ../rules/money { Price }
+import ../rules/yard { Lumber }
+import ../state
+import ../stockroom
+import ./parts { column, dollars, every_row }
+
+pub view Stock() {
+  <div class="stock">
+    for name, lumber in state.yard.lumber key name { <LumberCard name={name} lumber={lumber}/> }
+    <NewLumber/>
+  </div>
+}
+
+view LumberCard(name: Str, lumber: Lumber) {
+  <section class="sheet" aria-label={name}>
+    <header>
+      <h2>{name}</h2>
+      <button
+        class="icon ghost small end"
+        aria-label="Remove {name}"
+        on.click={stockroom.remove_lumber(name)}
+      >
+        <Icon name={icons.trash_2}/>
+      </button>
+    </header>
+    <Stacks name={name} lumber={lumber}/>
+    <NewStack name={name}/>
+    <Leftovers name={name} lumber={lumber}/>
+  </section>
+}
+
+data StackRow is fields.Fields { length: Length, price: Price, on_hand: Size }
+
+const columns = [
+  column("length", "Length"),
+  column("price", "Price, $"),
+  column("on_hand", "On hand"),
+  data_table.actions_column("Remove"),
+]
+
+view Stacks(name: Str, lumber: Lumber) {
+  live rows = lumber.stacks
+    .map((length, stack) => StackRow { length, price: stack.price, on_hand: stack.on_hand })
+    .sorted_by(row => row.length)
+  live table = data_table.table(@rows, row => "{row.length}", columns, every_row)
+
+  <data_table.Table
+    table={@table}
+    label="Boards of {name}"
+    empty="Add a length to sell."
+    cards={false}
+    class="ledger"
+  >
+    view cell(row, field) {
+      board = "{name} {in_feet(row.length)}"
+      match field {
+        "length" => "{in_feet(row.length)}"
+        "price" => <input
+          aria-label="Price of {board}"
+          inputmode="decimal"
+          value={row.price}
+          on.change={stockroom.set_price(name, row.length, value)}
+        />
+        "on_hand" => <input
+          aria-label="On hand of {board}"
+          inputmode="numeric"
+          value={row.on_hand}
+          on.change={stockroom.set_on_hand(name, row.length, value)}
+        />
+        else => <button
+          class="icon ghost small"
+          aria-label="Remove {board}"
+          on.click={stockroom.remove_stack(name, row.length)}
+        >
+          <Icon name={icons.x}/>
+        </button>
+      }
+    }
+  </data_table.Table>
+}
+
+view NewStack(name: Str) {
+  var length = ""
+  var price: Price? = none
+  var on_hand: Size? = none
+  var advice = ""
+
+  fn add() {
+    stockroom.add_stack(name, @length, @price, @on_hand) catch mistake {
+      @advice = mistake.advice
+      return
+    }
+
+    (@length, @price, @on_hand, @advice) = ("", none, none, "")
+  }
+
+  <form class="adder" on.submit={add()}>
+    <input aria-label="New length of {name}" placeholder="Length" value={edit @length}/>
+    <input
+      aria-label="New price of {name}"
+      placeholder="Price"
+      inputmode="decimal"
+      value={edit @price}
+    />
+    <input
+      aria-label="New count of {name}"
+      placeholder="On hand"
+      inputmode="numeric"
+      value={edit @on_hand}
+    />
+    <button aria-label="Add a length of {name}">"Add"</button>
+    <Advice text={@advice}/>
+  </form>
+}
+
+view Leftovers(name: Str, lumber: Lumber) {
+  var length = ""
+  var advice = ""
+
+  live tags = state.yard.rack.leftovers.keys().sorted()
+
+  fn add() {
+    stockroom.add_leftover(name, @length) catch mistake {
+      @advice = mistake.advice
+      return
+    }
+
+    (@length, @advice) = ("", "")
+  }
+
+  <header class="rack-header">
+    <h3>"Leftovers"</h3>
+    <label class="rate">
+      "$ a foot"
+      <input
+        aria-label="Leftover rate for {name}"
+        inputmode="decimal"
+        value={lumber.leftover_rate}
+        on.change={stockroom.set_leftover_rate(name, value)}
+      />
+    </label>
+  </header>
+  <ul class="rack">
+    for tag in @tags {
+      leftover = state.yard.rack.leftovers.get(tag) else continue
+      if leftover.lumber != name { continue }
+      <li>
+        <b>"#{tag}"</b>
+        " {in_feet(leftover.length)}, {dollars(lumber.leftover_price(leftover.length))}"
+        <button
+          class="icon ghost small"
+          aria-label="Remove leftover #{tag}"
+          on.click={stockroom.scrap_leftover(tag)}
+        >
+          <Icon name={icons.x}/>
+        </button>
+      </li>
+    }
+  </ul>
+  <form class="adder" on.submit={add()}>
+    <input
+      aria-label="New leftover of {name}"
+      placeholder="Length of a leftover"
+      value={edit @length}
+    />
+    <button aria-label="Add a leftover of {name}">"Add"</button>
+    <Advice text={@advice}/>
+  </form>
+}
+
+view NewLumber() {
+  var name = ""
+  var advice = ""
+
+  fn add() {
+    stockroom.add_lumber(@name) catch mistake {
+      @advice = mistake.advice
+      return
+    }
+
+    (@name, @advice) = ("", "")
+  }
+
+  <section class="sheet new-lumber">
+    <h2>"Another type"</h2>
+    <form class="adder" on.submit={add()}>
+      <input aria-label="Name of the new type" placeholder="2x8 Fir" value={edit @name}/>
+      <button>"Add type"</button>
+      <Advice text={@advice}/>
+    </form>
+  </section>
+}
+
+view Advice(text: Str) {
+  if not text.is_empty() { <p class="problem" role="alert">{text}</p> }
+}

@@ -1,0 +1,78 @@
+import test_tabs { css, role }
+import ../helpers { add_row, enter, open_empty, readings, send_to_saw, total }
+
+with test_tabs
+
+test "a sale shows in the stacks and on the rack" {
+  tab = open_empty()
+  add_row(tab, "A", "2", "oak", "70")
+  add_row(tab, "B", "1", "oak", "28")
+  send_to_saw(tab)
+  tab.click("Close")
+  tab.click("Stock")
+  expect tab.value("On hand of 1x10 Oak 8 ft") == "7"
+
+  // 25 1/2 inches at $4.50 a foot is $9.5625.
+  expect tab.texts(css("[aria-label='1x10 Oak'] .rack li"))
+    == ["#6 2 ft 1 1/2 in, $9.56", "#7 2 ft 1 1/2 in, $9.56"]
+}
+
+test "a new price, count or rate changes the quote" {
+  tab = open_empty()
+  add_row(tab, "A", "2", "oak", "8 ft")
+  add_row(tab, "B", "1", "oak", "29")
+  tab.click("Stock")
+  enter(tab, "Price of 1x10 Oak 8 ft", "71")
+  enter(tab, "On hand of 1x10 Oak 8 ft", "1")
+  enter(tab, "Leftover rate for 1x10 Oak", "12")
+  enter(tab, "Price of 1x10 Oak 8 ft", "-5")
+  tab.click("Counter")
+  expect readings(tab)[0] == "8 ft 96 in 1 unavailable" and total(tab) == "Total $107.25"
+}
+
+test "a new type can be stocked and sold" {
+  tab = open_empty()
+  tab.click("Stock")
+  enter(tab, "Name of the new type", " 2x8  Ash ")
+  tab.type("New length of 2x8 Ash", "14 ft")
+  tab.type("New price of 2x8 Ash", "20")
+  enter(tab, "New count of 2x8 Ash", "3")
+  enter(tab, "New leftover of 2x8 Ash", "3 ft 6")
+  tab.click("Counter")
+  add_row(tab, "A", "1", "ash", "13 ft")
+  add_row(tab, "B", "1", "ash", "40")
+  expect tab.texts(css(".source")) == ["1 board of 14 ft", "Leftover #6 3 ft 6 in"]
+}
+
+test "a form that's wrong or half filled says so, and adds nothing" {
+  tab = open_empty()
+  tab.click("Stock")
+  enter(tab, "New length of 2x4 Fir", "14")
+  enter(tab, "New length of 2x6 Fir", "96")
+  enter(tab, "New length of 4x4 Cedar", "12 ft")
+  enter(tab, "New leftover of 1x10 Oak", "long")
+  enter(tab, "Name of the new type", "2 x 4 FIR")
+  expect tab.texts(css(".adder .problem")) == [
+    "Is that 14 ft or 14 in? Add the unit.",
+    "8 ft is already listed.",
+    "Give the price of one board.",
+    "Type a length such as 3 ft 7 5/8, or 43 5/8.",
+    "That type is already listed.",
+  ]
+  expect tab.count(css(".stock tbody tr")) == 14 and tab.count(css(".rack li")) == 5
+}
+
+test "what's removed from the yard leaves the plan" {
+  tab = open_empty()
+  add_row(tab, "A", "1", "cedar", "37")
+  add_row(tab, "B", "1", "pine", "37")
+  tab.click("Stock")
+  tab.click("Remove leftover #4")
+  tab.click("Take it off")
+  tab.click("Remove 4x4 Cedar 8 ft")
+  tab.click("Remove 1x4 Pine")
+  tab.click(role(:button, "Remove"))
+  tab.click("Counter")
+  expect tab.texts(css(".source")) == ["1 board of 10 ft"]
+  expect readings(tab)[1] == "3 ft 1 in 37 in 1 unavailable"
+}
