@@ -9,6 +9,7 @@ import ./state
 import ./views/counter { Counter }
 import ./views/orders { Orders }
 import ./views/papers { Papers }
+import ./views/settings { SettingsForm }
 import ./views/stock { Stock }
 
 // Nothing on the page shortens a row until the clerk has answered the question about it with a yes.
@@ -34,6 +35,7 @@ view Page() {
           :counter => <Counter/>
           :orders => <Orders/>
           :stock => <Stock/>
+          :settings => <SettingsForm/>
         }
       </tabs.Panel>
     </main>

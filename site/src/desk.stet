@@ -11,6 +11,7 @@ pub table Screen | label: Str {
   counter        | "Counter"
   orders         | "Orders"
   stock          | "Stock"
+  settings       | "Settings"
 }
 
 // Only a sale has a saw ticket, so two tickets can never call for the same leftover.

@@ -1,4 +1,4 @@
-/* The Stock screen has a card for each type of lumber. */
+/* The Stock screen, which has a card for each type of lumber, and the Settings screen. */
 .stock {
   display: grid;
   grid-template-columns: repeat(auto-fill, minmax(min(100%, 22rem), 1fr));
@@ -37,3 +37,12 @@
 }
 
 .rack button { color: inherit }
+
+.settings {
+  display: grid;
+  grid-template-columns: repeat(auto-fit, minmax(min(100%, 20rem), 1fr));
+  align-items: start;
+  gap: 1rem;
+  max-width: 60rem;
+  margin-inline: auto;
+}
