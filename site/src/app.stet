@@ -4,6 +4,7 @@ import widgets/tabs
 import widgets/toasts
 import widgets/tooltips
 import ./desk
+import ./keys
 import ./rules/order { Order }
 import ./state
 import ./views/counter { Counter }
@@ -16,7 +17,7 @@ import ./views/stock { Stock }
 claim before Order.approve(_, _, _) { dialog.confirm returned true }
 
 view Page() {
-  <div class="app">
+  <div class="app" on.keydown={keys.press(event)}>
     <header class="top-bar">
       <h1><Icon name={icons.ruler}/>{state.yard.settings.name}</h1>
       <tabs.Tabs

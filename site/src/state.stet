@@ -1,5 +1,6 @@
 // The shop, which is saved in the browser and is the same in every tab, and what follows from it.
 import storage
+import extra/undo
 import ./rules/estimate { Estimate, plan_for }
 import ./rules/order { Order }
 import ./rules/sample
@@ -7,7 +8,10 @@ import ./rules/shop { Sale }
 import ./rules/yard { Yard }
 
 // This area outlasts a crash, which could otherwise put a sold leftover back on the rack.
-live store = storage.slot("shop", sample.shop(), area: :unsent)
+live store = storage.slot("shop", sample.shop(), area: :unsent, on.outside_change: @history.clear())
+
+// Undo covers only the order at the counter, so it can never put a sold leftover back.
+var history = undo.History<Order>.new(max_steps: 200)
 
 pub live yard = @store.value.yard
 pub live order = @store.value.order
@@ -19,16 +23,45 @@ live plan = plan_for(@requests, @yard)
 pub live estimate = Estimate(@order, @plan, @yard)
 
 pub fn change_order(make_change: pure fn(edit Order)) {
-  @store.change(shop => make_change(edit shop.order))
+  before = @store.change(shop => {
+    before = copy shop.order
+    make_change(edit shop.order)
+    before
+  })
+
+  if before != @order { @history.record(before) }
+}
+
+pub live can_undo = @history.can_undo()
+pub live can_redo = @history.can_redo()
+
+pub fn step_back() {
+  var version = copy @order
+  if @history.undo(edit version) { restore(version) }
+}
+
+pub fn step_forward() {
+  var version = copy @order
+  if @history.redo(edit version) { restore(version) }
+}
+
+fn restore(version: Order) {
+  @store.change(shop => if shop.order.number == version.number { shop.order = copy version })
 }
 
 pub fn change_yard(make_change: pure fn(edit Yard)) {
   @store.change(shop => make_change(edit shop.yard))
 }
 
-pub fn start_order() { @store.change(shop => shop.start_order()) }
+pub fn start_order() {
+  @store.change(shop => shop.start_order())
+  @history.clear()
+}
 
-pub fn resume(number: Int) { @store.change(shop => shop.resume(number)) }
+pub fn resume(number: Int) {
+  @store.change(shop => shop.resume(number))
+  @history.clear()
+}
 
 pub fn discard(number: Int) { @store.change(shop => shop.discard(number)) }
 
@@ -47,5 +80,6 @@ pub fn sell(seen: Estimate) -> Sale {
     fail Refusal.not_saved
   }
 
+  @history.clear()
   sale
 }

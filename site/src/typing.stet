@@ -1,6 +1,9 @@
 // The cell that's being typed in. Its text joins the order when the clerk moves on, so the plan
 // doesn't jump about through "3", "3 f" and "3 ft 7 5/".
+import extra/data_table/clipboard_text
+import widgets/toasts
 import ./rules/order { Field, Row, mark_of }
+import ./rules/yard { Yard }
 import ./state
 
 data Draft { row_id: Int, field: Field, text: Text }
@@ -10,6 +13,9 @@ var focused_row: Int? = none
 
 // The drawing picks out this row's pieces.
 pub live focused_mark = state.order.position_of(@focused_row else 0).map(at => mark_of(at))
+
+// In a cell where nothing has been typed yet, Undo means the order's and not the field's own.
+pub live is_idle_in_cell = @focused_row is not none and @draft is none
 
 pub fn arrive(row: Row) { @focused_row = row.id }
 
@@ -29,8 +35,33 @@ pub fn cancel() { @draft = none }
 
 pub fn finish() {
   Draft { row_id, field, text } = replace(edit @draft, none) else return
-  entry: Text = if field == :lumber { state.yard.resolve(text) } else { text.trim() }
+  entry = tidy(text, field, state.yard)
   state.change_order(order => order.enter(row_id, field, entry))
+}
+
+fn tidy(text: Str, field: Field, yard: Yard) -> Text {
+  if field == :lumber { yard.resolve(text) } else { text.trim() }
+}
+
+// Cells from a spreadsheet become new rows at the end, so they never overwrite a length. Their
+// first column is the one that they're pasted in. Returns false for text that's just one cell.
+pub fn paste_rows(text: Str, first: Field) -> Bool {
+  if not text.trim().has('\t') and not text.trim().has('\n') { return false }
+  finish()
+  (lines, yard, before) = (clipboard_text.read(text), copy state.yard, state.order.rows.size)
+  state.change_order(
+    order => for cells in lines {
+      id = order.next_id
+      for at, field in Field.all[Int(first)..] {
+        rest = cells[min(at, cells.size)..]
+        cell: Text = if field == :note { rest.join(" ") } else { rest.first() else "" }
+        order.enter(id, field, tidy(cell, field, yard))
+      }
+    }
+  )
+  toasts.show("Added {(state.order.rows.size - before).with_noun("row", "rows")}.")
+  Window.focus(cell_id(state.order.next_id, :quantity))
+  true
 }
 
 pub fn cell_id(row_id: Int, field: Field) -> HtmlName { "cell-{row_id}-{field.name}" }

@@ -105,6 +105,7 @@ main { max-width: 110rem; margin-inline: auto; padding: 1rem 1.25rem }
 .sheet h2 { margin: 0; font-size: 1.15rem; white-space: nowrap }
 .sheet p { margin: 0 }
 .customer { flex: 1; min-width: 8rem }
+.history { display: flex }
 .allowances { flex: 1; font-size: 0.85em; text-align: right }
 .hint { color: var(--muted-foreground); font-size: 0.85em }
 .hint code { white-space: nowrap }

@@ -26,6 +26,7 @@ pub view Cell(row: Row, mark: Str, field: Field, on.key: KeyEvent, ...input) {
     }
     on.blur={typing.leave()}
     on.keydown={on.key(event)}
+    on.paste={if typing.paste_rows(event.text, field) { event.prevent_default() }}
     ...
   />
 }

@@ -19,7 +19,7 @@ pub view Counter() {
         <p class="hint">
           "Type lengths as they’re said: "
           <code>"3 ft 7 5/8"</code> ", " <code>"3' 7.5"</code> " or " <code>"43 5/8"</code>
-          ". " <kbd>"Enter"</kbd> " moves on."
+          ". " <kbd>"Enter"</kbd> " moves on. You can paste rows too."
         </p>
       </section>
       <OfferCards/>
@@ -46,6 +46,26 @@ view OrderHeader() {
       on.change={set_customer(value)}
       on.keydown.enter={Window.focus(typing.cell_id(state.order.next_id, :quantity))}
     />
+    <div class="history">
+      <button
+        class="icon ghost"
+        aria-label="Undo"
+        data-tip="Undo"
+        disabled={not state.can_undo}
+        on.click={state.step_back()}
+      >
+        <Icon name={icons.undo_2}/>
+      </button>
+      <button
+        class="icon ghost"
+        aria-label="Redo"
+        data-tip="Redo"
+        disabled={not state.can_redo}
+        on.click={state.step_forward()}
+      >
+        <Icon name={icons.redo_2}/>
+      </button>
+    </div>
     <button on.click={desk.start_order()}><Icon name={icons.plus}/>"New order"</button>
   </header>
 }

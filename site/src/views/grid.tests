@@ -1,5 +1,5 @@
-import test_tabs { css }
-import ../helpers { add_row, enter, open_empty, readings }
+import test_tabs { css, open_tab }
+import ../helpers { add_row, enter, open_empty, readings, send_to_saw }
 
 with test_tabs
 
@@ -77,4 +77,58 @@ test "rows can be removed, and the rest are there after a reload" {
   tab.click("Remove row A")
   tab.reload()
   expect tab.value("Length A") == "11" and readings(tab) == ["11 in"]
+}
+
+test "Undo and Redo go an entry at a time, from the buttons or from a cell" {
+  tab = open_empty()
+  expect tab.is_disabled("Undo")
+  add_row(tab, "A", "1", "oak", "10")
+  enter(tab, "Length A", "11")
+  tab.click("Remove row A")
+  tab.click("Undo")
+  expect readings(tab) == ["11 in"]
+  tab.press_in("Quantity B", "ctrl+z")
+  expect readings(tab) == ["10 in"]
+  tab.press("ctrl+shift+z")
+  expect readings(tab) == ["11 in"]
+  tab.click("Redo")
+  expect readings(tab) == []
+}
+
+test "Undo doesn't reach a sold order, or another tab's work" {
+  tab = open_empty()
+  add_row(tab, "A", "1", "oak", "10")
+  send_to_saw(tab)
+  tab.click("Close")
+  expect tab.is_disabled("Undo")
+  add_row(tab, "A", "1", "oak", "10")
+  expect tab.is_enabled("Undo")
+  enter(open_tab("/"), "Length A", "11")
+  expect readings(tab) == ["11 in"] and tab.is_disabled("Undo")
+}
+
+test "pasted rows go after the others, as one step" {
+  tab = open_empty()
+  add_row(tab, "A", "1", "oak", "10")
+  tab.paste("Quantity A", "2\t2x6\t3' 1/2\"\tRails\tleft\r\n\r\n3\t\t11 in\r\n")
+  expect readings(tab) == ["10 in", "3 ft 1/2 in 36 1/2 in", "11 in"]
+  expect ["Quantity B", "Note B", "Quantity C", "Board C"].map(cell => tab.value(cell))
+    == ["2", "Rails left", "3", "2x6 Fir"]
+  tab.click("Undo")
+  tab.paste("Length B", "5\n6")
+  expect readings(tab) == ["10 in", "5 in", "6 in"]
+}
+
+test "a long list is all there, and is lettered on past Z" {
+  tab = open_empty()
+  tab.paste("Quantity A", "1\tpine\t11\n".repeat(120))
+  expect readings(tab).size == 120 and tab.is_focused("Quantity DQ")
+}
+
+test "the print key opens the quote, with the cell that was being typed in" {
+  tab = open_empty()
+  enter(tab, "Board A", "oak")
+  tab.type("Length A", "8 ft")
+  tab.press("ctrl+p")
+  expect tab.texts(css(".pieces tbody tr")) == ["A 1 1x10 Oak 8 ft"]
 }
