@@ -14,8 +14,10 @@ var focused_row: Int? = none
 // The drawing picks out this row's pieces.
 pub live focused_mark = state.order.position_of(@focused_row else 0).map(at => mark_of(at))
 
+pub live is_in_grid = @focused_row is not none
+
 // In a cell where nothing has been typed yet, Undo means the order's and not the field's own.
-pub live is_idle_in_cell = @focused_row is not none and @draft is none
+pub live is_idle_in_cell = @is_in_grid and @draft is none
 
 pub fn arrive(row: Row) { @focused_row = row.id }
 

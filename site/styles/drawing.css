@@ -4,6 +4,9 @@
 .drawing h3 { margin: 0; font-size: 1rem }
 
 .ruler {
+  position: sticky;
+  top: -0.9rem;
+  z-index: 2;
   display: flex;
   height: 1.5rem;
   border-radius: 2px;
@@ -17,7 +20,7 @@
 
 .ruler span { flex: 1 1 0; align-content: end; padding-right: 3px; border-right: 1px solid; text-align: right }
 
-.batch { display: grid; gap: 0.2rem; margin: 0 }
+.batch { display: grid; gap: 0.2rem; margin: 0; scroll-margin-block: 4rem }
 .batch figcaption { display: flex; flex-wrap: wrap; align-items: baseline; gap: 0 0.6rem; font-size: 0.85em }
 .source { color: var(--foreground) }
 

@@ -44,6 +44,7 @@ html, body {
 
 .top-bar {
   display: flex;
+  flex: none;
   align-items: center;
   gap: 0.5rem 2rem;
   min-height: 3.4rem;
@@ -77,18 +78,18 @@ html, body {
 .top-bar [role=tab]:hover { color: #fff }
 .top-bar [role=tab][aria-selected=true] { background: rgb(255 255 255 / 0.15); color: #fff }
 
-main > [role=tabpanel] { margin: 0; padding: 0 }
-.orders { max-width: 60rem; margin-inline: auto }
-main { max-width: 110rem; margin-inline: auto; padding: 1rem 1.25rem }
-
-.counter {
-  display: grid;
-  grid-template-columns: minmax(0, 11fr) minmax(0, 10fr);
-  align-items: start;
-  gap: 1rem;
+/* The bars stay put, and what's between them scrolls. */
+@media screen {
+  .app { display: flex; flex-direction: column; height: 100dvh }
+  main, main > [role=tabpanel] { display: flex; flex: 1; flex-direction: column; min-height: 0 }
+  main > [role=tabpanel] { margin: 0; padding: 0; overflow-y: auto }
+  .counter, .side { flex: 1; min-height: 0 }
+  .side { height: 100%; overflow-y: auto }
 }
 
-.counter > .stack { gap: 1rem }
+.side { position: relative; display: grid; grid-template-columns: minmax(0, 1fr); grid-auto-rows: max-content; gap: 0.75rem }
+.side, .orders, .stock, .settings { padding: 0.9rem clamp(0.4rem, 1.5vw, 0.9rem) }
+.orders, .settings { width: min(100%, 62rem); margin-inline: auto }
 
 .sheet {
   display: grid;
@@ -121,6 +122,11 @@ main { max-width: 110rem; margin-inline: auto; padding: 1rem 1.25rem }
 
 .nothing-yet svg { width: 2.5rem; height: 2.5rem; opacity: 0.5 }
 
-@media (width < 64rem) {
-  .counter { grid-template-columns: minmax(0, 1fr) }
+@media (width < 40rem) {
+  .top-bar { flex-wrap: wrap; gap: 0.25rem 1rem; padding: 0.5rem 0.75rem }
+  .top-bar h1 { font-size: 1.05rem }
+  .top-bar [role=tab] { min-height: 2.2rem; padding-block: 0 }
+  .sheet { padding: 0.75rem 0.6rem }
+  .customer { flex-basis: 100%; order: 1 }
+  .history { margin-left: auto }
 }

@@ -4,7 +4,8 @@
 .cut-list th:nth-child(1) { width: 3.2rem }
 .cut-list th:nth-child(2) { width: 3.2rem }
 .cut-list th:nth-child(7) { width: 2.4rem }
-.cut-list th:nth-child(5) { width: 27% }
+.cut-list th:nth-child(5) { width: 29% }
+.cut-list th:nth-child(6) { width: 15% }
 
 .cut-list td {
   height: 2.6rem;
@@ -27,7 +28,7 @@
   background: none;
   box-shadow: none;
   text-overflow: ellipsis;
-  scroll-margin-block: 6rem;
+  scroll-margin-block: 3rem;
 }
 
 .cut-list input:focus {
@@ -38,6 +39,21 @@
 
 .cut-list input::placeholder { opacity: 0.6; font-style: italic }
 .cut-list .is-quantity input { text-align: right }
+
+/* On a phone each row takes two lines. */
+@media (width < 40rem) {
+  .cut-list :is(table, thead, tbody) { display: block }
+  .cut-list tr { display: grid; grid-template-columns: 2.2rem 2.8rem 1fr 1fr 2.4rem; border-bottom: 1px solid var(--input) }
+  .cut-list :is(th, td):nth-child(n) { display: grid; align-items: center; width: auto; min-width: 0; height: auto; border-bottom: 0 }
+  .cut-list th:is(:nth-child(5), :nth-child(6)) { display: none }
+  .cut-list th:first-child { visibility: hidden }
+  .cut-list td.is-mark { justify-items: center }
+  .cut-list td.is-note { grid-area: 2 / 2 / 3 / 4; border-top: 1px solid var(--border) }
+  .cut-list td.is-reading { grid-area: 2 / 4 / 3 / 6 }
+  .cut-list td:last-child { grid-area: 1 / 5 }
+}
+
+@media (width >= 40rem) { .cut-list .is-note input::placeholder { color: transparent } }
 
 .reading {
   display: grid;
@@ -55,7 +71,7 @@
 .approval button { font-size: inherit }
 
 /* An offer to shorten a row sits under the grid, like a note stuck to the pad. */
-.offers { display: grid; gap: 0.5rem }
+.offers { display: grid; gap: 0.5rem; scroll-margin-block: 1rem }
 .offers:not(:has(.offer)) { display: none }
 
 .offer {

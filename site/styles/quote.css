@@ -21,9 +21,7 @@
 .omissions li { display: flex; align-items: baseline; gap: 0.5rem; margin: 0; font-size: 0.92em; overflow-wrap: anywhere }
 
 .total-bar {
-  position: fixed;
-  inset: auto 0 0;
-  z-index: 5;
+  z-index: 1;
   display: flex;
   flex-wrap: wrap;
   align-items: center;
@@ -38,5 +36,12 @@
 .grand-total { font-size: 1.6rem; font-weight: 700 }
 .grand-total small { color: var(--muted-foreground); font-size: 0.9rem; font-weight: 400 }
 .tally { flex: 1; color: var(--muted-foreground) }
-.counter { padding-bottom: 4.5rem }
+.to-offers { color: var(--warning) }
 .toasts { --toasts-inset: auto 1rem 4.75rem auto }
+
+@media (width < 40rem) {
+  .total-bar { justify-content: space-between; gap: 0.25rem 0.5rem; padding-inline: 0.6rem }
+  .grand-total { font-size: 1.25rem }
+  .grand-total small, .to-offers, .total-bar svg { display: none }
+  .tally { flex-basis: 100%; order: 1; font-size: 0.85em }
+}

@@ -43,6 +43,4 @@
   grid-template-columns: repeat(auto-fit, minmax(min(100%, 20rem), 1fr));
   align-items: start;
   gap: 1rem;
-  max-width: 60rem;
-  margin-inline: auto;
 }

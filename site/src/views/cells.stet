@@ -13,12 +13,14 @@ table label_of(field: Field) -> Str {
 }
 
 pub view Cell(row: Row, mark: Str, field: Field, on.key: KeyEvent, ...input) {
+  live text = typing.text_in(row, field) else row.text(field)
+
   <input
     id={typing.cell_id(row.id, field)}
     aria-label="{label_of(field)} {mark}"
     autocomplete="off"
     spellcheck="false"
-    value={typing.text_in(row, field) else row.text(field)}
+    value={@text}
     on.input={typing.set(row, field, value)}
     on.focus={
       typing.arrive(row)

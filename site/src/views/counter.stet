@@ -1,33 +1,66 @@
 // The main screen: the order on one side, and its boards on the other.
 import icons { Icon }
+import extra/panes { Pane, Panes }
 import ../desk
-import ../rules/length
 import ../state
 import ../typing
-import ./drawing { Drawing }
 import ./grid { Grid }
 import ./offer_cards { OfferCards }
-import ./parts { dollars }
-import ./quote { Omissions, QuoteTable }
+import ./plan_sheet { PlanSheet }
+import ./quote { QuoteTable }
+import ./total_bar { TotalBar }
+
+const layout = [
+  Pane { label: "Order", size: 700, least: 560 },
+  Pane { label: "Cutting plan", least: 380 },
+]
+
+fn has_room_for_panes() -> Bool { Window.matches_media("(width >= 64rem)") }
 
 pub view Counter() {
-  <div class="counter">
-    <div class="stack">
-      <section class="sheet" aria-label="Order">
-        <OrderHeader/>
-        <Grid/>
-        <p class="hint">
-          "Type lengths as they’re said: "
-          <code>"3 ft 7 5/8"</code> ", " <code>"3' 7.5"</code> " or " <code>"43 5/8"</code>
-          ". " <kbd>"Enter"</kbd> " moves on. You can paste rows too."
-        </p>
-      </section>
-      <OfferCards/>
-      <QuoteSheet/>
+  var is_wide = has_room_for_panes()
+
+  task follow_the_window {
+    loop {
+      await Window.wait_for(["resize"])
+      if has_room_for_panes() == @is_wide { continue }
+
+      // The grid is drawn afresh, and its cells don't hear that they've lost the focus.
+      typing.leave()
+      @is_wide = not @is_wide
+    }
+  }
+
+  if @is_wide {
+    <Panes panes={layout} class="counter">
+      view pane(index) {
+        <div class="side">
+          if index == 0 {
+            <OrderSheet/> <OfferCards/> <QuoteSheet/>
+          } else {
+            <PlanSheet follows_focus={true}/>
+          }
+        </div>
+      }
+    </Panes>
+  } else {
+    <div class="side">
+      <OrderSheet/> <OfferCards/> <PlanSheet follows_focus={false}/> <QuoteSheet/>
     </div>
-    <Boards/>
-  </div>
+  }
   <TotalBar/>
+}
+
+view OrderSheet() {
+  <section class="sheet" aria-label="Order">
+    <OrderHeader/>
+    <Grid/>
+    <p class="hint">
+      "Type lengths as they’re said: "
+      <code>"3 ft 7 5/8"</code> ", " <code>"3' 7.5"</code> " or " <code>"43 5/8"</code>
+      ". " <kbd>"Enter"</kbd> " moves on. You can paste rows too."
+    </p>
+  </section>
 }
 
 view OrderHeader() {
@@ -70,28 +103,6 @@ view OrderHeader() {
   </header>
 }
 
-view Boards() {
-  live saw = state.estimate.saw
-
-  <section class="sheet" aria-label="Cutting plan">
-    <header>
-      <h2>"Cutting plan"</h2>
-      <p class="muted allowances">
-        "Blade {length.in_inches(@saw.blade)}, trim {length.in_inches(@saw.trim)} each end"
-      </p>
-    </header>
-    <Omissions estimate={state.estimate}/>
-    if state.estimate.batches.is_empty() {
-      <p class="nothing-yet">
-        <Icon name={icons.ruler}/>
-        "Each board and its cuts will be drawn here as you type."
-      </p>
-    } else {
-      <Drawing estimate={state.estimate} picked={typing.focused_mark}/>
-    }
-  </section>
-}
-
 view QuoteSheet() {
   fn set_takes_offcuts(takes: Bool) { state.change_order(order => order.takes_offcuts = takes) }
 
@@ -109,33 +120,4 @@ view QuoteSheet() {
     </header>
     <QuoteTable quote={state.estimate.quote}/>
   </section>
-}
-
-// This stays in view however long the order grows.
-view TotalBar() {
-  estimate = state.estimate
-  left_out = estimate.shortages.size + estimate.unfinished.size
-
-  <footer class="total-bar">
-    <p class="grand-total" role="status">
-      <small>"Total"</small> " " {dollars(estimate.quote.total())}
-    </p>
-    <p class="tally">
-      if estimate.board_count() > 0 {
-        "{estimate.piece_count().with_noun("piece", "pieces")} from "
-        "{estimate.board_count().with_noun("board", "boards")}, {estimate.percent_used()}% used"
-      }
-      if left_out > 0 {
-        " " <span class="badge danger">"{left_out.with_noun("row", "rows")} to check"</span>
-      }
-    </p>
-    <div class="row">
-      <button disabled={estimate.requests.is_empty()} on.click={desk.show_quote()}>
-        <Icon name={icons.printer}/>"Print quote"
-      </button>
-      <button class="primary" disabled={estimate.batches.is_empty()} on.click={desk.send_to_saw()}>
-        "Send to saw"
-      </button>
-    </div>
-  </footer>
 }

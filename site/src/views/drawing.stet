@@ -14,7 +14,7 @@ pub view Drawing(estimate: Estimate, picked: Text?) {
       <section>
         <h3>{lumber}</h3>
         for at, batch in estimate.batches if batch.board.supply.lumber == lumber key at {
-          <figure class="batch">
+          <figure id="batch-{at}" class="batch">
             <figcaption>
               <Source batch={batch}/>
               " "

@@ -52,7 +52,7 @@ view GridCell(id: Int, name: Str) {
       placeholder={if @is_new { "3 ft 7 5/8" } else { "" }}
     />
     "reading" => <Reading row={@row} mark={@mark}/>
-    "note" => <Plain row={@row} mark={@mark} field={:note}/>
+    "note" => <Plain row={@row} mark={@mark} field={:note} placeholder="Note"/>
     else => if not @is_new {
       <button class="icon ghost small" aria-label="Remove row {@mark}" on.click={remove(id)}>
         <Icon name={icons.x}/>

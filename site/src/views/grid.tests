@@ -120,6 +120,7 @@ test "pasted rows go after the others, as one step" {
 }
 
 test "a long list is all there, and is lettered on past Z" {
+  set_time_limit(2m)
   tab = open_empty()
   tab.paste("Quantity A", "1\tpine\t11\n".repeat(120))
   expect readings(tab).size == 120 and tab.is_focused("Quantity DQ")

@@ -8,7 +8,7 @@ import ./parts { Mark, dollars }
 const max_shown = 3
 
 pub view OfferCards() {
-  <div class="offers" aria-live="polite" aria-busy={offers.is_stale}>
+  <div id="offers" class="offers" aria-live="polite" aria-busy={offers.is_stale}>
     for at, saving in offers.found if at < max_shown key saving.row.id {
       <OfferCard saving={saving}/>
     }

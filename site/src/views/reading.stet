@@ -7,8 +7,11 @@ import ../state
 import ../typing
 
 pub view Reading(row: Row, mark: Str) {
+  live draft = typing.text_in(row, :length)
+  live missing = state.estimate.missing(mark)
+
   <div class="reading">
-    if typing.text_in(row, :length) is some(typed) {
+    if @draft is some(typed) {
       // Half a length isn't a mistake yet.
       if (Row { ..row, length: typed }).asked_length() is some(length) {
         <Measure length={length}/>
@@ -23,8 +26,7 @@ pub view Reading(row: Row, mark: Str) {
     } else if row.request(mark) is some(request) {
       <Measure length={request.length}/>
       if request.length != request.asked { <Approval row={row} request={request}/> }
-      missing = state.estimate.missing(mark)
-      if missing > 0 { <span class="problem">"{missing} unavailable"</span> }
+      if @missing > 0 { <span class="problem">"{@missing} unavailable"</span> }
     } else {
       <span class="problem">"Needs a board type."</span>
     }
