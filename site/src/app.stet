@@ -30,6 +30,11 @@ view Page() {
         view label(screen) { "{screen.label}" }
       </tabs.Tabs>
     </header>
+    if state.is_unreadable {
+      <p class="alert danger" role="alert">
+        "What this browser had saved couldn’t be read, so this is the sample yard."
+      </p>
+    }
     <main>
       <tabs.Panel id="screens">
         match desk.screen {

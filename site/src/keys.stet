@@ -24,4 +24,6 @@ pub fn press(event: KeyEvent) {
     :redo => state.step_forward()
     :print => desk.show_quote()
   }
+
+  typing.keep_focus()
 }

@@ -13,6 +13,7 @@ live store = storage.slot("shop", sample.shop(), area: :unsent, on.outside_chang
 // Undo covers only the order at the counter, so it can never put a sold leftover back.
 var history = undo.History<Order>.new(max_steps: 200)
 
+pub live is_unreadable = @store.is_unreadable
 pub live yard = @store.value.yard
 pub live order = @store.value.order
 pub live held = @store.value.held

@@ -26,6 +26,14 @@ pub fn leave() {
   @focused_row = none
 }
 
+// An Undo can take away the row that has the focus, and typing should still go somewhere.
+pub fn keep_focus() {
+  id = @focused_row else return
+  if id != state.order.next_id and state.order.position_of(id) is none {
+    Window.focus(cell_id(state.order.next_id, :quantity))
+  }
+}
+
 pub fn text_in(row: Row, field: Field) -> Text? {
   typed = try @draft
   if typed.row_id == row.id and typed.field == field { typed.text } else { none }

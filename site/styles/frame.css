@@ -54,15 +54,20 @@ html, body {
   color: #f7f1e3;
 }
 
+/* The name takes up the slack, so that changing it never moves the tabs. */
 .top-bar h1 {
   display: flex;
+  flex: 1;
+  min-width: 0;
+  overflow: hidden;
+  white-space: nowrap;
   align-items: center;
   gap: 0.6rem;
   margin: 0;
   font-size: 1.2rem;
 }
 
-.top-bar h1 svg { color: #f0c05a }
+.top-bar h1 svg { flex: none; color: #f0c05a }
 .top-bar [role=tablist] { gap: 0.25rem; margin: 0; padding: 0; border: 0; background: none; box-shadow: none }
 
 .top-bar [role=tab] {
@@ -124,7 +129,7 @@ html, body {
 
 @media (width < 40rem) {
   .top-bar { flex-wrap: wrap; gap: 0.25rem 1rem; padding: 0.5rem 0.75rem }
-  .top-bar h1 { font-size: 1.05rem }
+  .top-bar h1 { flex-basis: 100%; font-size: 1.05rem }
   .top-bar [role=tab] { min-height: 2.2rem; padding-block: 0 }
   .sheet { padding: 0.75rem 0.6rem }
   .customer { flex-basis: 100%; order: 1 }

@@ -11,7 +11,7 @@ import ./yard { Yard }
 // Boards that are cut alike are drawn once.
 pub data Batch is Json { board: Board, count: Int }
 
-pub type Reason = not_stocked | too_long(longest_board: Length) | ran_out
+pub type Reason = not_stocked | unclear | too_long(longest_board: Length) | ran_out
 pub Reason is Json
 
 // The pieces of a row that are unavailable.
@@ -105,6 +105,10 @@ fn shortages_in(requests: [Request], plan: Plan, yard: Yard) -> List<Shortage> {
 }
 
 fn reason_for(request: Request, yard: Yard) -> Reason {
+  if not yard.lumber.has(request.lumber) and not yard.lumber_matching(request.lumber).is_empty() {
+    return :unclear
+  }
+
   supplies = yard.supplies(request.lumber)
   longest = supplies.map(supply => supply.length).max() else return :not_stocked
   if supplies.any(supply => supply.holds(request.piece(), yard.settings.saw)) { return :ran_out }

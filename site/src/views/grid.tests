@@ -133,3 +133,20 @@ test "the print key opens the quote, with the cell that was being typed in" {
   tab.press("ctrl+p")
   expect tab.texts(css(".pieces tbody tr")) == ["A 1 1x10 Oak 8 ft"]
 }
+
+test "a type can be picked with the pointer, and one that's left unclear is pointed out" {
+  tab = open_empty()
+  tab.paste("Quantity A", "1\t2x4\t10")
+  expect tab.texts(css(".omissions li"))
+    == ["A 1 of 1 unavailable: 2x4 at 10 in. Choose which type that means."]
+  tab.click("Board A")
+  tab.click(css("[role=option]", text: "2x4 Treated"))
+  expect tab.value("Board A") == "2x4 Treated" and readings(tab) == ["10 in"]
+}
+
+test "the focus stays in the grid when Undo takes its row away" {
+  tab = open_empty()
+  enter(tab, "Length A", "10")
+  tab.press("ctrl+z")
+  expect tab.is_focused("Quantity A")
+}

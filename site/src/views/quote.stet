@@ -84,6 +84,7 @@ pub view Omissions(estimate: Estimate) {
 fn explain(reason: Reason) -> Text {
   match reason {
     :not_stocked => "The yard doesn’t stock that type."
+    :unclear => "Choose which type that means."
     :too_long(longest) => "The longest board is {in_feet(longest)} before its ends are trimmed."
     :ran_out => "There aren’t enough boards in stock."
   }
