@@ -14,6 +14,9 @@ var focused_row: Int? = none
 // The drawing picks out this row's pieces.
 pub live focused_mark = state.order.position_of(@focused_row else 0).map(at => mark_of(at))
 
+pub live is_starting_row =
+  @draft is some(it) and it.row_id == state.order.next_id and not it.text.is_blank()
+
 pub live is_in_grid = @focused_row is not none
 
 // In a cell where nothing has been typed yet, Undo means the order's and not the field's own.

@@ -53,6 +53,13 @@ pub fn plan_for(requests: [Request], yard: Yard) -> Plan {
 }
 
 pub fn Estimate.new(order: Order, plan: Plan, yard: Yard) -> Estimate {
+  // What's drawn, charged and printed has just the plan's boards.
+  claim every batch in result.batches { batch.board.is_sound(result.saw) }
+  claim every board: Board {
+    result.batches.sum(batch => if batch.board == board { batch.count } else { 0 })
+      == plan.boards.count_of(board)
+  }
+
   settings = yard.settings
   Estimate {
     number: order.number,

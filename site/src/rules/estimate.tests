@@ -43,3 +43,32 @@ test "an offcut is kept from two feet up" {
   order.takes_offcuts = true
   expect estimate_of(order).offcut(estimate.batches[1].board) == (24 * inch, :customer)
 }
+
+type Kind = oak | cedar | pine | teak
+type Count = Int where 1 <= it <= 12
+type Eighths = Int where 1 <= it <= 1000
+
+test "each row's pieces are all drawn at their length, or are counted as unavailable" (
+  rows: [(Count, Kind, Eighths); 3],
+) {
+  var order = Order(1)
+  for (count, kind, eighths) in rows {
+    id = order.next_id
+    order.enter(id, :quantity, "{count}")
+    order.enter(id, :lumber, sample.yard().resolve(kind.name))
+    order.enter(id, :length, "{eighths / 8} {eighths % 8}/8")
+  }
+
+  estimate = estimate_of(order)
+  for at, (count, _, eighths) in rows {
+    mark = ["A", "B", "C"][at]
+    drawn = estimate.batches.sum(
+      batch => batch.count * estimate.stretches(batch.board).count(stretch => {
+        stretch.part is :piece(index)
+          and batch.board.pieces[index].mark == mark
+          and stretch.length == eighths * 8
+      })
+    )
+    expect drawn + estimate.missing(mark) == count
+  }
+}

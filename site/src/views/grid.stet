@@ -4,6 +4,7 @@ import icons { Icon }
 import extra/data_table
 import ../rules/order { Field, Row, mark_of }
 import ../state
+import ../typing
 import ./cells { Cell, LumberCell, press }
 import ./parts { Mark, column, every_row }
 import ./reading { Reading }
@@ -21,7 +22,10 @@ const columns = [
 ]
 
 pub view Grid() {
-  live lines = state.order.rows.map(row => Line { id: row.id }) + [Line { id: state.order.next_id }]
+  // The next empty row appears at the first key, so that nothing moves under a click that ends the
+  // entry.
+  live empty_ids = List.filled_by(1 + Int(typing.is_starting_row), n => state.order.next_id + n)
+  live lines = (state.order.rows.map(row => row.id) + @empty_ids).map(id => Line { id })
   live table = data_table.table(@lines, line => "{line.id}", columns, every_row)
 
   <data_table.Table table={@table} label="Cut list" cards={false} class="cut-list">
@@ -30,10 +34,11 @@ pub view Grid() {
 }
 
 view GridCell(id: Int, name: Str) {
-  live at = state.order.position_of(id) else state.order.rows.size
+  live at =
+    state.order.position_of(id) else (state.order.rows.size + max(id - state.order.next_id, 0))
   live row = state.order.rows.get(@at) else Row { id }
   live mark = mark_of(@at)
-  live is_new = id == state.order.next_id
+  live is_new = id >= state.order.next_id
 
   match name {
     "mark" => <Mark mark={@mark} class.unused={@is_new}/>
@@ -44,7 +49,11 @@ view GridCell(id: Int, name: Str) {
       inputmode="numeric"
       placeholder="1"
     />
-    "lumber" => <LumberCell row={@row} mark={@mark} above={state.order.lumber_above(@at)}/>
+    "lumber" => <LumberCell
+      row={@row}
+      mark={@mark}
+      above={state.order.lumber_above(min(@at, state.order.rows.size))}
+    />
     "length" => <Plain
       row={@row}
       mark={@mark}

@@ -150,3 +150,12 @@ test "the focus stays in the grid when Undo takes its row away" {
   tab.press("ctrl+z")
   expect tab.is_focused("Quantity A")
 }
+
+test "ending an entry in the last row doesn't move what's below it" {
+  tab = open_empty()
+  tab.type("Note A", "Shelf")
+  before = tab.bounding_box("Customer takes the offcuts").y
+  tab.click("Customer takes the offcuts")
+  expect tab.is_checked("Customer takes the offcuts")
+  expect tab.bounding_box("Customer takes the offcuts").y == before
+}
