@@ -17,6 +17,9 @@ test "an offer changes nothing until the customer approves it" {
   expect tab.texts(css(".offer p")) == ["Take 7/16 in off A, and cut each to 3 ft 11 9/16 in."]
   tab.click("Shorten A")
   expect tab.is_visible("Cut row A to 3 ft 11 9/16 in?")
+  expect tab.is_visible(
+    "That’s 2 pieces of 1x10 Oak, 7/16 in shorter than the 4 ft that the customer asked for."
+  )
   tab.click("Cancel")
   expect readings(tab) == ["4 ft 48 in"] and total(tab) == "Total $125.48"
 
@@ -58,4 +61,21 @@ test "the first visit has an offer to try" {
   tab = open_tab("/")
   wait(1s)
   expect tab.texts(css(".offer h3")).first() == "Save a whole board: $58.00 less"
+}
+
+test "an offer says whether it saves boards, or only uses cheaper ones" {
+  tab = open_empty()
+  add_row(tab, "A", "2", "treated", "4 ft")
+  add_row(tab, "B", "6", "oak", "4 ft")
+  wait(1s)
+  expect tab.texts(css(".offer h3"))
+    == ["Save 3 whole boards: $174.00 less", "Use cheaper boards: $3.75 less"]
+}
+
+test "an offer can't be taken while it's being worked out again" {
+  tab = open_shelves()
+  enter(tab, "Quantity A", "4")
+  expect tab.is_disabled("Shorten A")
+  wait(1s)
+  expect tab.is_enabled("Shorten A")
 }

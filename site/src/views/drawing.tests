@@ -19,6 +19,7 @@ test "each board is drawn with its pieces and what's left, and those cut alike a
     "3 boards of 6 ft Whole, with no cuts C 72 in",
     "Leftover #4 3 ft 2 in 1/2 in scrap D 37 in",
   ]
+  expect (tab.count(css(".scrap")), tab.count(css(".offcut")), tab.count(css(".cut"))) == (2, 3, 7)
 }
 
 test "the drawing is to scale, against a ruler of feet" {

@@ -2,14 +2,14 @@
 import fields
 import icons { Icon }
 import extra/data_table
-import ../rules/order { Field, Row, mark_of }
+import ../rules/order { Field, Order, Row, mark_of }
 import ../state
 import ../typing
 import ./cells { Cell, LumberCell, press }
 import ./parts { Mark, column, every_row }
 import ./reading { Reading }
 
-data Line is fields.Fields { id: Int }
+data Line is fields.Fields { id: Int, position: Size }
 
 const columns = [
   column("mark", "Mark"),
@@ -22,22 +22,27 @@ const columns = [
 ]
 
 pub view Grid() {
-  // The next empty row appears at the first key, so that nothing moves under a click that ends the
-  // entry.
-  live empty_ids = List.filled_by(1 + Int(typing.is_starting_row), n => state.order.next_id + n)
-  live lines = (state.order.rows.map(row => row.id) + @empty_ids).map(id => Line { id })
+  live lines = lines_of(state.order, typing.is_starting_row)
   live table = data_table.table(@lines, line => "{line.id}", columns, every_row)
 
   <data_table.Table table={@table} label="Cut list" cards={false} class="cut-list">
-    view cell(line, name) { <GridCell id={line.id} name={name}/> }
+    view cell(line, name) {
+      <GridCell id={line.id} at={line.position} name={name}/>
+    }
   </data_table.Table>
 }
 
-view GridCell(id: Int, name: Str) {
-  live at =
-    state.order.position_of(id) else (state.order.rows.size + max(id - state.order.next_id, 0))
-  live row = state.order.rows.get(@at) else Row { id }
-  live mark = mark_of(@at)
+// The next empty row appears at the first key, so that nothing moves under a click that ends the
+// entry.
+fn lines_of(order: Order, is_starting_row: Bool) -> List<Line> {
+  var ids = order.rows.map(row => row.id) + [order.next_id]
+  if is_starting_row { ids.push(order.next_id + 1) }
+  List.filled_by(ids.size, position => Line { id: ids[position], position })
+}
+
+view GridCell(id: Int, at: Size, name: Str) {
+  live row = state.order.rows.get(at) else Row { id }
+  live mark = mark_of(at)
   live is_new = id >= state.order.next_id
 
   match name {
@@ -52,7 +57,7 @@ view GridCell(id: Int, name: Str) {
     "lumber" => <LumberCell
       row={@row}
       mark={@mark}
-      above={state.order.lumber_above(min(@at, state.order.rows.size))}
+      above={state.order.lumber_above(min(at, state.order.rows.size))}
     />
     "length" => <Plain
       row={@row}
