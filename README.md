@@ -35,8 +35,8 @@ The first visit has a sample yard and order. Put your own in **Stock** and **Set
 | A leftover is never used twice. | No plan uses a leftover twice, or more of a stack than it was told is on hand. A sale uses only leftovers that haven't been used, and marks them as used. Nothing that the rack can do brings a used tag back. | That this holds through saving, reloading and a second tab, and that a sale takes new boards off their stacks. |
 | No length changes without approval. | A row is planned at the length that its text was read as, unless it holds an approval. Typing never gives it one, and changes no other row's length. The page approves a row only after a yes in a dialog, and only if the row is still as it was when the question was asked. | The dialog's words, and Undo and Redo, which bring back a row along with any approval that it had. |
 
-It's also proved that a quote's lines charge for each board once, at its price. The cutting fee, the
-tax and the prices of leftovers are only tested.
+It's also proved that a quote's lines for boards add up to the prices of the boards in its plan. The
+cutting fee, the tax and the prices of leftovers are only tested.
 
 The search for the cheapest plan isn't proved, and nor are the offers. The search only proposes
 layouts, and `rules/plan.stet` takes as much of them as is valid. It's tested against brute force on

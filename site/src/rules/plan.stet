@@ -66,10 +66,21 @@ pub fn Board.is_sold_whole(self) -> Bool { @pieces.size == 1 and @used() == @sup
 pub fn Plan.new(pieces: [Piece], supplies: [Supply], saw: Saw, layouts: [Layout]) -> Plan {
   claim result.requested == pieces and result.supplies == supplies and result.saw == saw
 
-  // A piece is only unavailable if it fits neither on a board in the plan nor on a spare one.
+  // A piece is only unavailable if no board in the plan has room for it,
   claim every piece in result.unavailable {
-    (every board in result.boards { not board.has_room_for(piece, saw) })
-      and every supply in supplies { not (supply.holds(piece, saw) and result.has_spare(supply)) }
+    every board in result.boards {
+      piece.lumber != board.supply.lumber
+        or not saw.fits(board.supply.length, board.used() + piece.length, board.pieces.size + 1)
+    }
+  }
+
+  // and every stack or leftover that it would fit on is used up.
+  claim every piece in result.unavailable {
+    every supply in supplies {
+      if piece.lumber == supply.lumber and saw.fits(supply.length, piece.length, 1) {
+        result.has_used_up(supply)
+      }
+    }
   }
 
   var plan = Plan { requested: pieces, supplies, saw, boards: [], unavailable: pieces }
@@ -79,6 +90,13 @@ pub fn Plan.new(pieces: [Piece], supplies: [Supply], saw: Saw, layouts: [Layout]
   }
 
   plan
+}
+
+pub spec fn Plan.has_used_up(self, supply: Supply) -> Bool {
+  match supply.origin {
+    :stock(on_hand) => @boards.count(board => board.supply == supply) == on_hand
+    :leftover(tag) => @boards.count(board => board.supply.origin == :leftover(tag)) == 1
+  }
 }
 
 // Takes as much of a layout as is valid.

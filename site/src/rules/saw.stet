@@ -16,6 +16,11 @@ pub fn Saw.fits(self, board: Length, total: Int, count: Int) -> Bool {
   // However the ends are treated, the pieces and the cuts between them are never too long.
   claim if result and count >= 1 { total + (count - 1) * @blade <= board }
 
+  // A piece as long as the board always fits, and with no trim, so do any that leave room for their
+  // cuts.
+  claim if count == 1 and total == board { result }
+  claim if @trim == 0 and total + count * @blade <= board { result }
+
   // A board that's cut at all has room for both trims, and for a cut on each side of every piece.
   claim if @trim > 0 and count >= 1 and not (count == 1 and total == board) {
     result == (total + 2 * @trim + (count + 1) * @blade <= board)
