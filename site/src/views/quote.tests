@@ -1,5 +1,5 @@
-import test_tabs { css }
-import ../helpers { add_row, open_empty, total }
+import test_tabs { BrowserTab, css }
+import ../helpers { add_row, enter, open_empty, total }
 
 with test_tabs
 
@@ -46,4 +46,49 @@ test "offcuts go to the customer who wants them" {
   add_row(tab, "A", "1", "oak", "60")
   tab.click("Customer takes the offcuts")
   expect tab.texts(css(".batch figcaption")) == ["1 board of 8 ft 2 ft 11 1/2 in for the customer"]
+}
+
+fn set_fee(tab: BrowserTab, fee: Str) {
+  tab.click("Settings")
+  enter(tab, "Fee for each piece cut, $", fee)
+  tab.click("Counter")
+}
+
+fn charged(tab: BrowserTab) -> List<Text> { tab.texts(css(".charges tbody tr")) }
+
+test "a stock length is sold whole when that saves its fee, and a tie goes to fewer boards" {
+  tab = open_empty()
+  add_row(tab, "A", "1", "2x4 Fir", "10 ft")
+  add_row(tab, "B", "1", "2x4 Fir", "70")
+  expect charged(tab) == [
+    "2x4 Fir, 10 ft 1 $6.25 $6.25",
+    "2x4 Fir, 8 ft 1 $4.50 $4.50",
+    "Pieces cut to length 1 $0.50 $0.50",
+  ]
+  expect tab.texts(css(".totals dd")) == ["$11.25", "$0.82", "$12.07"]
+
+  set_fee(tab, "0")
+  expect tab.texts(css(".source")) == ["1 board of 16 ft"] and total(tab) == "Total $11.53"
+}
+
+test "a leftover is passed over when the fee makes it dearer" {
+  tab = open_empty()
+  add_row(tab, "A", "1", "2x6 Fir", "12 ft")
+  add_row(tab, "B", "2", "2x6 Fir", "44")
+  expect tab.texts(css(".source")) == ["1 board of 12 ft", "1 board of 8 ft"]
+  expect total(tab) == "Total $22.15"
+}
+
+test "a second board is used only once the fee makes it cheaper" {
+  tab = open_empty()
+  add_row(tab, "A", "1", "pine", "6 ft")
+  add_row(tab, "B", "1", "pine", "20")
+  expect tab.texts(css(".source")) == ["1 board of 8 ft"] and total(tab) == "Total $8.37"
+
+  set_fee(tab, "3.40")
+  expect tab.texts(css(".source")) == ["1 board of 8 ft"] and total(tab) == "Total $14.59"
+
+  set_fee(tab, "4.00")
+  expect charged(tab) == ["1x4 Pine, 6 ft 2 $5.10 $10.20", "Pieces cut to length 1 $4.00 $4.00"]
+  expect total(tab) == "Total $15.23"
 }
