@@ -1,6 +1,10 @@
+import random
 import ./helpers { order_of }
-import ./length { inch }
+import ./length { foot, in_inches, inch }
+import ./money { Usd }
+import ./rack { Leftover }
 import ./sample
+import ./yard { Lumber, Stack }
 
 fn estimate_of(order: Order) -> Estimate {
   Estimate(order, plan_for(order.requests(), sample.yard()), sample.yard())
@@ -71,4 +75,106 @@ test "each row's pieces are all drawn at their length, or are counted as unavail
     )
     expect drawn + estimate.missing(mark) == count
   }
+}
+
+// The wood that's left out, the subtotal in cents, and the number of boards.
+type Standing = (Int, Int, Int)
+
+// Goes through the boards one at a time, and tries every set of pieces on each. A set has a bit for
+// each piece, and `cheapest` has the cents and boards for each set that can be had so far.
+fn best_possible(lengths: [Length], yard: Yard) -> Standing {
+  sets = 1 << lengths.size
+  members = List.filled_by(sets, set => pieces_in(set, lengths))
+  var cheapest = List<(Int, Int)?>.filled(sets, none)
+  cheapest[0] = (0, 0)
+  for board in yard.supplies("pine").flat_map(supply => List.filled(supply.count(), supply)) {
+    before = copy cheapest
+    for set in 1..sets {
+      (wood, count) = (members[set].sum(), members[set].size)
+      if not yard.settings.saw.fits(board.length, wood, count) { continue }
+      pieces_cut = if count == 1 and wood == board.length { 0 } else { count }
+      charge = board.price.units + pieces_cut * yard.settings.cutting_fee.units
+      for others in 0..sets {
+        if (others & set) != 0 { continue }
+        (cents, boards) = before[others] else continue
+        cost = (cents + charge, boards + 1)
+        cheapest[others | set] = min(cost, cheapest[others | set] else cost)
+      }
+    }
+  }
+
+  var best = (lengths.sum(), 0, 0)
+  for set in 1..sets {
+    (cents, boards) = cheapest[set] else continue
+    best = min(best, (lengths.sum() - members[set].sum(), cents, boards))
+  }
+
+  best
+}
+
+fn pieces_in(set: Int, lengths: [Length]) -> List<Length> {
+  var pieces = List<Length>()
+  for at, length in lengths {
+    if ((set >> at) & 1) == 1 { pieces.push(length) }
+  }
+
+  pieces
+}
+
+// Round prices make ties, a stack may be short, and the fee may be more than a board costs.
+fn drawn_yard(edit rng: random.Rng, leftovers: Int) -> Yard {
+  var yard = sample.yard()
+  yard.settings.saw = Saw { blade: 8 * rng.below(2), trim: 16 * rng.below(2) }
+  yard.settings.cutting_fee = Usd.units([0, 25, 50, 100, 400, 1500][rng.below(6)])
+  var pine = Lumber { leftover_rate: Usd.units(25 * rng.below(4)), stacks: Map() }
+  for _ in 0..3 {
+    feet = 4 + 2 * rng.below(7)
+    price = Usd.units(25 * (2 * feet + rng.below(8)))
+    pine.stacks[feet * foot] = Stack { price, on_hand: rng.below(4) }
+  }
+
+  yard.lumber["pine"] = pine
+  for _ in 0..leftovers {
+    _ = yard.rack.add(Leftover { lumber: "pine", length: 2 * foot + 8 * rng.below(600) })
+  }
+
+  yard
+}
+
+// About a third of the pieces are as long as one of the yard's boards.
+fn drawn_lengths(edit rng: random.Rng, count: Int, yard: Yard) -> List<Length> {
+  boards = yard.supplies("pine")
+  List.filled_by(count, _ => match rng.below(3) {
+    0 => boards[rng.below(boards.size)].length
+    else => Length((10 + rng.below(70)) * inch)
+  })
+}
+
+fn quoted(lengths: [Length], yard: Yard) -> Standing {
+  var order = Order(1)
+  for length in lengths {
+    id = order.next_id
+    order.enter(id, :lumber, "pine")
+    order.enter(id, :length, in_inches(length))
+  }
+
+  estimate = Estimate(order, plan_for(order.requests(), yard), yard)
+  left_out = estimate.shortages.sum(it => it.count * it.request.length)
+  (left_out, estimate.quote.subtotal().units, estimate.board_count())
+}
+
+test "no plan for up to five pieces is better than the one that's quoted" (seed: u32) {
+  var rng = random.new(seed)
+  for count in 1..=5 {
+    yard = drawn_yard(edit rng, rng.below(4))
+    lengths = drawn_lengths(edit rng, count, yard)
+    expect quoted(lengths, yard) == best_possible(lengths, yard)
+  }
+}
+
+test "five pieces get the best plan however full the rack is" (seed: u32) {
+  var rng = random.new(seed)
+  yard = drawn_yard(edit rng, rng.below(300))
+  lengths = drawn_lengths(edit rng, 5, yard)
+  expect quoted(lengths, yard) == best_possible(lengths, yard)
 }
