@@ -39,9 +39,10 @@ It's also proved that a quote's lines for boards add up to the prices of the boa
 cutting fee, the tax and the prices of leftovers are only tested.
 
 The search for the cheapest plan isn't proved, and nor are the offers. The search only proposes
-layouts, and `rules/plan.stet` takes as much of them as is valid. It's tested against brute force on
-orders of up to five pieces. On a large order it stops after a fixed effort, so it may miss a cheaper
-plan, an offer, or a way to fit one more piece when stock is short.
+layouts, and `rules/plan.stet` takes as much of them as is valid. With up to five pieces of a type it
+searches to the end, and its quote is tested against brute force, with various fees and up to 300
+leftovers. On a larger order it stops after a fixed effort, so it may miss a cheaper plan, an offer,
+or a way to fit one more piece when stock is short.
 
 ## Where the brief was silent
 
@@ -50,9 +51,11 @@ plan, an offer, or a way to fit one more piece when stock is short.
 - A length that isn't a whole number of 64ths, such as 7.3 or 120 cm, is never rounded. The row
   offers the sixteenth on each side. `3 7`, `75/8` and `3 ft 14` are refused as likely slips.
 - A row has up to 999 pieces, of up to 100 ft.
-- The best plan leaves out the least wood, then costs the least, and then has the fewest boards.
-- The customer pays for whole boards, for leftovers by the foot, and for each piece that's cut.
-  Prices are in dollars. Offcuts stay with the yard unless the customer asks for them.
+- The best plan leaves out the least wood, then costs the least, and then has the fewest boards. Its
+  cost is the quote's subtotal, so cutting fees count.
+- The customer pays for whole boards, for leftovers by the foot, and for each piece that's cut. A
+  piece that takes a board whole isn't cut. Prices are in dollars. Offcuts stay with the yard unless
+  the customer asks for them.
 - An offer shortens all of a row's pieces alike, by at most the yard's limit and a twentieth of their
   length. It has to lower the price, and either save a board or save at least $1 and 5% of what that
   type costs. Its amount is before tax. An approval lasts until the row's length is changed.

@@ -45,7 +45,7 @@ pub fn plan_for(requests: [Request], yard: Yard) -> Plan {
   for lumber in Set.of(requests.map(request => request.lumber)) {
     lengths = pieces.filter(piece => piece.lumber == lumber).map(piece => piece.length)
     of_this_type = yard.supplies(lumber)
-    layouts += search.propose(lengths, of_this_type, yard.settings.saw)
+    layouts += search.propose(lengths, of_this_type, yard.settings.saw, yard.settings.cutting_fee)
     supplies += of_this_type
   }
 

@@ -178,3 +178,25 @@ test "five pieces get the best plan however full the rack is" (seed: u32) {
   lengths = drawn_lengths(edit rng, 5, yard)
   expect quoted(lengths, yard) == best_possible(lengths, yard)
 }
+
+test "the best of 289 leftovers are found, though that takes more than the usual effort" {
+  var yard = sample.yard()
+  yard.lumber["pine"] = Lumber { leftover_rate: 0.55, stacks: Map() }
+  for quarters in 4 * 24..=4 * 96 {
+    _ = yard.rack.add(Leftover { lumber: "pine", length: quarters * inch / 4 })
+  }
+
+  lengths = [39, 36, 23, 38, 37].map(it => Length(it * inch + 20))
+  expect quoted(lengths, yard) == (0, 1061, 3)
+
+  // When they're free, 24 in goes whole to save its fee, and the rest share one board.
+  yard.lumber["pine"].leftover_rate = 0.00
+  expect quoted([20, 21, 22, 23, 24].map(it => Length(it * inch)), yard) == (0, 200, 2)
+}
+
+test "the limited search finds the best plan too, when there are few to try" (seed: u32) {
+  var rng = random.new(seed)
+  yard = drawn_yard(edit rng, rng.below(3))
+  lengths = drawn_lengths(edit rng, 6, yard)
+  expect quoted(lengths, yard) == best_possible(lengths, yard)
+}

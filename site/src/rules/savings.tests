@@ -45,7 +45,14 @@ test "approving an offer takes just its amount off the whole order" (seed: u32) 
     order.enter(id, :lumber, ["1x10 Oak", "1x4 Pine"][rng.below(2)])
   }
 
-  yard = sample.yard()
+  // A stock length may be sold whole before the offer and not after it, or the other way round.
+  var yard = sample.yard()
+  yard.settings.cutting_fee = Usd.units([50, 0, 400][rng.below(3)])
+  if rng.below(2) == 0 {
+    order.enter(4, :lumber, "1x4 Pine")
+    order.enter(4, :length, ["6 ft", "73"][rng.below(2)])
+  }
+
   before = outcome_of(plan_for(order.requests(), yard), yard)
   for saving in find_all(order, yard) {
     var approved = copy order

@@ -4,27 +4,35 @@
 // Each step chooses a board for the longest piece that's left. The first pass always takes the best
 // value. Later passes allow more and more detours from that, until they have tried everything or
 // the effort runs out. The effort is counted and not timed, so an order always gets the same plan.
+// A small order has just one pass, with no limit on either.
 import ./length { Length }
+import ./money { Price }
 import ./patterns { Need, Pattern }
 import ./plan { Layout, Supply }
 import ./saw { Saw }
 
 const usual_effort = 150_000
 
+// Up to this many pieces always get the best plan, however many boards there are to choose from.
+const max_exact_pieces = 5
+const unlimited = 1_000_000_000_000
+
 // A larger order is first brought down to this many pieces by best value alone.
 const max_searched_pieces = 60
 
 data Choice { supply: Size, pattern: Pattern }
 
-// A lower score is better, and the earlier fields matter more.
+// A lower score is better, and the earlier fields matter more. `cents` is the quote's subtotal.
 data Score { missing_wood: Int = 0, cents: Int = 0, boards: Int = 0 }
 Score is Ordered
 
 type Search {
   saw: Saw,
+  cutting_fee: Price,
   needs: List<Need>,
   supplies: List<Supply>,
   spare: List<Int>,
+  is_exact: Bool,
   effort_left: Int,
   chosen: List<Choice> = [],
   score: Score = Score {},
@@ -36,12 +44,13 @@ pub fn propose(
   lengths: [Length],
   supplies: [Supply],
   saw: Saw,
+  cutting_fee: Price,
   effort: Int = usual_effort,
 ) -> List<Layout> {
-  var search = Search(lengths, supplies, saw)
+  var search = Search(lengths, supplies, saw, cutting_fee)
   search.cut_the_bulk()
-  search.effort_left = effort
-  var detours = 0
+  search.effort_left = if search.is_exact { unlimited } else { effort }
+  var detours = if search.is_exact { unlimited } else { 0 }
   loop {
     search.has_skipped_choices = false
     search.explore(detours)
@@ -53,7 +62,7 @@ pub fn propose(
   choices.map(choice => search.layout_of(choice))
 }
 
-fn Search.new(lengths: [Length], supplies: [Supply], saw: Saw) -> Search {
+fn Search.new(lengths: [Length], supplies: [Supply], saw: Saw, cutting_fee: Price) -> Search {
   by_value = supplies
     .filter(supply => supply.count() > 0)
     .sorted_by(supply => (rate(supply, supply.length + saw.blade), supply.length))
@@ -64,17 +73,34 @@ fn Search.new(lengths: [Length], supplies: [Supply], saw: Saw) -> Search {
     }
   }
 
+  needs = counts.map((length, count) => {
+    whole = by_value.first_where(supply => supply.length == length)
+    is_cheaper_whole = whole is some(board) and board.price < cutting_fee
+    Need { length, count, can_go_whole: whole is not none, is_cheaper_whole }
+  })
+
   Search {
     saw,
-    needs: counts.map((length, count) => Need { length, count }),
+    cutting_fee,
+    needs,
     supplies: by_value,
     spare: by_value.map(supply => supply.count()),
+    is_exact: lengths.size <= max_exact_pieces,
     effort_left: 0,
   }
 }
 
 // What a board costs for each length of it that's used, in units that are only for comparing.
 fn rate(supply: Supply, used: Int) -> Int { supply.price.units * 1_000_000 / used }
+
+fn Search.is_whole(self, choice: Choice) -> Bool {
+  choice.pattern.count == 1 and choice.pattern.wood == @supplies[choice.supply].length
+}
+
+fn Search.cost_of(self, choice: Choice) -> Int {
+  cut_pieces = if @is_whole(choice) { 0 } else { choice.pattern.count }
+  @supplies[choice.supply].price.units + cut_pieces * @cutting_fee.units
+}
 
 fn Search.cut_the_bulk(edit self) {
   while @is_large() and @longest_need() is some(longest) {
@@ -131,14 +157,35 @@ fn Search.choices(edit self, longest: Size) -> List<Choice> {
   }
 
   choices.sort_by(choice => rate(@supplies[choice.supply], choice.pattern.wood))
+  if @is_exact { @drop_dearer_boards(edit choices) }
   choices
 }
 
+// Keeps an exact search short when the rack is full. The other pieces take at most a board each, so
+// a pattern needs only one more than that to choose from, and its lowest prices come first. A whole
+// board always stays, since it can make up for its price by saving the fee.
+fn Search.drop_dearer_boards(self, edit choices: List<Choice>) {
+  pieces = @needs.sum(need => need.count)
+  var boards_seen = Map<List<(Size, Int)>, Int>()
+  choices.retain(choice => {
+    edit seen = boards_seen.get_or_insert(choice.pattern.picks, 0)
+    seen += 1
+    other_pieces = pieces - choice.pattern.count
+    seen <= other_pieces + 1 or @is_whole(choice)
+  })
+}
+
 // No way of going on from here can score lower than this, which pretends that boards can be bought
-// by the inch and that nothing is wasted.
+// by the inch, that nothing is wasted, and that every piece that can go whole does.
 fn Search.lowest_possible(self) -> Score {
-  var wanted = @needs.sum(need => need.count * (need.length + @saw.blade))
+  var wanted = 0, cut_pieces = 0
+  for need in @needs {
+    wanted += need.count * (need.length + @saw.blade)
+    if not need.can_go_whole { cut_pieces += need.count }
+  }
+
   var lowest = Score { ..@score, boards: @score.boards + min(wanted, 1) }
+  lowest.cents += cut_pieces * @cutting_fee.units
   for at, supply in @supplies {
     if wanted == 0 { break }
     each = supply.length + @saw.blade
@@ -163,7 +210,7 @@ fn Search.take_back(edit self, choice: Choice) {
 fn Search.count_in(edit self, choice: Choice, boards: Int) {
   for (at, count) in choice.pattern.picks { @needs[at].count -= boards * count }
   @spare[choice.supply] -= boards
-  @score.cents += boards * @supplies[choice.supply].price.units
+  @score.cents += boards * @cost_of(choice)
   @score.boards += boards
 }
 

@@ -2,6 +2,7 @@ import random
 import ./length { foot, inch }
 import ./money { Price, Usd }
 import ./plan { Piece, Plan }
+import ./quote { Quote }
 
 const usual = Saw { blade: 8, trim: 16 }
 
@@ -9,12 +10,12 @@ fn stack(feet: Int, price: Price, on_hand: Size = 999) -> Supply {
   Supply { lumber: "pine", length: feet * foot, price, origin: :stock(on_hand) }
 }
 
-fn planned(lengths: [Length], supplies: [Supply], saw: Saw = usual) -> Plan {
+fn planned(lengths: [Length], supplies: [Supply], saw: Saw = usual, fee: Price = 0.50) -> Plan {
   pieces = lengths.map(length => Piece { mark: "A", lumber: "pine", length })
-  Plan(pieces, supplies, saw, propose(lengths, supplies, saw))
+  Plan(pieces, supplies, saw, propose(lengths, supplies, saw, fee))
 }
 
-// The length that's missing, and the price in cents.
+// The length that's missing, and the boards' price in cents.
 fn outcome(plan: Plan) -> (Int, Int) {
   (plan.unavailable.sum(it => it.length), plan.boards.sum(it => it.supply.price.units))
 }
@@ -45,9 +46,15 @@ test "no pieces, or no boards, make an empty plan" {
   expect outcome(planned(List.filled(100, Length(inch)), [])) == (100 * inch, 0)
 }
 
-// Tries every piece on every board, and on none.
-fn best_by_brute_force(lengths: [Length], boards: [Supply], saw: Saw) -> (Int, Int) {
-  var best = (lengths.sum(), 0)
+// Tries every piece on every board, and on none. Returns the length that's missing, the subtotal in
+// cents and the number of boards.
+fn best_by_brute_force(
+  lengths: [Length],
+  boards: [Supply],
+  saw: Saw,
+  fee: Price,
+) -> (Int, Int, Int) {
+  var best = (lengths.sum(), 0, 0)
   for code in 0..(boards.size + 1).pow(lengths.size) {
     var wood = List.filled(boards.size + 1, 0), count = copy wood, rest = code
     for length in lengths {
@@ -56,14 +63,16 @@ fn best_by_brute_force(lengths: [Length], boards: [Supply], saw: Saw) -> (Int, I
       rest /= wood.size
     }
 
-    var cents = 0, is_valid = true
+    var cents = 0, used = 0, is_valid = true
     for at, board in boards {
       if count[at] == 0 { continue }
       cents += board.price.units
+      if count[at] > 1 or wood[at] < board.length { cents += count[at] * fee.units }
+      used += 1
       is_valid = is_valid and saw.fits(board.length, wood[at], count[at])
     }
 
-    if is_valid and (wood[boards.size], cents) < best { best = (wood[boards.size], cents) }
+    if is_valid { best = min(best, (wood[boards.size], cents, used)) }
   }
 
   best
@@ -86,5 +95,9 @@ test "a small order gets the best plan that there is" (seed: u32, has_trim: Bool
     boards += List.filled(supply.count(), supply)
   }
 
-  expect outcome(planned(lengths, supplies, saw: saw)) == best_by_brute_force(lengths, boards, saw)
+  fee: Price = Usd.units(rng.below(30))
+  plan = planned(lengths, supplies, saw: saw, fee: fee)
+  subtotal = Quote(plan.boards, fee, 0.000).subtotal()
+  expect (outcome(plan).0, subtotal.units, plan.boards.size)
+    == best_by_brute_force(lengths, boards, saw, fee)
 }

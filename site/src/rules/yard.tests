@@ -8,7 +8,8 @@ fn oak_plan(yard: Yard, inches: [Int]) -> Plan {
   lengths = inches.map(it => Length(it * inch))
   pieces = lengths.map(length => Piece { mark: "A", lumber: "1x10 Oak", length })
   supplies = yard.supplies("1x10 Oak")
-  Plan(pieces, supplies, yard.settings.saw, search.propose(lengths, supplies, yard.settings.saw))
+  layouts = search.propose(lengths, supplies, yard.settings.saw, yard.settings.cutting_fee)
+  Plan(pieces, supplies, yard.settings.saw, layouts)
 }
 
 test "a leftover is priced by the foot, to the nearest cent" {
