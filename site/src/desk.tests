@@ -1,5 +1,5 @@
 import test_tabs { css, open_tab, wait }
-import ./helpers { add_row, enter, open_empty, send_to_saw, total }
+import ./helpers { add_row, enter, open_empty, readings, send_to_saw, total }
 
 with test_tabs
 
@@ -84,6 +84,57 @@ test "an unfinished row holds the order back, and unavailable pieces are pointed
   )
   tab.click("Cancel")
   expect tab.is_visible("Order 1001")
+}
+
+test "a row that could mean several types holds the order back until one is chosen" {
+  tab = open_empty()
+  tab.paste("Quantity A", "1\toak\t8 ft\n2\t2x4\t70")
+  expect readings(tab)[1] == "5 ft 10 in 70 in Choose a board type."
+  expect total(tab) == "Total $62.21" and tab.is_visible("1 row to check")
+  expect not tab.screen().contains("unavailable")
+
+  tab.click("Print quote")
+  expect tab.texts(css(".paper .omissions li"))
+    == ["B This row is unfinished, or couldn’t be read."]
+  expect tab.texts(css(".pieces tbody tr")) == ["A 1 1x10 Oak 8 ft"]
+  expect not tab.screen().contains("unavailable")
+  tab.click("Close")
+
+  saved = tab.stored(:unsent, "shop")
+  tab.click("Send to saw")
+  expect tab.is_visible("Finish or remove row B first.") and not tab.is_visible("Send it")
+  expect saved is not none and tab.stored(:unsent, "shop") == saved
+
+  enter(tab, "Board B", "2x4 t")
+  expect tab.texts(css(".source")) == ["1 board of 8 ft", "1 board of 12 ft"]
+  expect readings(tab)[1] == "5 ft 10 in 70 in" and total(tab) == "Total $74.54"
+  send_to_saw(tab)
+  expect tab.texts(css(".job h3")) == ["1x10 Oak: 1 board of 8 ft", "2x4 Treated: 1 board of 12 ft"]
+}
+
+test "a type that could mean none of the yard's is unavailable, and the rest can be sold" {
+  tab = open_empty()
+  tab.paste("Quantity A", "1\toak\t8 ft\n2\tteak\t70")
+  expect readings(tab)[1] == "5 ft 10 in 70 in 2 unavailable"
+  expect tab.screen().contains("unavailable")
+  send_to_saw(tab)
+  tab.click("Quote")
+  expect tab.texts(css(".paper .totals dd")) == ["$58.00", "$4.21", "$62.21"]
+}
+
+test "an order on hold asks for a type once the yard has any that its row could mean" {
+  tab = open_empty()
+  tab.paste("Quantity A", "1\toak\t8 ft\n2\tteak\t70")
+  tab.click("New order")
+  tab.click("Stock")
+  enter(tab, "Name of the new type", "1x6 Teak")
+  if each(true, false) { enter(tab, "Name of the new type", "2x4 Teak") }
+  tab.click("Orders")
+  expect tab.texts(css(".held tbody tr")) == ["1001 3 Discard Resume"]
+  tab.click("Resume 1001")
+  expect readings(tab)[1] == "5 ft 10 in 70 in Choose a board type."
+  tab.click("Send to saw")
+  expect tab.is_visible("Finish or remove row B first.") and not tab.is_visible("Send it")
 }
 
 test "two tabs can't both send the same order" {
