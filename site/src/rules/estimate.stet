@@ -1,7 +1,7 @@
 // Works an order out against the yard: its plan, and all that the page shows and prints of that.
 import json { Json }
 import ./length { Length }
-import ./order { Order, Request }
+import ./order { Order, Request, mark_of }
 import ./plan { Board, Layout, Piece, Plan, Supply }
 import ./quote { Quote }
 import ./saw { Saw, Stretch }
@@ -60,6 +60,13 @@ pub fn Estimate.new(order: Order, plan: Plan, yard: Yard) -> Estimate {
       == plan.boards.count_of(board)
   }
 
+  // A row whose type is still to be chosen is unfinished, and is never called unavailable.
+  claim every at, row in order.rows {
+    if yard.is_unclear(row.lumber) { result.unfinished.has(mark_of(at)) }
+  }
+
+  claim every shortage in result.shortages { not yard.is_unclear(shortage.request.lumber) }
+
   settings = yard.settings
   Estimate {
     number: order.number,
@@ -112,10 +119,7 @@ fn shortages_in(requests: [Request], plan: Plan, yard: Yard) -> List<Shortage> {
 }
 
 fn reason_for(request: Request, yard: Yard) -> Reason {
-  if not yard.lumber.has(request.lumber) and not yard.lumber_matching(request.lumber).is_empty() {
-    return :unclear
-  }
-
+  if yard.is_unclear(request.lumber) { return :unclear }
   supplies = yard.supplies(request.lumber)
   longest = supplies.map(supply => supply.length).max() else return :not_stocked
   if supplies.any(supply => supply.holds(request.piece(), yard.settings.saw)) { return :ran_out }

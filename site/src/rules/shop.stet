@@ -34,6 +34,13 @@ pub fn Shop.sell(edit self, seen: Estimate, now: Moment) -> Sale {
     if (old @yard.rack).is_spent(tag) { @yard.rack.is_spent(tag) }
   }
 
+  // An order is never sold while a row's type is still to be chosen, or a row is unfinished.
+  claim if succeeds {
+    every row in old @order.rows { not (old @yard).is_unclear(row.lumber) }
+  }
+
+  claim if succeeds { result.estimate.unfinished.is_empty() }
+
   plan = plan_for(@order.requests(), @yard)
   estimate = Estimate(@order, plan, @yard)
   if estimate != seen { fail OutOfDate {} }

@@ -1,6 +1,8 @@
 import ./helpers { order_of }
 import ./length { inch }
+import ./order { mark_of }
 import ./sample
+import ./yard { Lumber }
 
 const noon = Moment.checked_from_ms(1_800_000_000_000) else panic("this is in range")
 
@@ -67,4 +69,65 @@ test "through a day's trade, no leftover is on two saw tickets" (turns: List<Tur
       }
     }
   }
+}
+
+// What a board's text is to the sample yard, and to one that has gained 1x6 Teak and lost 2x4 Fir.
+type Meaning = stocked | unstocked | to_choose | missing
+
+table Typed | text: Str  | before: Meaning | after: Meaning {
+  oak       | "1x10 Oak" | :stocked        | :stocked
+  fir       | "2x4 Fir"  | :stocked        | :unstocked
+  size      | "2 by 4"   | :to_choose      | :to_choose
+  species   | "fir"      | :to_choose      | :to_choose
+  lowercase | "1x10 oak" | :to_choose      | :to_choose
+  teak      | "teak"     | :unstocked      | :to_choose
+  new_type  | "1x6 Teak" | :unstocked      | :unstocked
+  ebony     | "ebony"    | :unstocked      | :unstocked
+  blank     | ""         | :missing        | :missing
+}
+
+type Count = Int where 1 <= it <= 12
+
+test "each piece is cut, unavailable or unfinished, and an unfinished order isn't sold" (
+  rows: [(Count, Typed, Bool); 3],
+  has_yard_changed: Bool,
+) {
+  var shop = Shop { ..sample.shop(), order: Order(1) }
+  for at, (count, typed, has_length) in rows {
+    shop.order.enter(at + 1, :quantity, "{count}")
+    shop.order.enter(at + 1, :length, if has_length { "70" } else { "7 0" })
+    shop.order.enter(at + 1, :lumber, typed.text)
+  }
+
+  if has_yard_changed {
+    shop.yard.lumber["1x6 Teak"] = Lumber { leftover_rate: 1.00, stacks: Map() }
+    shop.yard.remove_lumber("2x4 Fir")
+  }
+
+  estimate = shop.estimate()
+  var is_finished = true
+  for at, (count, typed, has_length) in rows {
+    mark = mark_of(at)
+    cut = estimate.batches.sum(it => it.count * it.board.pieces.count(piece => piece.mark == mark))
+    (missing, listed) = (estimate.missing(mark), estimate.unfinished.count(it => it == mark))
+    match if has_yard_changed { typed.after } else { typed.before } {
+      :stocked if has_length => expect cut + missing == count and listed == 0
+      :unstocked if has_length => expect (cut, missing, listed) == (0, Int(count), 0)
+      else => {
+        expect (cut, missing, listed) == (0, 0, 1)
+        is_finished = false
+      }
+    }
+  }
+
+  before = copy shop
+  is_sold = {
+    _ = shop.sell(estimate, noon)
+    true
+  } catch _ {
+    false
+  }
+
+  expect is_sold == is_finished
+  expect is_sold or shop == before
 }

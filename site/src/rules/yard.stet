@@ -104,6 +104,11 @@ pub fn Yard.lumber_matching(self, typed: Str) -> List<Text> {
     .sorted_by(name => words_of(name) != wanted)
 }
 
+// Whether a text isn't one of the yard's types, but could mean one or more of them.
+pub fn Yard.is_unclear(self, typed: Str) -> Bool {
+  not typed.is_blank() and not @lumber.has(typed) and not @lumber_matching(typed).is_empty()
+}
+
 // The type that a text can only mean, or else the text itself.
 pub fn Yard.resolve(self, typed: Str) -> Text {
   match @lumber_matching(typed) {
