@@ -31,7 +31,8 @@ The first visit has a sample yard and order. Put your own in **Stock** and **Set
 |-|-|-|
 | Lengths are exact. | A length is a whole number of 64ths of an inch. Once its digits and units have been read, turning it into 64ths either is exact or is refused. | Reading the digits and units, and writing lengths out. |
 | Pieces and cuts never exceed their board. | Every board in a plan has room for its pieces, cuts and trims, and is of the pieces' type. The stretches that it's drawn from add up to its length. | Their widths on the screen, and the ticket's steps. |
-| Every piece appears once, or is listed as unavailable. | A plan has each piece of each finished row just once, on a board or as unavailable, and no others. A piece is unavailable only if it fits on none of the plan's boards and on no spare one. Each row with such pieces gets an entry in the list of shortages. | Gathering the yard's boards for the plan, listing unfinished rows, and what the page shows. |
+| Every piece appears once, or is listed as unavailable. | A plan has each piece of each finished row just once, on a board or as unavailable, and no others. A piece is unavailable only if it fits on none of the plan's boards and on no spare one. Each row with such pieces gets an entry in the list of shortages. The finished and unfinished rows add up to all the rows that have anything in them. | Gathering the yard's boards for the plan, that no row is listed as both, and what the page shows. |
+| An order is never sold while a row's type is still to be chosen. | Such a row is listed as unfinished, and never as unavailable. A sale is refused while any row is listed as unfinished. | Finding the types that a text could mean, and that a finished order can be sold. |
 | A leftover is never used twice. | No plan uses a leftover twice, or more of a stack than it was told is on hand. A sale uses only leftovers that haven't been used, and marks them as used. Nothing that the rack can do brings a used tag back. | That this holds through saving, reloading and a second tab, and that a sale takes new boards off their stacks. |
 | No length changes without approval. | A row is planned at the length that its text was read as, unless it holds an approval. Typing never gives it one, and changes no other row's length. The page approves a row only after a yes in a dialog, and only if the row is still as it was when the question was asked. | The dialog's words, and Undo and Redo, which bring back a row along with any approval that it had. |
 
@@ -51,6 +52,10 @@ or a way to fit one more piece when stock is short.
 - A length that isn't a whole number of 64ths, such as 7.3 or 120 cm, is never rounded. The row
   offers the sixteenth on each side. `3 7`, `75/8` and `3 ft 14` are refused as likely slips.
 - A row has up to 999 pieces, of up to 100 ft.
+- A row whose board isn't one of the yard's types, but could mean one or more of them, such as a
+  pasted `2x4`, is unfinished until the clerk chooses. It isn't charged for, and is listed under "Not
+  included". This goes by the types as they are now, also for an order back from hold. A board that
+  could mean none of them is unavailable. A past sale keeps the papers that it had.
 - The best plan leaves out the least wood, then costs the least, and then has the fewest boards. Its
   cost is the quote's subtotal, so cutting fees count.
 - The customer pays for whole boards, for leftovers by the foot, and for each piece that's cut. A

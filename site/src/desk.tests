@@ -137,6 +137,17 @@ test "an order on hold asks for a type once the yard has any that its row could 
   expect tab.is_visible("Finish or remove row B first.") and not tab.is_visible("Send it")
 }
 
+test "an order isn't sent if another tab makes a row unclear while the clerk is asked" {
+  first = open_empty()
+  first.paste("Quantity A", "1\toak\t8 ft\n2\tteak\t70")
+  first.click("Send to saw")
+  second = open_tab("/")
+  second.click("Stock")
+  enter(second, "Name of the new type", "1x6 Teak")
+  first.click("Send it")
+  expect first.count(css(".job")) == 0 and first.has_text(css(".toast"), "nothing was sent")
+}
+
 test "two tabs can't both send the same order" {
   first = open_empty()
   add_row(first, "A", "1", "cedar", "37")

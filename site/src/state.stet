@@ -19,7 +19,7 @@ pub live order = @store.value.order
 pub live held = @store.value.held
 pub live sales = @store.value.sales
 
-live requests = @order.requests()
+live requests = @order.requests(@yard)
 live plan = plan_for(@requests, @yard)
 pub live estimate = Estimate(@order, @plan, @yard)
 

@@ -11,6 +11,7 @@ import ./yard { Yard }
 // Boards that are cut alike are drawn once.
 pub data Batch is Json { board: Board, count: Int }
 
+// `unclear` is only on the papers of old sales. Such a row is now unfinished.
 pub type Reason = not_stocked | unclear | too_long(longest_board: Length) | ran_out
 pub Reason is Json
 
@@ -67,14 +68,17 @@ pub fn Estimate.new(order: Order, plan: Plan, yard: Yard) -> Estimate {
 
   claim every shortage in result.shortages { not yard.is_unclear(shortage.request.lumber) }
 
-  settings = yard.settings
+  // Each row that has anything in it is either planned or unfinished.
+  claim result.requests.size + result.unfinished.size == order.rows.count(row => not row.is_blank())
+
+  (settings, requests) = (yard.settings, order.requests(yard))
   Estimate {
     number: order.number,
     customer: order.customer,
-    requests: order.requests(),
-    unfinished: order.unfinished(),
+    requests,
+    unfinished: order.unfinished(yard),
     batches: batches_of(plan.boards),
-    shortages: shortages_in(order.requests(), plan, yard),
+    shortages: shortages_in(requests, plan, yard),
     quote: Quote(plan.boards, settings.cutting_fee, settings.tax_rate),
     saw: plan.saw,
     shortest_leftover: settings.shortest_leftover,
@@ -119,7 +123,6 @@ fn shortages_in(requests: [Request], plan: Plan, yard: Yard) -> List<Shortage> {
 }
 
 fn reason_for(request: Request, yard: Yard) -> Reason {
-  if yard.is_unclear(request.lumber) { return :unclear }
   supplies = yard.supplies(request.lumber)
   longest = supplies.map(supply => supply.length).max() else return :not_stocked
   if supplies.any(supply => supply.holds(request.piece(), yard.settings.saw)) { return :ran_out }

@@ -7,7 +7,7 @@ import ./sample
 import ./yard { Lumber, Stack }
 
 fn estimate_of(order: Order) -> Estimate {
-  Estimate(order, plan_for(order.requests(), sample.yard()), sample.yard())
+  Estimate(order, plan_for(order.requests(sample.yard()), sample.yard()), sample.yard())
 }
 
 test "the quote adds up boards, a leftover, cutting and tax" {
@@ -158,7 +158,7 @@ fn quoted(lengths: [Length], yard: Yard) -> Standing {
     order.enter(id, :length, in_inches(length))
   }
 
-  estimate = Estimate(order, plan_for(order.requests(), yard), yard)
+  estimate = Estimate(order, plan_for(order.requests(yard), yard), yard)
   left_out = estimate.shortages.sum(it => it.count * it.request.length)
   (left_out, estimate.quote.subtotal().units, estimate.board_count())
 }

@@ -3,6 +3,7 @@ import json { Json }
 import ./length { Length }
 import ./plan { Piece }
 import ./tape
+import ./yard { Yard }
 
 pub const max_quantity = 999
 
@@ -123,7 +124,7 @@ pub fn Order.keep_as_asked(edit self, id: Int) {
 
 pub fn Order.position_of(self, id: Int) -> Size? { @rows.find_where(row => row.id == id) }
 
-// A row that's ready to be planned. `length` is what's cut, and `asked` is what was typed.
+// What a row that can be read asks for. `length` is what's cut, and `asked` is what was typed.
 pub data Request is Json {
   mark: Text,
   quantity: Quantity,
@@ -156,22 +157,32 @@ pub fn Row.request(self, mark: Str) -> Request? {
   Request { mark, quantity: try @count(), lumber: @lumber, length, asked, note: @note }
 }
 
-pub fn Order.requests(self) -> List<Request> {
-  claim result == range_list(0, @rows.size).filter_map(at => @rows[at].request(mark_of(at)))
+// A row is ready to be planned once it can be read, and its type is no longer to be chosen.
+pub fn Row.ready_request(self, mark: Str, yard: Yard) -> Request? {
+  if yard.is_unclear(@lumber) { none } else { @request(mark) }
+}
+
+pub fn Order.requests(self, yard: Yard) -> List<Request> {
+  claim result
+    == range_list(0, @rows.size).filter_map(at => @rows[at].ready_request(mark_of(at), yard))
+  claim result.size == @rows.count(row => row.ready_request("", yard) is not none)
 
   var requests = List<Request>()
   for at, row in @rows {
-    if row.request(mark_of(at)) is some(request) { requests.push(request) }
+    if row.ready_request(mark_of(at), yard) is some(request) { requests.push(request) }
   }
 
   requests
 }
 
 // The marks of the rows that have something in them, but can't be planned yet.
-pub fn Order.unfinished(self) -> List<Text> {
+pub fn Order.unfinished(self, yard: Yard) -> List<Text> {
+  claim result.size + @rows.count(row => row.ready_request("", yard) is not none)
+    == @rows.count(row => not row.is_blank())
+
   var marks = List<Text>()
   for at, row in @rows {
-    if not row.is_blank() and row.request("") is none { marks.push(mark_of(at)) }
+    if not row.is_blank() and row.ready_request("", yard) is none { marks.push(mark_of(at)) }
   }
 
   marks

@@ -1,20 +1,21 @@
 import ./length { inch }
+import ./sample
 
 fn two_rows() -> Order {
   var order = Order(1)
   order.enter(1, :quantity, "3")
-  order.enter(1, :lumber, "oak")
+  order.enter(1, :lumber, "1x10 Oak")
   order.enter(1, :length, "2 ft")
   order.enter(2, :length, "10")
   order
 }
 
 fn outline(order: Order) -> List<Text> {
-  order.requests().map(it => "{it.mark} {it.quantity} {it.lumber} {it.length / inch}")
+  order.requests(sample.yard()).map(it => "{it.mark} {it.quantity} {it.lumber} {it.length / inch}")
 }
 
 test "a row with only a length is one piece of the type above" {
-  expect outline(two_rows()) == ["A 3 oak 24", "B 1 oak 10"]
+  expect outline(two_rows()) == ["A 3 1x10 Oak 24", "B 1 1x10 Oak 10"]
 }
 
 test "a row that can't be read is reported, and a blank one isn't" {
@@ -22,8 +23,8 @@ test "a row that can't be read is reported, and a blank one isn't" {
   order.enter(1, :quantity, each("0", "1000", "-2", "two", "1.5"))
   order.enter(3, :note, "x")
   order.enter(3, :note, "")
-  expect outline(order) == ["B 1 oak 10"]
-  expect order.unfinished() == ["A"]
+  expect outline(order) == ["B 1 1x10 Oak 10"]
+  expect order.unfinished(sample.yard()) == ["A"]
 }
 
 test "an approval lasts until the length is typed again" {
@@ -31,9 +32,9 @@ test "an approval lasts until the length is typed again" {
   order.approve(copy order.rows[0], 23 * inch)
   order.enter(1, :note, "shelf")
   order.enter(1, :length, "2 ft")
-  expect outline(order) == ["A 3 oak 23", "B 1 oak 10"]
+  expect outline(order) == ["A 3 1x10 Oak 23", "B 1 1x10 Oak 10"]
   order.enter(1, :length, "30")
-  expect outline(order) == ["A 3 oak 30", "B 1 oak 10"]
+  expect outline(order) == ["A 3 1x10 Oak 30", "B 1 1x10 Oak 10"]
 }
 
 test "an approval is void if the row has changed since the customer was asked" {
@@ -41,12 +42,12 @@ test "an approval is void if the row has changed since the customer was asked" {
   seen = copy order.rows[0]
   order.enter(1, :length, "30")
   order.approve(seen, 23 * inch)
-  expect outline(order) == ["A 3 oak 30", "B 1 oak 10"]
+  expect outline(order) == ["A 3 1x10 Oak 30", "B 1 1x10 Oak 10"]
 }
 
 test "typing in a row that has gone doesn't bring it back" {
   var order = two_rows()
   order.remove(1)
   order.enter(1, :length, "5")
-  expect outline(order) == ["A 1 oak 10"]
+  expect outline(order) == ["A 1 1x10 Oak 10"]
 }

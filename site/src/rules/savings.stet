@@ -16,11 +16,11 @@ data Outcome { new_boards: Int, boards: Int, cost: Usd, unavailable: Int }
 
 // The largest saving comes first.
 pub fn find_all(order: Order, yard: Yard) -> List<Saving> {
-  requests = order.requests()
+  requests = order.requests(yard)
   var savings = List<Saving>(), outcomes = Map<Text, Outcome>()
   for at, row in order.rows {
     if row.answer is not :not_asked { continue }
-    request = row.request(mark_of(at)) else continue
+    request = row.ready_request(mark_of(at), yard) else continue
 
     // Other types are planned apart from this one, so they can be left out.
     rivals = requests.filter(other => other.lumber == request.lumber)

@@ -53,11 +53,11 @@ test "approving an offer takes just its amount off the whole order" (seed: u32) 
     order.enter(4, :length, ["6 ft", "73"][rng.below(2)])
   }
 
-  before = outcome_of(plan_for(order.requests(), yard), yard)
+  before = outcome_of(plan_for(order.requests(yard), yard), yard)
   for saving in find_all(order, yard) {
     var approved = copy order
     approved.approve(saving.row, saving.shorter)
-    after = outcome_of(plan_for(approved.requests(), yard), yard)
+    after = outcome_of(plan_for(approved.requests(yard), yard), yard)
     expect before.cost - after.cost == saving.amount
     expect 0 < saving.request.asked - saving.shorter <= inch
   }

@@ -19,6 +19,9 @@ pub data Shop is Json {
   sales: List<Sale> = [],
 }
 
+// The order has a row that has to be finished or removed first.
+pub data Unfinished {}
+
 // Sends the order at the counter to the saw, provided that it still works out as the clerk saw it.
 pub fn Shop.sell(edit self, seen: Estimate, now: Moment) -> Sale {
   // Each leftover on the saw ticket had never been used before, and can never be used again.
@@ -41,9 +44,10 @@ pub fn Shop.sell(edit self, seen: Estimate, now: Moment) -> Sale {
 
   claim if succeeds { result.estimate.unfinished.is_empty() }
 
-  plan = plan_for(@order.requests(), @yard)
+  plan = plan_for(@order.requests(@yard), @yard)
   estimate = Estimate(@order, plan, @yard)
   if estimate != seen { fail OutOfDate {} }
+  if not estimate.unfinished.is_empty() { fail Unfinished {} }
 
   @yard.take_boards(plan)
   sale = Sale { estimate, sold_at: now, first_tag: @yard.rack.next_tag }

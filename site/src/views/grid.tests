@@ -137,11 +137,20 @@ test "the print key opens the quote, with the cell that was being typed in" {
 test "a type can be picked with the pointer, and one that's left unclear is pointed out" {
   tab = open_empty()
   tab.paste("Quantity A", "1\t2x4\t10")
-  expect tab.texts(css(".omissions li"))
-    == ["A 1 of 1 unavailable: 2x4 at 10 in. Choose which type that means."]
+  expect readings(tab) == ["10 in Choose a board type."]
+  expect tab.texts(css(".omissions li")) == ["A This row is unfinished, or couldn’t be read."]
   tab.click("Board A")
   tab.click(css("[role=option]", text: "2x4 Treated"))
   expect tab.value("Board A") == "2x4 Treated" and readings(tab) == ["10 in"]
+}
+
+test "a row asks for its type before it has a length, and while that's being typed" {
+  tab = open_empty()
+  tab.type("Board A", "2x4")
+  tab.focus("Length A")
+  expect readings(tab) == ["Needs a length. Choose a board type."]
+  tab.type("Length A", "11")
+  expect readings(tab) == ["11 in Choose a board type."]
 }
 
 test "the focus stays in the grid when Undo takes its row away" {

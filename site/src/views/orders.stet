@@ -38,7 +38,7 @@ view Held() {
   live rows = state.held.map(order => HeldOrder {
     number: order.number,
     customer: order.customer,
-    pieces: order.requests().sum(request => request.quantity),
+    pieces: order.rows.filter_map(row => row.request("")).sum(request => request.quantity),
   })
 
   live table = data_table.table(@rows, row => "{row.number}", held_columns, every_row)

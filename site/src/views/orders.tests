@@ -1,5 +1,8 @@
+import json
 import test_tabs { css, wait }
 import ../helpers { add_row, enter, open_empty, send_to_saw, total }
+import ../rules/sample
+import ../rules/shop { Sale, Shop }
 
 with test_tabs
 
@@ -62,4 +65,39 @@ test "sales are listed from the latest, and their paperwork can be printed again
   ]
   tab.click("Paperwork for 1001")
   expect tab.texts(css(".job h3")) == ["1x10 Oak: 1 board of 8 ft"]
+}
+
+// This was saved when an order could still be sold with a row whose type was unclear.
+const old_sale = `
+  {"estimate":{"number":1000,"customer":"",
+  "requests":[{"mark":"A","quantity":1,"lumber":"1x10 Oak","length":6144,"asked":6144,"note":""},
+    {"mark":"B","quantity":2,"lumber":"2x4","length":4480,"asked":4480,"note":""}],
+  "unfinished":[],
+  "batches":[{"board":{
+    "supply":{"lumber":"1x10 Oak","length":6144,"price":58.00,"origin":{"stock":9}},
+    "pieces":[{"mark":"A","lumber":"1x10 Oak","length":6144}]},"count":1}],
+  "shortages":[{"count":2,"reason":"unclear",
+    "request":{"mark":"B","quantity":2,"lumber":"2x4","length":4480,"asked":4480,"note":""}}],
+  "quote":{"lines":[
+    {"supply":{"lumber":"1x10 Oak","length":6144,"price":58.00,"origin":{"stock":9}},"count":1}],
+    "cut_pieces":0,"cutting_fee":0.50,"tax_rate":7.250},
+  "saw":{"blade":8,"trim":16},"shortest_leftover":1536,"takes_offcuts":false},
+  "sold_at":"2027-01-04T09:00:00Z","first_tag":6}
+  `
+
+test "an old sale with an unclear row keeps its papers" {
+  tab = open_empty()
+  tab.store(:unsent, "shop", json.encode(Shop {
+    ..sample.shop(),
+    sales: [json.decode<Sale>(old_sale)],
+  }))
+
+  tab.reload()
+  tab.click("Orders")
+  tab.click("Paperwork for 1000")
+  tab.click("Quote")
+  expect tab.texts(css(".paper .omissions li"))
+    == ["B 2 of 2 unavailable: 2x4 at 5 ft 10 in. Choose which type that means."]
+  expect tab.texts(css(".pieces tbody tr")) == ["A 1 1x10 Oak 8 ft", "B 0 of 2 2x4 5 ft 10 in"]
+  expect tab.texts(css(".paper .totals dd")) == ["$58.00", "$4.21", "$62.21"]
 }

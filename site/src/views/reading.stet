@@ -30,6 +30,7 @@ pub view Reading(row: Row, mark: Str) {
     } else {
       <span class="problem">"Needs a board type."</span>
     }
+    if state.yard.is_unclear(row.lumber) { <span class="problem">"Choose a board type."</span> }
   </div>
 }
 
