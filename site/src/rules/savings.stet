@@ -5,14 +5,14 @@ import ./estimate { plan_for }
 import ./length { Length, sixteenth }
 import ./money { Usd }
 import ./order { Order, Request, Row, mark_of }
-import ./plan { Plan }
 import ./quote { Quote }
 import ./yard { Yard }
 
 // `amount` is before tax. `boards` is 0 if the saving comes from shorter boards, and not fewer.
 pub data Saving { row: Row, request: Request, shorter: Length, boards: Int, amount: Usd }
 
-data Outcome { new_boards: Int, boards: Int, cost: Usd, unavailable: Int }
+// `missing` has how many pieces of each row are unavailable.
+data Outcome { new_boards: Int, boards: Int, cost: Usd, missing: List<Int> }
 
 // The largest saving comes first.
 pub fn find_all(order: Order, yard: Yard) -> List<Saving> {
@@ -24,7 +24,7 @@ pub fn find_all(order: Order, yard: Yard) -> List<Saving> {
 
     // Other types are planned apart from this one, so they can be left out.
     rivals = requests.filter(other => other.lumber == request.lumber)
-    before = outcomes.get(request.lumber) else outcome_of(plan_for(rivals, yard), yard)
+    before = outcomes.get(request.lumber) else outcome_of(rivals, yard)
     outcomes[request.lumber] = before
     if Trial { row, request, rivals, before }.best_saving(yard) is some(saving) {
       savings.push(saving)
@@ -66,7 +66,7 @@ fn Saving.does_as_well_as(self, other: Saving) -> Bool {
 fn Trial.saving_at(self, shorter: Length, yard: Yard) -> Saving? {
   changed =
     @rivals.map(it => if it.mark == @request.mark { Request { ..it, length: shorter } } else { it })
-  after = outcome_of(plan_for(changed, yard), yard)
+  after = outcome_of(changed, yard)
   amount = @before.cost - after.cost
   boards = if after.new_boards == @before.new_boards {
     @before.boards - after.boards
@@ -74,17 +74,23 @@ fn Trial.saving_at(self, shorter: Length, yard: Yard) -> Saving? {
     @before.new_boards - after.new_boards
   }
 
-  // Going without a piece is no saving, and a small change isn't worth the customer's time.
-  if after.unavailable > @before.unavailable or amount <= 0.00 { return none }
+  // Going without a piece is no saving, even if another row gains one.
+  for at, missing in after.missing {
+    if missing > @before.missing[at] { return none }
+  }
+
+  // A small change isn't worth the customer's time.
+  if amount <= 0.00 { return none }
   if boards <= 0 and (amount < 1.00 or amount * 20 < @before.cost) { return none }
   Saving { row: @row, request: @request, shorter, boards: max(boards, 0), amount }
 }
 
-fn outcome_of(plan: Plan, yard: Yard) -> Outcome {
+fn outcome_of(requests: [Request], yard: Yard) -> Outcome {
+  plan = plan_for(requests, yard)
   Outcome {
     new_boards: plan.boards.count(board => board.supply.origin is :stock(_)),
     boards: plan.boards.size,
     cost: Quote(plan.boards, yard.settings.cutting_fee, yard.settings.tax_rate).subtotal(),
-    unavailable: plan.unavailable.size,
+    missing: requests.map(request => plan.unavailable.count(piece => piece.mark == request.mark)),
   }
 }

@@ -1,10 +1,10 @@
 import random
 import ./helpers { order_of }
-import ./length { in_inches, inch }
+import ./length { foot, in_inches, inch }
 import ./sample
 
-fn offers(order: Order) -> List<Text> {
-  find_all(order, sample.yard())
+fn offers(order: Order, yard: Yard = sample.yard()) -> List<Text> {
+  find_all(order, yard)
     .map(it => "{it.request.mark} {in_inches(it.shorter)} {it.boards} {it.amount}")
 }
 
@@ -53,12 +53,21 @@ test "approving an offer takes just its amount off the whole order" (seed: u32) 
     order.enter(4, :length, ["6 ft", "73"][rng.below(2)])
   }
 
-  before = outcome_of(plan_for(order.requests(yard), yard), yard)
+  before = outcome_of(order.requests(yard), yard)
   for saving in find_all(order, yard) {
     var approved = copy order
     approved.approve(saving.row, saving.shorter)
-    after = outcome_of(plan_for(approved.requests(yard), yard), yard)
+    after = outcome_of(approved.requests(yard), yard)
     expect before.cost - after.cost == saving.amount
     expect 0 < saving.request.asked - saving.shorter <= inch
   }
+}
+
+test "no offer takes the last board from another row" {
+  var yard = sample.yard()
+  yard.settings.cutting_fee = 4.00
+  yard.lumber["1x10 Oak"].stacks[8 * foot].on_hand = 1
+
+  // At 8 ft, A would take the board whole and save B's fee, but B would go without.
+  expect offers(order_of([("1", "1x10 Oak", "97"), ("1", "1x10 Oak", "60")]), yard: yard) == []
 }
