@@ -1,5 +1,5 @@
 import random
-import ./helpers { order_of }
+import ./helpers { drawn_yard, order_of }
 import ./length { foot, in_inches, inch }
 import ./money { Usd }
 import ./rack { Leftover }
@@ -119,26 +119,6 @@ fn pieces_in(set: Int, lengths: [Length]) -> List<Length> {
   }
 
   pieces
-}
-
-// Round prices make ties, a stack may be short, and the fee may be more than a board costs.
-fn drawn_yard(edit rng: random.Rng, leftovers: Int) -> Yard {
-  var yard = sample.yard()
-  yard.settings.saw = Saw { blade: 8 * rng.below(2), trim: 16 * rng.below(2) }
-  yard.settings.cutting_fee = Usd.units([0, 25, 50, 100, 400, 1500][rng.below(6)])
-  var pine = Lumber { leftover_rate: Usd.units(25 * rng.below(4)), stacks: Map() }
-  for _ in 0..3 {
-    feet = 4 + 2 * rng.below(7)
-    price = Usd.units(25 * (2 * feet + rng.below(8)))
-    pine.stacks[feet * foot] = Stack { price, on_hand: rng.below(4) }
-  }
-
-  yard.lumber["pine"] = pine
-  for _ in 0..leftovers {
-    _ = yard.rack.add(Leftover { lumber: "pine", length: 2 * foot + 8 * rng.below(600) })
-  }
-
-  yard
 }
 
 // About a third of the pieces are as long as one of the yard's boards.

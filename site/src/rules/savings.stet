@@ -6,6 +6,8 @@ import ./length { Length, sixteenth }
 import ./money { Usd }
 import ./order { Order, Request, Row, mark_of }
 import ./quote { Quote }
+import ./saw { Allowance }
+import ./search
 import ./yard { Yard }
 
 // `amount` is before tax. `boards` is 0 if the saving comes from shorter boards, and not fewer.
@@ -36,19 +38,44 @@ pub fn find_all(order: Order, yard: Yard) -> List<Saving> {
 
 data Trial { row: Row, request: Request, rivals: List<Request>, before: Outcome }
 
-// Tries the most that's allowed, and then halves its way to the least that does as much good.
+// Shorter isn't always cheaper: 8 ft takes an 8 ft board whole, but 7 ft 11 3/4 needs a longer one.
+// So a small order tries every length. A larger one is slower to plan, and tries only the stock
+// lengths and what halving finds.
 fn Trial.best_saving(self, yard: Yard) -> Saving? {
-  // An inch is slight on a stud, but not on a three-inch block.
-  allowed = min(yard.settings.max_shortening, @request.length / 20)
+  lengths = lengths_to_offer(@request.length, yard.settings.max_shortening)
+  supplies = yard.supplies(@request.lumber)
+  stock = lengths.filter(length => supplies.any(it => it.length == length and it.count() > 0))
+  is_small = @rivals.sum(request => request.quantity) <= search.max_exact_pieces
 
-  // Lengths here are in sixteenths, since an offer has to be on a mark that's easy to measure.
-  var works = (@request.length - allowed).ceil_div(sixteenth)
-  var too_long = @request.length.ceil_div(sixteenth)
-  if works >= too_long { return none }
-  var best = try @saving_at(works * sixteenth, yard)
+  var due = List<Saving>()
+  for length in if is_small { lengths } else { stock } {
+    if @saving_at(length, yard) is some(saving) { due.push(saving) }
+  }
+
+  if not is_small and @by_halving(lengths, yard) is some(saving) { due.push(saving) }
+  best_of(due, stock)
+}
+
+// The lengths are on sixteenths, which are easy to measure. The shortest comes first.
+fn lengths_to_offer(asked: Length, max_shortening: Allowance) -> List<Length> {
+  // An inch is slight on a stud, but not on a three-inch block.
+  allowed = min(max_shortening, asked / 20)
+
+  var lengths = List<Length>()
+  for length in asked - allowed..asked {
+    if length % sixteenth == 0 { lengths.push(length) }
+  }
+
+  lengths
+}
+
+// Tries the most that's allowed, and then halves its way to the least that does as much good.
+fn Trial.by_halving(self, lengths: [Length], yard: Yard) -> Saving? {
+  var best = try @saving_at(try lengths.first(), yard)
+  var works = 0, too_long = Int(lengths.size)
   while too_long - works > 1 {
     middle = (works + too_long) / 2
-    if @saving_at(middle * sixteenth, yard) is some(saving) and saving.does_as_well_as(best) {
+    if @saving_at(lengths[middle], yard) is some(saving) and saving.does_as_well_as(best) {
       (works, best) = (middle, saving)
     } else {
       too_long = middle
@@ -57,6 +84,16 @@ fn Trial.best_saving(self, yard: Yard) -> Saving? {
 
   best
 }
+
+// The least shortening that does as well as the largest saving, unless a stock length or a smaller
+// shortening saves more than that one.
+fn best_of(due: [Saving], stock: [Length]) -> Saving? {
+  largest = try due.max_by(it => it.worth())
+  enough = due.filter(it => it.does_as_well_as(largest)).max_by(it => it.shorter) else largest
+  due.filter(it => it.shorter >= enough.shorter or stock.has(it.shorter)).max_by(it => it.worth())
+}
+
+fn Saving.worth(self) -> (Int, Int, Int) { (@amount.units, @boards, @shorter) }
 
 // A whole board is worth asking about sooner than a few more cents are.
 fn Saving.does_as_well_as(self, other: Saving) -> Bool {

@@ -1,5 +1,6 @@
 import random
-import ./helpers { order_of }
+import ./estimate { Estimate }
+import ./helpers { drawn_yard, order_of }
 import ./length { foot, in_inches, inch }
 import ./sample
 
@@ -70,4 +71,126 @@ test "no offer takes the last board from another row" {
 
   // At 8 ft, A would take the board whole and save B's fee, but B would go without.
   expect offers(order_of([("1", "1x10 Oak", "97"), ("1", "1x10 Oak", "60")]), yard: yard) == []
+}
+
+test "a length that takes a board whole is offered, though shorter ones wouldn't fit it" {
+  // Two 10 ft boards and their fees are $84.00, and two whole 8 ft boards are $62.00.
+  expect offers(order_of([("2", "4x4 Cedar", "96 1/2")])) == ["A 96 in 0 22.00"]
+  expect offers(order_of([("6", "4x4 Cedar", "96 1/2")])) == ["A 96 in 0 66.00"]
+
+  // The 58 in leftover is $1.69, and 58 1/2 in would need a new 8 ft board and a fee.
+  expect offers(order_of([("1", "2x4 Fir", "58 1/2")])) == ["A 58 in 1 3.31"]
+}
+
+test "a stock length is offered in place of a length that saves less" {
+  // At 95 9/16 in, five 16 ft boards would do for ten of 10 ft, but would save only $8.75.
+  expect offers(order_of([("10", "2x4 Fir", "96 1/4")])) == ["A 96 in 0 22.50"]
+}
+
+// What the customer would be quoted if one row had been typed at another length.
+fn quoted_at(order: Order, row: Row, length: Length, yard: Yard) -> Estimate {
+  var retyped = copy order
+  retyped.enter(row.id, :length, in_inches(length))
+  Estimate(retyped, plan_for(retyped.requests(yard), yard), yard)
+}
+
+data Due { length: Int, cents: Int, boards: Int }
+
+// Every offer that README.md allows for one row of an order of pine, from the longest.
+fn all_due(order: Order, row: Row, yard: Yard) -> List<Due> {
+  asked = row.asked_length() else panic("the row is finished")
+  before = quoted_at(order, row, asked, yard)
+  var due = List<Due>()
+  for less in 1..=yard.settings.max_shortening {
+    if 20 * less > asked or (asked - less) % 4 != 0 { continue }
+    after = quoted_at(order, row, asked - less, yard)
+    cents = before.quote.subtotal().units - after.quote.subtotal().units
+    var boards = new_boards(before) - new_boards(after)
+    if boards == 0 { boards = before.board_count() - after.board_count() }
+    is_worthwhile = boards > 0 or (cents >= 100 and 20 * cents >= before.quote.subtotal().units)
+    loses_piece = after.shortages.any(it => it.count > before.missing(it.request.mark))
+    if cents > 0 and is_worthwhile and not loses_piece {
+      due.push(Due { length: asked - less, cents, boards: max(boards, 0) })
+    }
+  }
+
+  due
+}
+
+fn new_boards(estimate: Estimate) -> Int {
+  estimate.batches.sum(it => if it.board.supply.origin is :stock(_) { it.count } else { 0 })
+}
+
+fn is_stock_length(length: Int, yard: Yard) -> Bool {
+  yard.supplies("pine").any(supply => supply.length == length and supply.count() > 0)
+}
+
+// Most rows are a little over a whole board, or a half or a third of one, where offers come up.
+fn drawn_order(edit rng: random.Rng, pieces: Int, yard: Yard) -> Order {
+  var order = Order(1), left = pieces
+  boards = yard.supplies("pine")
+  while left > 0 {
+    (id, quantity) = (order.next_id, 1 + rng.below(left))
+    share = boards[rng.below(boards.size)].length / (1 + rng.below(3))
+    length = if rng.below(5) == 0 { (10 + rng.below(70)) * inch } else { share + rng.below(80) }
+    order.enter(id, :lumber, "pine")
+    order.enter(id, :quantity, "{quantity}")
+    order.enter(id, :length, in_inches(length))
+    left -= quantity
+  }
+
+  order
+}
+
+test "up to five pieces get an offer whenever one is due, and the right one" (seed: u32) {
+  var rng = random.new(seed)
+  for pieces in 1..=5 {
+    var yard = drawn_yard(edit rng, rng.below(4))
+    yard.settings.max_shortening = [0, 30, inch, inch, 2 * inch][rng.below(5)]
+    order = drawn_order(edit rng, pieces, yard)
+    savings = find_all(order, yard)
+    for row in order.rows {
+      due = all_due(order, row, yard)
+      expect savings.count(it => it.row == row) == min(due.size, 1)
+      saving = savings.first_where(it => it.row == row) else continue
+      offer = Due { length: saving.shorter, cents: saving.amount.units, boards: saving.boards }
+      expect due.has(offer)
+
+      // It's worth at least as much as some way of saving the boards that the most money comes
+      // with.
+      most = due.max_by(it => (it.cents, it.boards)) else panic("the offer is due")
+      expect due.any(it => it.boards >= most.boards and it.cents <= offer.cents)
+      for other in due {
+        if other.length > offer.length {
+          // Less off is worth less, and doesn't save those boards, unless the offer is for stock.
+          expect (other.cents, other.boards) < (offer.cents, offer.boards)
+          expect other.boards < max(most.boards, 1) or is_stock_length(offer.length, yard)
+        } else if other.cents > offer.cents {
+          // More money is passed over only for the sake of a board, and never at a stock length.
+          expect due.any(it => it.length > other.length and it.boards > 0)
+          expect not is_stock_length(other.length, yard)
+        }
+      }
+    }
+  }
+}
+
+test "a larger order misses no stock length that's due, and is offered nothing that isn't" (
+  seed: u32,
+) {
+  var rng = random.new(seed), yard = drawn_yard(edit rng, rng.below(4))
+  for _, edit stack in yard.lumber["pine"].stacks { stack.on_hand *= 4 }
+  order = drawn_order(edit rng, 6 + rng.below(7), yard)
+  savings = find_all(order, yard)
+  for row in order.rows {
+    due = all_due(order, row, yard)
+    saving = savings.first_where(it => it.row == row)
+    if saving is some(it) {
+      expect due.has(Due { length: it.shorter, cents: it.amount.units, boards: it.boards })
+    }
+
+    for other in due {
+      if is_stock_length(other.length, yard) { expect (saving?.amount.units else 0) >= other.cents }
+    }
+  }
 }

@@ -14,7 +14,7 @@ import ./saw { Saw }
 const usual_effort = 150_000
 
 // Up to this many pieces always get the best plan, however many boards there are to choose from.
-const max_exact_pieces = 5
+pub const max_exact_pieces = 5
 const unlimited = 1_000_000_000_000
 
 // A larger order is first brought down to this many pieces by best value alone.
