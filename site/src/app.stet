@@ -14,7 +14,7 @@ import ./views/settings { SettingsForm }
 import ./views/stock { Stock }
 
 // Nothing on the page shortens a row until the clerk has answered the question about it with a yes.
-claim before Order.approve(_, _, _) { dialog.confirm returned true }
+claim before Order.approve(_, _, _, _) { dialog.confirm returned true }
 
 view Page() {
   <div class="app" on.keydown={keys.press(event)}>

@@ -1,7 +1,9 @@
 // Offers to shorten a row, and the customer's answers to them.
 import worker
 import widgets/dialog
+import widgets/toasts
 import ./rules/length { in_feet, in_inches }
+import ./rules/order { Row }
 import ./rules/savings { Saving }
 import ./state
 
@@ -32,8 +34,13 @@ pub action ask_customer(saving: Saving) {
     detail: "That’s {pieces} of {request.lumber}, {in_inches(request.asked - saving.shorter)} shorter than the {in_feet(request.asked)} that the customer asked for.",
     accept: "Customer approves",
   )
-  if is_approved {
-    state.change_order(order => order.approve(saving.row, saving.shorter))
+  if not is_approved { return }
+
+  // Another tab may have changed the row or the limit while the question was open.
+  settings = copy state.yard.settings
+  state.change_order(order => order.approve(saving.row, saving.shorter, settings))
+  if not state.order.rows.has(Row { ..saving.row, answer: :approved(saving.shorter) }) {
+    toasts.show("The row or the limit has just changed, so nothing was shortened.", kind: :warning)
   }
 }
 

@@ -54,7 +54,28 @@ test "a yes doesn't apply to a length that another tab has changed meanwhile" {
   tab.click("Shorten A")
   enter(open_tab("/"), "Length A", "5 ft")
   tab.click("Customer approves")
-  expect readings(tab) == ["5 ft 60 in"]
+  expect readings(tab) == ["5 ft 60 in"] and tab.has_text(css(".toast"), "nothing was shortened")
+}
+
+test "a yes doesn't apply once another tab has lowered the yard's limit" {
+  tab = open_shelves()
+  tab.click("Shorten A")
+  other = open_tab("/")
+  other.click("Settings")
+  enter(other, "Most to shorten by", "3/8")
+  tab.click("Customer approves")
+  expect readings(tab) == ["4 ft 48 in"] and tab.has_text(css(".toast"), "nothing was shortened")
+}
+
+test "a row that's just over a stock length is offered that board whole" {
+  tab = open_empty()
+  add_row(tab, "A", "2", "cedar", "96 1/2")
+  wait(1s)
+  expect tab.texts(css(".offer h3")) == ["Use cheaper boards: $22.00 less"]
+  expect tab.texts(css(".totals dd"))[0] == "$84.00"
+  tab.click("Shorten A")
+  tab.click("Customer approves")
+  expect tab.texts(css(".totals dd"))[0] == "$62.00" and tab.count(css(".toast")) == 0
 }
 
 test "the first visit has an offer to try" {

@@ -1,7 +1,6 @@
 import random
 import ./helpers { drawn_yard, order_of }
 import ./length { foot, in_inches, inch }
-import ./money { Usd }
 import ./rack { Leftover }
 import ./sample
 import ./yard { Lumber, Stack }

@@ -3,7 +3,7 @@ import json { Json }
 import ./length { Length }
 import ./plan { Piece }
 import ./tape
-import ./yard { Yard }
+import ./yard { Settings, Yard }
 
 pub const max_quantity = 999
 
@@ -100,13 +100,24 @@ pub fn Order.remove(edit self, id: Int) {
 }
 
 // The customer agreed about the row as it was `seen`, so nothing happens if it has changed since.
-pub fn Order.approve(edit self, seen: Row, shorter: Length) {
+// Nor does it if the yard doesn't allow that length.
+pub fn Order.approve(edit self, seen: Row, shorter: Length, settings: Settings) {
   claim @rows.size == old @rows.size
   claim every at, before in old @rows {
     @rows[at] == before
       or (before == seen and @rows[at] == Row { ..seen, answer: :approved(shorter) })
   }
 
+  // An approved length is shorter than the one that was asked for, and within the yard's limits.
+  spec is_allowed =
+    seen.asked_length() is some(asked) and settings.is_slightly_shorter(shorter, asked)
+  claim if not is_allowed { identical(self, old self) }
+  claim if is_allowed and (old @rows).has(seen) {
+    @rows.has(Row { ..seen, answer: :approved(shorter) })
+  }
+
+  typed = seen.asked_length() else return
+  if not (0 < typed - shorter <= settings.most_off(typed)) { return }
   at = @rows.find(seen) else return
   @rows[at].answer = :approved(shorter)
 }

@@ -29,7 +29,7 @@ test "a row that can't be read is reported, and a blank one isn't" {
 
 test "an approval lasts until the length is typed again" {
   var order = two_rows()
-  order.approve(copy order.rows[0], 23 * inch)
+  order.approve(copy order.rows[0], 23 * inch, sample.yard().settings)
   order.enter(1, :note, "shelf")
   order.enter(1, :length, "2 ft")
   expect outline(order) == ["A 3 1x10 Oak 23", "B 1 1x10 Oak 10"]
@@ -41,7 +41,7 @@ test "an approval is void if the row has changed since the customer was asked" {
   var order = two_rows()
   seen = copy order.rows[0]
   order.enter(1, :length, "30")
-  order.approve(seen, 23 * inch)
+  order.approve(seen, 23 * inch, sample.yard().settings)
   expect outline(order) == ["A 3 1x10 Oak 30", "B 1 1x10 Oak 10"]
 }
 
@@ -50,4 +50,23 @@ test "typing in a row that has gone doesn't bring it back" {
   order.remove(1)
   order.enter(1, :length, "5")
   expect outline(order) == ["A 1 1x10 Oak 10"]
+}
+
+test "a length can't be approved unless it's slightly shorter" {
+  var order = two_rows()
+
+  // The yard's limit is an inch, and a twentieth of row B is half an inch.
+  for (at, length) in [
+    (0, 25 * inch),
+    (0, 24 * inch),
+    (0, 23 * inch - 1),
+    (1, 9 * inch + 31),
+    (1, 1),
+  ] {
+    order.approve(copy order.rows[at], length, sample.yard().settings)
+    expect order == two_rows()
+  }
+
+  order.approve(copy order.rows[1], 9 * inch + 32, sample.yard().settings)
+  expect order.rows[1].answer == :approved(9 * inch + 32)
 }

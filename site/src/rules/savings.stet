@@ -6,9 +6,8 @@ import ./length { Length, sixteenth }
 import ./money { Usd }
 import ./order { Order, Request, Row, mark_of }
 import ./quote { Quote }
-import ./saw { Allowance }
 import ./search
-import ./yard { Yard }
+import ./yard { Settings, Yard }
 
 // `amount` is before tax. `boards` is 0 if the saving comes from shorter boards, and not fewer.
 pub data Saving { row: Row, request: Request, shorter: Length, boards: Int, amount: Usd }
@@ -18,9 +17,19 @@ data Outcome { new_boards: Int, boards: Int, cost: Usd, missing: List<Int> }
 
 // The largest saving comes first.
 pub fn find_all(order: Order, yard: Yard) -> List<Saving> {
+  // An offer is for a row of the order that the customer hasn't answered about.
+  claim every saving in result { saving.is_for_a_row_of(order, yard) }
+
+  // It's shorter than the length that was typed, within the yard's limits, and lowers the price.
+  claim every saving in result { saving.is_fair(yard.settings) }
+
   requests = order.requests(yard)
   var savings = List<Saving>(), outcomes = Map<Text, Outcome>()
   for at, row in order.rows {
+    invariant every saving in savings {
+      saving.is_for_a_row_of(order, yard) and saving.is_fair(yard.settings)
+    }
+
     if row.answer is not :not_asked { continue }
     request = row.ready_request(mark_of(at), yard) else continue
 
@@ -36,19 +45,37 @@ pub fn find_all(order: Order, yard: Yard) -> List<Saving> {
   savings.sorted_by(saving => (-saving.amount.units, saving.request.length - saving.shorter))
 }
 
+pub spec fn Saving.is_for_a_row_of(self, order: Order, yard: Yard) -> Bool {
+  @row.answer == :not_asked and any at, row in order.rows {
+    row == @row and row.ready_request(mark_of(at), yard) == @request
+  }
+}
+
+pub spec fn Saving.is_fair(self, settings: Settings) -> Bool {
+  @request.length == @request.asked
+    and settings.is_slightly_shorter(@shorter, @request.asked)
+    and @amount > 0.00
+}
+
 data Trial { row: Row, request: Request, rivals: List<Request>, before: Outcome }
 
 // Shorter isn't always cheaper: 8 ft takes an 8 ft board whole, but 7 ft 11 3/4 needs a longer one.
 // So a small order tries every length. A larger one is slower to plan, and tries only the stock
 // lengths and what halving finds.
 fn Trial.best_saving(self, yard: Yard) -> Saving? {
-  lengths = lengths_to_offer(@request.length, yard.settings.max_shortening)
+  claim if result is some(saving) {
+    @has_offer(saving) and yard.settings.is_slightly_shorter(saving.shorter, @request.length)
+  }
+
+  lengths = lengths_to_offer(@request.length, yard.settings)
   supplies = yard.supplies(@request.lumber)
   stock = lengths.filter(length => supplies.any(it => it.length == length and it.count() > 0))
   is_small = @rivals.sum(request => request.quantity) <= search.max_exact_pieces
 
   var due = List<Saving>()
   for length in if is_small { lengths } else { stock } {
+    invariant every saving in due { @has_offer(saving) and lengths.has(saving.shorter) }
+
     if @saving_at(length, yard) is some(saving) { due.push(saving) }
   }
 
@@ -56,13 +83,23 @@ fn Trial.best_saving(self, yard: Yard) -> Saving? {
   best_of(due, stock)
 }
 
+spec fn Trial.has_offer(self, saving: Saving) -> Bool {
+  saving.row == @row and saving.request == @request and saving.amount > 0.00
+}
+
 // The lengths are on sixteenths, which are easy to measure. The shortest comes first.
-fn lengths_to_offer(asked: Length, max_shortening: Allowance) -> List<Length> {
-  // An inch is slight on a stud, but not on a three-inch block.
-  allowed = min(max_shortening, asked / 20)
+fn lengths_to_offer(asked: Length, settings: Settings) -> List<Length> {
+  claim every length: Length {
+    result.has(length) == (settings.is_slightly_shorter(length, asked) and length % sixteenth == 0)
+  }
 
   var lengths = List<Length>()
-  for length in asked - allowed..asked {
+  for length in asked - settings.most_off(asked)..asked {
+    invariant every other: Length {
+      lengths.has(other)
+        == (asked - settings.most_off(asked) <= other < length and other % sixteenth == 0)
+    }
+
     if length % sixteenth == 0 { lengths.push(length) }
   }
 
@@ -71,6 +108,8 @@ fn lengths_to_offer(asked: Length, max_shortening: Allowance) -> List<Length> {
 
 // Tries the most that's allowed, and then halves its way to the least that does as much good.
 fn Trial.by_halving(self, lengths: [Length], yard: Yard) -> Saving? {
+  claim if result is some(saving) { @has_offer(saving) and lengths.has(saving.shorter) }
+
   var best = try @saving_at(try lengths.first(), yard)
   var works = 0, too_long = Int(lengths.size)
   while too_long - works > 1 {
@@ -88,6 +127,8 @@ fn Trial.by_halving(self, lengths: [Length], yard: Yard) -> Saving? {
 // The least shortening that does as well as the largest saving, unless a stock length or a smaller
 // shortening saves more than that one.
 fn best_of(due: [Saving], stock: [Length]) -> Saving? {
+  claim if result is some(saving) { due.has(saving) } else { due.is_empty() }
+
   largest = try due.max_by(it => it.worth())
   enough = due.filter(it => it.does_as_well_as(largest)).max_by(it => it.shorter) else largest
   due.filter(it => it.shorter >= enough.shorter or stock.has(it.shorter)).max_by(it => it.worth())
@@ -101,6 +142,8 @@ fn Saving.does_as_well_as(self, other: Saving) -> Bool {
 }
 
 fn Trial.saving_at(self, shorter: Length, yard: Yard) -> Saving? {
+  claim if result is some(saving) { @has_offer(saving) and saving.shorter == shorter }
+
   changed =
     @rivals.map(it => if it.mark == @request.mark { Request { ..it, length: shorter } } else { it })
   after = outcome_of(changed, yard)

@@ -25,6 +25,14 @@ pub data Yard is Json { settings: Settings, lumber: Map<Text, Lumber>, rack: Rac
 // The plan needs a board that has gone since it was made.
 pub data OutOfDate {}
 
+// The most that may come off a piece. An inch is slight on a stud, but not on a three-inch block.
+pub fn Settings.most_off(self, asked: Length) -> Int { min(@max_shortening, asked / 20) }
+
+// This is worked out apart from `most_off`, so that a slip there can't go unnoticed.
+pub spec fn Settings.is_slightly_shorter(self, shorter: Int, asked: Int) -> Bool {
+  0 < asked - shorter <= @max_shortening and 20 * shorter >= 19 * asked
+}
+
 // Every stack and leftover of one type.
 pub fn Yard.supplies(self, name: Str) -> List<Supply> {
   lumber = @lumber.get(name) else return []
