@@ -39,11 +39,32 @@ pub fn plan_for(requests: [Request], yard: Yard) -> Plan {
       == requests.sum(request => if request.piece() == piece { request.quantity } else { 0 })
   }
 
+  // It chooses from all that the yard has of the types that are asked for, and from nothing else.
+  claim every supply: Supply {
+    result.supplies.has(supply)
+      == (yard.has_supply(supply) and requests.any(request => request.lumber == supply.lumber))
+  }
+
+  // No piece is called unavailable while the yard has a spare board that it could be cut from.
+  claim every piece in result.unavailable {
+    every supply: Supply {
+      if yard.has_supply(supply) and supply.holds(piece, yard.settings.saw) {
+        result.has_used_up(supply)
+      }
+    }
+  }
+
   var pieces = List<Piece>()
   for request in requests { pieces += List.filled(request.quantity, request.piece()) }
 
   var supplies = List<Supply>(), layouts = List<Layout>()
-  for lumber in Set.of(requests.map(request => request.lumber)) {
+  types = Set.of(requests.map(request => request.lumber))
+  for lumber in types {
+    invariant every supply: Supply {
+      supplies.has(supply)
+        == (yard.has_supply(supply) and types.has(supply.lumber) and not _rest.has(supply.lumber))
+    }
+
     lengths = pieces.filter(piece => piece.lumber == lumber).map(piece => piece.length)
     of_this_type = yard.supplies(lumber)
     layouts += search.propose(lengths, of_this_type, yard.settings.saw, yard.settings.cutting_fee)

@@ -3,7 +3,7 @@ import json { Json }
 import ./length { Gap, Length, foot }
 import ./money { Price, TaxRate, Usd }
 import ./plan { Board, Plan, Supply }
-import ./rack { Rack }
+import ./rack { Leftover, Rack }
 import ./saw { Allowance, Saw }
 
 pub data Stack is Json { price: Price, on_hand: Size }
@@ -33,8 +33,23 @@ pub spec fn Settings.is_slightly_shorter(self, shorter: Int, asked: Int) -> Bool
   0 < asked - shorter <= @max_shortening and 20 * shorter >= 19 * asked
 }
 
+// Whether the yard has just this stack or leftover: of this type, length, price and count.
+pub spec fn Yard.has_supply(self, supply: Supply) -> Bool {
+  lumber = @lumber.get(supply.lumber) else return false
+  match supply.origin {
+    :stock(on_hand) => lumber.stacks.get(supply.length) == Stack { price: supply.price, on_hand }
+    :leftover(tag) => @rack.leftovers.get(tag)
+        == Leftover { lumber: supply.lumber, length: supply.length }
+      and supply.price == lumber.leftover_price(supply.length)
+  }
+}
+
 // Every stack and leftover of one type.
 pub fn Yard.supplies(self, name: Str) -> List<Supply> {
+  claim every supply: Supply {
+    result.has(supply) == (supply.lumber == name and @has_supply(supply))
+  }
+
   lumber = @lumber.get(name) else return []
   var supplies = lumber.stacks.map((length, stack) => Supply {
     lumber: name,
@@ -44,6 +59,22 @@ pub fn Yard.supplies(self, name: Str) -> List<Supply> {
   })
 
   for tag, leftover in @rack.leftovers {
+    invariant every supply in supplies { supply.lumber == name and @has_supply(supply) }
+    invariant every length, stack in lumber.stacks {
+      supplies.has(Supply {
+        lumber: name,
+        length,
+        price: stack.price,
+        origin: :stock(stack.on_hand),
+      })
+    }
+
+    invariant every supply: Supply {
+      if supply.origin is :leftover(done) and not _rest.has(done) {
+        if supply.lumber == name and @has_supply(supply) { supplies.has(supply) }
+      }
+    }
+
     if leftover.lumber != name { continue }
     price = lumber.leftover_price(leftover.length)
     supplies.push(Supply { lumber: name, length: leftover.length, price, origin: :leftover(tag) })
@@ -53,6 +84,11 @@ pub fn Yard.supplies(self, name: Str) -> List<Supply> {
 }
 
 pub fn Lumber.leftover_price(self, length: Length) -> Price {
+  // It's priced by the foot to the nearest cent, with half a cent up, as far as a price can go.
+  spec exact = @leftover_rate.units * length
+  claim 2 * (result.units * foot - exact) <= foot
+  claim 2 * (exact - result.units * foot) < foot or result == 99_999.99
+
   cents = (@leftover_rate.units * length + foot / 2) / foot
   Price.of(Usd.units(cents)) else 99_999.99
 }
