@@ -150,7 +150,8 @@ pub fn Request.piece(self) -> Piece { Piece { mark: @mark, lumber: @lumber, leng
 pub fn Row.request(self, mark: Str) -> Request? {
   // A piece is cut to the length that was typed, unless the customer has approved another.
   claim if result is some(request) {
-    request.asked == @asked_length()
+    request.mark == mark
+      and request.asked == @asked_length()
       and request.quantity == @count()
       and request.lumber == @lumber
       and if @answer is :approved(shorter) {
@@ -177,22 +178,37 @@ pub fn Order.requests(self, yard: Yard) -> List<Request> {
   claim result
     == range_list(0, @rows.size).filter_map(at => @rows[at].ready_request(mark_of(at), yard))
   claim result.size == @rows.count(row => row.ready_request("", yard) is not none)
+  claim have_distinct_marks(result)
 
   var requests = List<Request>()
   for at, row in @rows {
+    invariant have_distinct_marks(requests)
+    invariant every request in requests { row_number(request.mark.bytes) <= at }
+
     if row.ready_request(mark_of(at), yard) is some(request) { requests.push(request) }
   }
 
   requests
 }
 
+pub spec fn have_distinct_marks(requests: [Request]) -> Bool {
+  every later in 0..requests.size {
+    every earlier in 0..later { requests[earlier].mark != requests[later].mark }
+  }
+}
+
 // The marks of the rows that have something in them, but can't be planned yet.
 pub fn Order.unfinished(self, yard: Yard) -> List<Text> {
   claim result.size + @rows.count(row => row.ready_request("", yard) is not none)
     == @rows.count(row => not row.is_blank())
+  claim every at, row in @rows {
+    result.has(mark_of(at)) == (not row.is_blank() and row.ready_request("", yard) is none)
+  }
 
   var marks = List<Text>()
   for at, row in @rows {
+    invariant every mark in marks { row_number(mark.bytes) <= at }
+
     if not row.is_blank() and row.ready_request("", yard) is none { marks.push(mark_of(at)) }
   }
 
@@ -201,8 +217,17 @@ pub fn Order.unfinished(self, yard: Yard) -> List<Text> {
 
 // Rows are lettered as a spreadsheet's columns are, since a number could be taken for a length.
 pub fn mark_of(position: Int) -> Text {
+  // A mark tells which row it's for, so no two rows have the same one.
+  claim if position >= 0 { row_number(result.bytes) == position + 1 }
+
   letter = "{Char(u8(65 + position % 26))}"
   if position < 26 { letter } else { mark_of(position / 26 - 1) + letter }
+}
+
+// Reads a mark back. A is 1, and AA is 27.
+pub spec fn row_number(mark: [u8]) -> Int {
+  last = mark.last() else return 0
+  26 * row_number(mark[..mark.size - 1]) + last - 64
 }
 
 expect [0, 25, 26, 27, 701, 702].map(mark_of) == ["A", "Z", "AA", "AB", "ZZ", "AAA"]
