@@ -1,7 +1,7 @@
 // Works an order out against the yard: its plan, and all that the page shows and prints of that.
 import json { Json }
 import ./length { Length }
-import ./order { Order, Request, mark_of }
+import ./order { Order, Request, have_distinct_marks, mark_of }
 import ./plan { Board, Layout, Piece, Plan, Supply }
 import ./quote { Quote }
 import ./saw { Saw, Stretch }
@@ -32,12 +32,24 @@ pub data Estimate is Json {
   takes_offcuts: Bool,
 }
 
+// How many of this piece the rows ask for.
+pub spec fn wanted(piece: Piece, requests: [Request]) -> Int {
+  requests.sum(request => if request.piece() == piece { request.quantity } else { 0 })
+}
+
+// How many of this piece are drawn on boards.
+pub spec fn drawn(piece: Piece, batches: [Batch]) -> Int {
+  batches.sum(batch => batch.count * batch.board.pieces.count_of(piece))
+}
+
+// How many of this piece are listed as unavailable.
+pub spec fn listed(piece: Piece, shortages: [Shortage]) -> Int {
+  shortages.sum(shortage => if shortage.request.piece() == piece { shortage.count } else { 0 })
+}
+
 pub fn plan_for(requests: [Request], yard: Yard) -> Plan {
   claim result.saw == yard.settings.saw
-  claim every piece: Piece {
-    result.requested.count_of(piece)
-      == requests.sum(request => if request.piece() == piece { request.quantity } else { 0 })
-  }
+  claim every piece: Piece { result.requested.count_of(piece) == wanted(piece, requests) }
 
   // It chooses from all that the yard has of the types that are asked for, and from nothing else.
   claim every supply: Supply {
@@ -75,8 +87,46 @@ pub fn plan_for(requests: [Request], yard: Yard) -> Plan {
 }
 
 pub fn Estimate.new(order: Order, plan: Plan, yard: Yard) -> Estimate {
+  // The plan is worked out apart so that the page can keep it, but it has to be this order's, in
+  // this yard.
+  proved require every piece: Piece {
+    plan.requested.count_of(piece) == wanted(piece, order.requests(yard))
+  }
+
+  proved require plan.saw == yard.settings.saw
+    and plan.supplies.all(supply => yard.has_supply(supply))
+
+  // Each piece of the order is drawn or is listed as unavailable, just once, and no others are.
+  claim result.requests == order.requests(yard) and result.unfinished == order.unfinished(yard)
+  claim every piece: Piece {
+    drawn(piece, result.batches) + listed(piece, result.shortages) == wanted(piece, result.requests)
+  }
+
+  // That goes for each row by itself too, as the quote prints it.
+  claim every request in result.requests {
+    drawn(request.piece(), result.batches) + result.missing(request.mark) == request.quantity
+  }
+
+  // Only a row that's short is listed, and it's listed once, with all that it's short of.
+  claim every shortage in result.shortages {
+    shortage.count >= 1
+      and result.requests.has(shortage.request)
+      and shortage.count == listed(shortage.request.piece(), result.shortages)
+  }
+
+  // The charges are for the plan's boards, at the yard's prices, fee and tax.
+  claim every batch in result.batches { yard.has_supply(batch.board.supply) }
+  claim result.quote.is_for(plan.boards)
+  claim result.quote.cutting_fee == yard.settings.cutting_fee
+    and result.quote.tax_rate == yard.settings.tax_rate
+
+  // Boards are cut and offcuts are kept as the yard and the customer say.
+  claim result.saw == yard.settings.saw
+    and result.shortest_leftover == yard.settings.shortest_leftover
+    and result.takes_offcuts == order.takes_offcuts
+
   // What's drawn, charged and printed has just the plan's boards.
-  claim every batch in result.batches { batch.board.is_sound(result.saw) }
+  claim every batch in result.batches { batch.count >= 1 and batch.board.is_sound(result.saw) }
   claim every board: Board {
     result.batches.sum(batch => if batch.board == board { batch.count } else { 0 })
       == plan.boards.count_of(board)
@@ -108,7 +158,11 @@ pub fn Estimate.new(order: Order, plan: Plan, yard: Yard) -> Estimate {
 }
 
 fn batches_of(boards: [Board]) -> List<Batch> {
-  claim every batch in result { boards.has(batch.board) }
+  claim every batch in result { batch.count >= 1 and boards.has(batch.board) }
+  claim every piece: Piece {
+    drawn(piece, result) == boards.sum(board => board.pieces.count_of(piece))
+  }
+
   claim every board: Board {
     result.sum(batch => if batch.board == board { batch.count } else { 0 })
       == boards.count_of(board)
@@ -127,9 +181,21 @@ fn batches_of(boards: [Board]) -> List<Batch> {
 }
 
 fn shortages_in(requests: [Request], plan: Plan, yard: Yard) -> List<Shortage> {
+  proved require have_distinct_marks(requests)
   claim every request in requests {
     count = plan.unavailable.count_of(request.piece())
     count == 0 or any shortage in result { shortage.request == request and shortage.count == count }
+  }
+
+  claim every shortage in result {
+    shortage.count >= 1
+      and requests.has(shortage.request)
+      and shortage.count == plan.unavailable.count_of(shortage.request.piece())
+  }
+
+  claim every piece: Piece {
+    is_asked_for = any request in requests { request.piece() == piece }
+    listed(piece, result) == if is_asked_for { plan.unavailable.count_of(piece) } else { 0 }
   }
 
   var shortages = List<Shortage>()

@@ -145,7 +145,11 @@ pub data Request is Json {
   note: Text,
 }
 
-pub fn Request.piece(self) -> Piece { Piece { mark: @mark, lumber: @lumber, length: @length } }
+pub fn Request.piece(self) -> Piece {
+  claim result.mark == @mark and result.lumber == @lumber and result.length == @length
+
+  Piece { mark: @mark, lumber: @lumber, length: @length }
+}
 
 pub fn Row.request(self, mark: Str) -> Request? {
   // A piece is cut to the length that was typed, unless the customer has approved another.
@@ -171,6 +175,9 @@ pub fn Row.request(self, mark: Str) -> Request? {
 
 // A row is ready to be planned once it can be read, and its type is no longer to be chosen.
 pub fn Row.ready_request(self, mark: Str, yard: Yard) -> Request? {
+  claim if result is some(request) { @request(mark) == request }
+  claim (result is none) == (yard.is_unclear(@lumber) or @request(mark) is none)
+
   if yard.is_unclear(@lumber) { none } else { @request(mark) }
 }
 
