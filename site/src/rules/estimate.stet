@@ -47,6 +47,11 @@ pub spec fn listed(piece: Piece, shortages: [Shortage]) -> Int {
   shortages.sum(shortage => if shortage.request.piece() == piece { shortage.count } else { 0 })
 }
 
+// How many boards are drawn from the stack of this type and length.
+pub spec fn new_boards(lumber: Text, length: Length, batches: [Batch]) -> Int {
+  batches.sum(batch => if batch.board.is_new(lumber, length) { batch.count } else { 0 })
+}
+
 pub fn plan_for(requests: [Request], yard: Yard) -> Plan {
   claim result.saw == yard.settings.saw
   claim every piece: Piece { result.requested.count_of(piece) == wanted(piece, requests) }
@@ -132,6 +137,11 @@ pub fn Estimate.new(order: Order, plan: Plan, yard: Yard) -> Estimate {
       == plan.boards.count_of(board)
   }
 
+  claim every lumber: Text, length: Length {
+    new_boards(lumber, length, result.batches)
+      == plan.boards.count(board => board.is_new(lumber, length))
+  }
+
   // A row whose type is still to be chosen is unfinished, and is never called unavailable.
   claim every at, row in order.rows {
     if yard.is_unclear(row.lumber) { result.unfinished.has(mark_of(at)) }
@@ -166,6 +176,10 @@ fn batches_of(boards: [Board]) -> List<Batch> {
   claim every board: Board {
     result.sum(batch => if batch.board == board { batch.count } else { 0 })
       == boards.count_of(board)
+  }
+
+  claim every lumber: Text, length: Length {
+    new_boards(lumber, length, result) == boards.count(board => board.is_new(lumber, length))
   }
 
   var batches = List<Batch>()

@@ -59,6 +59,11 @@ pub spec fn Board.is_sound(self, saw: Saw) -> Bool {
   count >= 1 and has_room and every piece in @pieces { piece.lumber == @supply.lumber }
 }
 
+// Whether it comes off the stack of this type and length.
+pub spec fn Board.is_new(self, lumber: Text, length: Length) -> Bool {
+  @supply.origin is :stock(_) and @supply.lumber == lumber and @supply.length == length
+}
+
 pub fn Board.used(self) -> Int { @pieces.sum(piece => piece.length) }
 
 pub fn Board.is_sold_whole(self) -> Bool { @pieces.size == 1 and @used() == @supply.length }

@@ -1,7 +1,9 @@
 // All that the page saves: the yard, the order at the counter, those on hold, and past sales.
 import json { Json }
-import ./estimate { Estimate, plan_for }
+import ./estimate { Estimate, drawn, listed, new_boards, plan_for, wanted }
+import ./length { Length }
 import ./order { Order }
+import ./plan { Piece }
 import ./rack { Leftover }
 import ./yard { OutOfDate, Yard }
 
@@ -43,6 +45,28 @@ pub fn Shop.sell(edit self, seen: Estimate, now: Moment) -> Sale {
   }
 
   claim if succeeds { result.estimate.unfinished.is_empty() }
+
+  // A finished order is sold if it works out as it was seen, and a refusal changes nothing.
+  spec order = old @order
+  spec yard = old @yard
+  spec is_as_seen = seen == Estimate(order, plan_for(order.requests(yard), yard), yard)
+  claim succeeds == (is_as_seen and seen.unfinished.is_empty())
+  claim if fails { identical(self, old self) } else { result.estimate == seen }
+
+  // The papers have each of the order's pieces just once, on a board or as unavailable.
+  claim if succeeds {
+    every piece: Piece {
+      drawn(piece, seen.batches) + listed(piece, seen.shortages)
+        == wanted(piece, order.requests(yard))
+    }
+  }
+
+  // Each stack loses just the boards that the saw ticket calls for.
+  claim if succeeds {
+    every name: Text, length: Length {
+      @yard.has_given(yard, name, length, new_boards(name, length, seen.batches))
+    }
+  }
 
   plan = plan_for(@order.requests(@yard), @yard)
   estimate = Estimate(@order, plan, @yard)

@@ -93,6 +93,15 @@ pub fn Lumber.leftover_price(self, length: Length) -> Price {
   Price.of(Usd.units(cents)) else 99_999.99
 }
 
+// Whether a stack is as it was `before`, less `count` boards.
+pub spec fn Yard.has_given(self, before: Yard, name: Text, length: Length, count: Int) -> Bool {
+  match (before.lumber.get(name)?.stacks.get(length), @lumber.get(name)?.stacks.get(length)) {
+    (some(was), some(now)) => now.price == was.price and now.on_hand == was.on_hand - count
+    (none, none) => count == 0
+    else => false
+  }
+}
+
 // Takes a plan's boards out of the stacks and off the rack. If it fails, it may have taken some.
 pub fn Yard.take_boards(edit self, plan: Plan) {
   // A plan is refused if it has a leftover that was used before, and its own can't be used again.
@@ -108,7 +117,37 @@ pub fn Yard.take_boards(edit self, plan: Plan) {
     if (old @rack).is_spent(tag) { @rack.is_spent(tag) }
   }
 
-  for board in plan.boards {
+  // It takes just the plan's boards,
+  claim if succeeds {
+    every name: Text, length: Length {
+      @has_given(old self, name, length, plan.boards.count(it => it.is_new(name, length)))
+    }
+  }
+
+  claim if succeeds {
+    every tag: Int {
+      is_used = plan.boards.any(board => board.supply.origin == :leftover(tag))
+      @rack.leftovers.get(tag) == if is_used { none } else { (old @rack).leftovers.get(tag) }
+    }
+  }
+
+  claim @rack.next_tag == old @rack.next_tag and @settings == old @settings
+
+  // and never refuses a plan that was made from the yard as it is.
+  spec is_current = plan.supplies.all(supply => (old self).has_supply(supply))
+  claim if is_current { succeeds }
+
+  for at, board in plan.boards {
+    invariant every name: Text, length: Length {
+      @has_given(old self, name, length, plan.boards[..at].count(it => it.is_new(name, length)))
+    }
+
+    invariant every tag: Int {
+      is_used = plan.boards[..at].any(it => it.supply.origin == :leftover(tag))
+      @rack.leftovers.get(tag) == if is_used { none } else { (old @rack).leftovers.get(tag) }
+    }
+
+    proof is_still_there(old self, plan, at)
     match board.supply.origin {
       :leftover(tag) => if not @rack.remove(tag) { fail OutOfDate {} }
       :stock(_) => {
@@ -118,6 +157,36 @@ pub fn Yard.take_boards(edit self, plan: Plan) {
         stack.on_hand -= 1
       }
     }
+  }
+}
+
+// The boards before this one haven't used up what it's cut from.
+proof fn is_still_there(yard: Yard, plan: Plan, at: Int) {
+  require 0 <= at < plan.boards.size
+
+  spec supply = plan.boards[at].supply
+  spec earlier = plan.boards[..at]
+  claim if supply.origin is :leftover(tag) {
+    not earlier.any(it => it.supply.origin == :leftover(tag))
+  }
+
+  claim if plan.supplies.all(it => yard.has_supply(it)) and supply.origin is :stock(on_hand) {
+    earlier.count(it => it.is_new(supply.lumber, supply.length)) < on_hand
+  }
+
+  prove plan.boards == earlier + plan.boards[at..]
+  count_join(earlier, plan.boards[at..], it => it.supply == supply)
+  prove plan.boards[at..][0].supply == supply
+  if supply.origin is :leftover(tag) {
+    count_join(earlier, plan.boards[at..], it => it.supply.origin == :leftover(tag))
+    prove plan.boards[at..].count(it => it.supply.origin == :leftover(tag)) >= 1
+    prove earlier.count(it => it.supply.origin == :leftover(tag)) == 0
+  }
+
+  if plan.supplies.all(it => yard.has_supply(it)) and supply.origin is :stock(_) {
+    prove every board in earlier { yard.has_supply(board.supply) }
+    prove earlier.count(it => it.is_new(supply.lumber, supply.length))
+      == earlier.count(it => it.supply == supply)
   }
 }
 
