@@ -4,6 +4,7 @@ import ./length { Length }
 import ./order { Order, Request, have_distinct_marks, mark_of }
 import ./plan { Board, Layout, Piece, Plan, Supply }
 import ./quote { Quote }
+import ./rack { Leftover }
 import ./saw { Saw, Stretch }
 import ./search
 import ./yard { Yard }
@@ -132,6 +133,8 @@ pub fn Estimate.new(order: Order, plan: Plan, yard: Yard) -> Estimate {
 
   // What's drawn, charged and printed has just the plan's boards.
   claim every batch in result.batches { batch.count >= 1 and batch.board.is_sound(result.saw) }
+  claim every batch in result.batches { plan.boards.has(batch.board) }
+  claim every board in plan.boards { result.batches.any(batch => batch.board == board) }
   claim every board: Board {
     result.batches.sum(batch => if batch.board == board { batch.count } else { 0 })
       == plan.boards.count_of(board)
@@ -169,6 +172,7 @@ pub fn Estimate.new(order: Order, plan: Plan, yard: Yard) -> Estimate {
 
 fn batches_of(boards: [Board]) -> List<Batch> {
   claim every batch in result { batch.count >= 1 and boards.has(batch.board) }
+  claim every board in boards { result.any(batch => batch.board == board) }
   claim every piece: Piece {
     drawn(piece, result) == boards.sum(board => board.pieces.count_of(piece))
   }
@@ -266,8 +270,31 @@ pub fn Estimate.stretches(self, board: Board) -> List<Stretch> {
 
 pub type Fate = scrap | rack | customer
 
+pub spec fn Estimate.left_of(self, board: Board) -> Int {
+  @saw.left_of(board.supply.length, board.pieces.sum(piece => piece.length), board.pieces.size)
+}
+
+pub spec fn Estimate.is_racked(self, board: Board) -> Bool {
+  @left_of(board) >= @shortest_leftover and not @takes_offcuts
+}
+
+// Whether this leftover is what a board leaves for the rack.
+pub spec fn Estimate.leaves(self, board: Board, leftover: Leftover) -> Bool {
+  @is_racked(board)
+    and leftover.lumber == board.supply.lumber
+    and leftover.length == @left_of(board)
+}
+
 // What's left of a board, and where that goes.
 pub fn Estimate.offcut(self, board: Board) -> (Length, Fate)? {
+  claim if result is some((length, fate)) {
+    length == @left_of(board)
+      and (fate == :rack) == @is_racked(board)
+      and (fate == :scrap) == (length < @shortest_leftover)
+  } else {
+    @left_of(board) <= 0
+  }
+
   last = try @stretches(board).last()
   if last.part is not :offcut { return none }
   fate: Fate = if last.length < @shortest_leftover {

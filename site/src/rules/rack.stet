@@ -25,6 +25,18 @@ pub fn Rack.add(edit self, take leftover: Leftover) -> Int {
   @next_tag - 1
 }
 
+// They're tagged in order, from the next tag.
+pub fn Rack.add_all(edit self, added: [Leftover]) {
+  spec first = old @next_tag
+  claim @next_tag == first + added.size
+  claim every tag: Int {
+    @leftovers.get(tag)
+      == if tag < first { (old @leftovers).get(tag) } else { added.get(tag - first) }
+  }
+
+  for leftover in added { _ = @add(leftover) }
+}
+
 // Returns false if it isn't there.
 pub fn Rack.remove(edit self, tag: Int) -> Bool {
   claim result == (old @leftovers).has(tag)

@@ -42,6 +42,11 @@ fn Saw.ends_flush(self, board: Length, total: Int, count: Int) -> Bool {
 pub type Part = trim | cut | piece(Size) | offcut
 pub data Stretch { part: Part, length: Int }
 
+// What's beyond the last cut, if this is more than 0. The far end's trim is still on it.
+pub spec fn Saw.left_of(self, board: Length, total: Int, count: Int) -> Int {
+  board - total - count * @blade - if @trim > 0 { @trim + @blade } else { 0 }
+}
+
 // Accounts for a board from one end to the other. The drawing is made from this.
 pub fn Saw.lay_out(self, board: Length, pieces: [Length]) -> List<Stretch> {
   require not pieces.is_empty() and @fits(board, pieces.sum(), pieces.size)
@@ -52,6 +57,11 @@ pub fn Saw.lay_out(self, board: Length, pieces: [Length]) -> List<Stretch> {
   }
 
   claim result.filter(is_piece).map(stretch => stretch.length) == pieces
+
+  // It ends in an offcut just if something is left, and that has all of it.
+  spec left = @left_of(board, pieces.sum(), pieces.size)
+  claim result.last() is some(last)
+    and if last.part is :offcut { last.length == left > 0 } else { left <= 0 }
 
   is_flush = @ends_flush(board, pieces.sum(), pieces.size)
   cut = Stretch { part: :cut, length: @blade }

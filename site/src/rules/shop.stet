@@ -68,6 +68,46 @@ pub fn Shop.sell(edit self, seen: Estimate, now: Moment) -> Sale {
     }
   }
 
+  // Each long offcut is on the rack, under a new tag that the saw ticket gives for its board,
+  claim if succeeds {
+    every at, batch in seen.batches {
+      every tag: Int {
+        if result.gives_tag(at, tag) {
+          tag >= yard.rack.next_tag
+            and @yard.rack.leftovers.get(tag) is some(leftover)
+            and seen.leaves(batch.board, leftover)
+        }
+      }
+    }
+  }
+
+  // no tag is given for two batches,
+  claim if succeeds {
+    every later in 0..seen.batches.size {
+      every earlier in 0..later {
+        every tag: Int {
+          not (result.gives_tag(earlier, tag) and result.gives_tag(later, tag))
+        }
+      }
+    }
+  }
+
+  // the rack gains nothing else,
+  claim if succeeds {
+    every tag, leftover in @yard.rack.leftovers {
+      yard.rack.leftovers.get(tag) == leftover
+        or any at in 0..seen.batches.size { result.gives_tag(at, tag) }
+    }
+  }
+
+  // and it loses only what the ticket calls for.
+  claim if succeeds {
+    every tag, leftover in yard.rack.leftovers {
+      @yard.rack.leftovers.get(tag) == leftover
+        or any batch in seen.batches { batch.board.supply.origin == :leftover(tag) }
+    }
+  }
+
   plan = plan_for(@order.requests(@yard), @yard)
   estimate = Estimate(@order, plan, @yard)
   if estimate != seen { fail OutOfDate {} }
@@ -75,7 +115,17 @@ pub fn Shop.sell(edit self, seen: Estimate, now: Moment) -> Sale {
 
   @yard.take_boards(plan)
   sale = Sale { estimate, sold_at: now, first_tag: @yard.rack.next_tag }
-  for leftover in new_leftovers(seen) { _ = @yard.rack.add(leftover) }
+  offcuts = new_leftovers(seen)
+  @yard.rack.add_all(offcuts)
+  prove every tag, _ in @yard.rack.leftovers {
+    if tag >= sale.first_tag {
+      any at in 0..seen.batches.size { sale.gives_tag(at, tag) }
+    }
+  } by {
+    prove 0 <= tag - sale.first_tag < offcuts.size
+    proof is_for_a_batch(sale, tag, seen.batches.size)
+  }
+
   @sales.insert(0, sale)
   @sales.truncate(max_sales)
   @order = Order(@next_number)
@@ -83,7 +133,33 @@ pub fn Shop.sell(edit self, seen: Estimate, now: Moment) -> Sale {
   sale
 }
 
+// How many offcuts the batches before this one put on the rack.
+pub spec fn racked_before(estimate: Estimate, at: Int) -> Int {
+  estimate.batches[..at].sum(batch => if estimate.is_racked(batch.board) { batch.count } else { 0 })
+}
+
+// Whether this is one of the tags for a batch's offcuts.
+pub spec fn Sale.gives_tag(self, at: Int, tag: Int) -> Bool {
+  racked_before(@estimate, at) <= tag - @first_tag < racked_before(@estimate, at + 1)
+}
+
+proof fn is_for_a_batch(sale: Sale, tag: Int, batches: Int) {
+  require 0 <= batches <= sale.estimate.batches.size
+  require 0 <= tag - sale.first_tag < racked_before(sale.estimate, batches)
+  claim any at in 0..batches { sale.gives_tag(at, tag) }
+
+  if not sale.gives_tag(batches - 1, tag) { is_for_a_batch(sale, tag, batches - 1) }
+}
+
 fn new_leftovers(estimate: Estimate) -> List<Leftover> {
+  proved require every batch in estimate.batches { batch.count >= 1 }
+  claim result.size == racked_before(estimate, estimate.batches.size)
+  claim every at, batch in estimate.batches {
+    every place in racked_before(estimate, at)..racked_before(estimate, at + 1) {
+      0 <= place < result.size and estimate.leaves(batch.board, result[place])
+    }
+  }
+
   var leftovers = List<Leftover>()
   for batch in estimate.batches {
     if estimate.offcut(batch.board) is some((length, :rack)) {
@@ -96,6 +172,12 @@ fn new_leftovers(estimate: Estimate) -> List<Leftover> {
 
 // The first and last tags for the offcuts of one batch, if they go on the rack.
 pub fn Sale.tags_for(self, at: Size) -> (Int, Int)? {
+  claim (result is not none) == @estimate.is_racked(@estimate.batches[at].board)
+  claim if result is some((first, last)) {
+    last - first + 1 == @estimate.batches[at].count
+      and every tag: Int { (first <= tag <= last) == @gives_tag(at, tag) }
+  }
+
   batch = @estimate.batches[at]
   if @estimate.offcut(batch.board) is not some((_, :rack)) { return none }
   first = @first_tag + @estimate.batches[..at].sum(earlier => {
