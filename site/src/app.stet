@@ -6,6 +6,7 @@ import widgets/tooltips
 import ./desk
 import ./keys
 import ./rules/order { Order }
+import ./rules/shop { Shop }
 import ./state
 import ./views/counter { Counter }
 import ./views/orders { Orders }
@@ -15,6 +16,9 @@ import ./views/stock { Stock }
 
 // Nothing on the page shortens a row until the clerk has answered the question about it with a yes.
 claim before Order.approve(_, _, _, _) { dialog.confirm returned true }
+
+// Nor does anything sell an order, which can't be undone.
+claim before Shop.sell(_, _, _) { dialog.confirm returned true }
 
 view Page() {
   <div class="app" on.keydown={keys.press(event)}>

@@ -71,6 +71,14 @@ pub fn Order.enter(edit self, id: Int, field: Field, text: Str) {
 
   claim every at in (old @rows.size)..@rows.size { @rows[at].answer == :not_asked }
 
+  // The text is kept in its cell, and no other row changes.
+  claim if (old self).position_of(id) is some(at) { @rows[at].text(field) == text }
+  claim if id == old @next_id and not text.is_blank() {
+    @position_of(id) is some(at) and @rows[at].text(field) == text
+  }
+
+  claim every at, before in old @rows { before.id == id or @rows[at] == before }
+
   if id == @next_id and not text.is_blank() {
     @rows.push(Row { id })
     @next_id += 1
@@ -128,6 +136,8 @@ pub fn Order.keep_as_asked(edit self, id: Int) {
   claim every at, before in old @rows {
     @rows[at] == before or (before.id == id and @rows[at] == Row { ..before, answer: :declined })
   }
+
+  claim if @position_of(id) is some(at) { @rows[at].answer == :declined }
 
   at = @position_of(id) else return
   @rows[at].answer = :declined

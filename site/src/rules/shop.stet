@@ -108,6 +108,11 @@ pub fn Shop.sell(edit self, seen: Estimate, now: Moment) -> Sale {
     }
   }
 
+  // The sale is kept, and its order leaves the counter, so that it can't be sold again.
+  claim if succeeds {
+    @sales.first() == result and @order.is_blank() and @held == old @held
+  }
+
   plan = plan_for(@order.requests(@yard), @yard)
   estimate = Estimate(@order, plan, @yard)
   if estimate != seen { fail OutOfDate {} }
@@ -187,14 +192,33 @@ pub fn Sale.tags_for(self, at: Size) -> (Int, Int)? {
   (first, first + batch.count - 1)
 }
 
+// How many times the shop has just this order, at the counter or on hold.
+pub spec fn Shop.copies_of(self, order: Order) -> Int {
+  @held.count_of(order) + Int(@order == order)
+}
+
 // An order on hold reserves nothing. It's planned afresh when it comes back to the counter.
 pub fn Shop.start_order(edit self) {
+  // No order is lost, changed or doubled, and the yard is left alone.
+  claim every order: Order {
+    order.is_blank() or @copies_of(order) == (old self).copies_of(order)
+  }
+
+  claim @order.is_blank() and identical(@yard, old @yard)
+
   if @order.is_blank() { return }
   @held.insert(0, replace(edit @order, Order(@next_number)))
   @next_number += 1
 }
 
 pub fn Shop.resume(edit self, number: Int) {
+  claim every order: Order {
+    order.is_blank() or @copies_of(order) == (old self).copies_of(order)
+  }
+
+  claim if (old @held).any(order => order.number == number) { @order.number == number }
+  claim identical(@yard, old @yard)
+
   at = @held.find_where(order => order.number == number) else return
   resumed = @held.remove(at)
   set_aside = replace(edit @order, resumed)
