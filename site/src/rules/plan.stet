@@ -70,6 +70,7 @@ pub fn Board.is_sold_whole(self) -> Bool { @pieces.size == 1 and @used() == @sup
 
 pub fn Plan.new(pieces: [Piece], supplies: [Supply], saw: Saw, layouts: [Layout]) -> Plan {
   claim result.requested == pieces and result.supplies == supplies and result.saw == saw
+  claim terminates  // It runs at each entry, so a loop here would freeze the page.
 
   // A piece is only unavailable if no board in the plan has room for it,
   claim every piece in result.unavailable {
@@ -91,6 +92,8 @@ pub fn Plan.new(pieces: [Piece], supplies: [Supply], saw: Saw, layouts: [Layout]
   var plan = Plan { requested: pieces, supplies, saw, boards: [], unavailable: pieces }
   for layout in layouts { plan.follow(layout) }
   while plan.unavailable.find_where(piece => plan.has_place_for(piece)) is some(at) {
+    decreases plan.unavailable.size
+
     plan.place_anywhere(at)
   }
 
@@ -124,11 +127,22 @@ fn Plan.has_place_for(self, piece: Piece) -> Bool {
 }
 
 fn Plan.place_anywhere(edit self, at: Size) {
+  proved require at < @unavailable.size and @has_place_for(@unavailable[at])
+  claim @unavailable.size == old @unavailable.size - 1
+
   for board in 0..@boards.size {
+    invariant identical(self, old self)
+    invariant every passed in @boards[..board] { not passed.has_room_for(@unavailable[at], @saw) }
+
     if @add_to_board(at, board) { return }
   }
 
-  for supply in copy @supplies {
+  for done, supply in copy @supplies {
+    invariant identical(self, old self)
+    invariant every passed in @supplies[..done] {
+      not (passed.holds(@unavailable[at], @saw) and @has_spare(passed))
+    }
+
     if @start_board(at, supply) { return }
   }
 }
