@@ -68,6 +68,22 @@ pub fn Board.used(self) -> Int { @pieces.sum(piece => piece.length) }
 
 pub fn Board.is_sold_whole(self) -> Bool { @pieces.size == 1 and @used() == @supply.length }
 
+// Like pieces that follow each other are one step at the saw, since the stop is only set once.
+pub fn Board.runs(self) -> List<(Piece, Int)> {
+  // The steps cut each of the board's pieces once, and nothing else.
+  claim every (_, count) in result { count >= 1 }
+  claim every piece: Piece {
+    result.sum(run => if run.0 == piece { run.1 } else { 0 }) == @pieces.count_of(piece)
+  }
+
+  var runs = List<(Piece, Int)>()
+  for piece in @pieces {
+    if runs.last()?.0 == piece { runs[runs.size - 1].1 += 1 } else { runs.push((piece, 1)) }
+  }
+
+  runs
+}
+
 pub fn Plan.new(pieces: [Piece], supplies: [Supply], saw: Saw, layouts: [Layout]) -> Plan {
   claim result.requested == pieces and result.supplies == supplies and result.saw == saw
   claim terminates  // It runs at each entry, so a loop here would freeze the page.

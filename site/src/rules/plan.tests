@@ -34,3 +34,9 @@ test "what's too long, of another type or beyond the stock is unavailable" {
   expect outline(plan) == [(2000, [1500])]
   expect plan.unavailable == oak([3000, 1500]) + [pine]
 }
+
+test "the saw's steps follow the drawing, with like neighbors as one" {
+  board = Board { supply: stack, pieces: oak([300, 300, 200, 300]) }
+  expect board.runs().map(((piece, count)) => (Int(piece.length), count))
+    == [(300, 2), (200, 1), (300, 1)]
+}

@@ -1,6 +1,5 @@
 // The saw ticket: for each board, what to fetch, what to cut, and what to do with the rest.
 import ../rules/length { foot, in_feet, in_inches }
-import ../rules/plan { Board, Piece }
 import ../rules/shop { Sale }
 import ./drawing { Plank, Source, offcut_text }
 import ./parts { Mark }
@@ -30,7 +29,7 @@ view Steps(sale: Sale, at: Size) {
     if estimate.stretches(batch.board).any(stretch => stretch.part is :trim) {
       <li>"Trim {in_inches(estimate.saw.trim)} off the end"</li>
     }
-    for index, (piece, count) in runs_of(batch.board) key index {
+    for index, (piece, count) in batch.board.runs() key index {
       <li>
         <Mark mark={piece.mark}/>
         " " <b>"{count} × {in_inches(piece.length)}"</b>
@@ -48,14 +47,4 @@ view Steps(sale: Sale, at: Size) {
       }
     </li>
   </ul>
-}
-
-// Like pieces that follow each other are one step, since the stop is only set once.
-fn runs_of(board: Board) -> List<(Piece, Int)> {
-  var runs = List<(Piece, Int)>()
-  for piece in board.pieces {
-    if runs.last()?.0 == piece { runs[runs.size - 1].1 += 1 } else { runs.push((piece, 1)) }
-  }
-
-  runs
 }
