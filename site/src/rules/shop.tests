@@ -133,3 +133,21 @@ test "each piece is cut, unavailable or unfinished, and an unfinished order isn'
   expect is_sold == is_finished
   expect is_sold or shop == before
 }
+
+test "a shop reads back as it was saved, with its approvals, sales and tags" (turns: List<Turn>) {
+  var shop = sample.shop()
+  shop.order.approve(copy shop.order.rows[0], 47 * inch + 36, copy shop.yard.settings)
+  shop.order.keep_as_asked(2)
+  for turn in turns[..min(turns.size, 6)] {
+    match turn {
+      :order(inches) => shop.order = order_of([("3", "1x10 Oak", "{inches}"), ("1", "teak", "9")])
+      :hold => shop.start_order()
+      :resume => shop.resume(shop.held.last()?.number else 0)
+      :sell => _ = shop.sell_now()
+    }
+
+    // `==` ignores the order of the stacks and the rack, which can decide a tie between plans.
+    reloaded = json.decode<Shop>(json.encode(shop))
+    expect reloaded == shop and json.encode(reloaded) == json.encode(shop)
+  }
+}

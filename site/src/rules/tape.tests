@@ -51,3 +51,50 @@ test "whatever the page writes reads back the same" (length: Length) {
 test "no text makes the reader panic" (text: Text) {
   _ = read_length(text) catch _ { return }
 }
+
+// What a text should be read as, if it stands for `top / bottom` inches.
+fn expect_exact(text: Str, top: Int, bottom: Int) {
+  read: Int? = Int(read_length(text)) catch _ { none }
+  is_length = 0 < top <= 1200 * bottom and 64 * top % bottom == 0
+  expect (text, read) == (text, if is_length { some(64 * top / bottom) } else { none })
+}
+
+test "feet, inches and any fraction are read exactly, or are refused" {
+  for feet in [0, 1, 8, 99, 100] {
+    for inches in [0, 7, 11] {
+      for bottom in [2, 3, 8, 10, 12, 64, 128] {
+        for top in 1..bottom {
+          (all_inches, fraction) = (12 * feet + inches, "{top}/{bottom}")
+          for text in [
+            "{feet} ft {inches} {fraction}",
+            "{feet}'{inches}-{fraction}\"",
+            "{all_inches} {fraction}",
+          ] {
+            expect_exact(text, all_inches * bottom + top, bottom)
+          }
+
+          expect_exact("{feet} {fraction} ft", 12 * (feet * bottom + top), bottom)
+        }
+      }
+    }
+  }
+}
+
+test "decimals and metric lengths are read exactly, or are refused" {
+  for thousandths in 0..=4000 {
+    decimal = "{thousandths / 1000}.{(thousandths % 1000).zero_pad(3)}"
+    expect_exact(decimal, thousandths, 1000)
+    expect_exact("{decimal} ft", 12 * thousandths, 1000)
+    expect_exact("2 ft {decimal} in", 24_000 + thousandths, 1000)
+
+    // An inch is 25.4 mm.
+    expect_exact("{decimal} m", 10 * thousandths, 254)
+    expect_exact("{thousandths} mm", 10 * thousandths, 254)
+    expect_exact("{thousandths} cm", 100 * thousandths, 254)
+  }
+}
+
+test "each printed fraction is read as its own" {
+  expect ["⅛", "¼", "⅜", "½", "⅝", "¾", "⅞"].map(it => Int(read_length("1{it}")))
+    == [72, 80, 88, 96, 104, 112, 120]
+}
