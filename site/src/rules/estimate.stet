@@ -72,9 +72,7 @@ pub fn plan_for(requests: [Request], yard: Yard) -> Plan {
     }
   }
 
-  var pieces = List<Piece>()
-  for request in requests { pieces += List.filled(request.quantity, request.piece()) }
-
+  pieces = pieces_of(requests)
   var supplies = List<Supply>(), layouts = List<Layout>()
   types = Set.of(requests.map(request => request.lumber))
   for lumber in types {
@@ -90,6 +88,21 @@ pub fn plan_for(requests: [Request], yard: Yard) -> Plan {
   }
 
   Plan(pieces, supplies, yard.settings.saw, layouts)
+}
+
+fn pieces_of(requests: [Request]) -> List<Piece> {
+  claim every piece: Piece { result.count_of(piece) == wanted(piece, requests) }
+  claim every piece in result { requests.any(request => request.lumber == piece.lumber) }
+
+  var pieces = List<Piece>()
+  for at, request in requests {
+    // Without this, the proof takes a long search.
+    invariant every piece: Piece { pieces.count_of(piece) == wanted(piece, requests[..at]) }
+
+    pieces += List.filled(request.quantity, request.piece())
+  }
+
+  pieces
 }
 
 pub fn Estimate.new(order: Order, plan: Plan, yard: Yard) -> Estimate {

@@ -154,7 +154,6 @@ fn Plan.place_anywhere(edit self, at: Size) {
   }
 
   for done, supply in copy @supplies {
-    invariant identical(self, old self)
     invariant every passed in @supplies[..done] {
       not (passed.holds(@unavailable[at], @saw) and @has_spare(passed))
     }

@@ -127,7 +127,6 @@ pub fn Shop.sell(edit self, seen: Estimate, now: Moment) -> Sale {
       any at in 0..seen.batches.size { sale.gives_tag(at, tag) }
     }
   } by {
-    prove 0 <= tag - sale.first_tag < offcuts.size
     proof is_for_a_batch(sale, tag, seen.batches.size)
   }
 

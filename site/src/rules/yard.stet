@@ -60,14 +60,6 @@ pub fn Yard.supplies(self, name: Str) -> List<Supply> {
 
   for tag, leftover in @rack.leftovers {
     invariant every supply in supplies { supply.lumber == name and @has_supply(supply) }
-    invariant every length, stack in lumber.stacks {
-      supplies.has(Supply {
-        lumber: name,
-        length,
-        price: stack.price,
-        origin: :stock(stack.on_hand),
-      })
-    }
 
     invariant every supply: Supply {
       if supply.origin is :leftover(done) and not _rest.has(done) {
@@ -175,18 +167,12 @@ proof fn is_still_there(yard: Yard, plan: Plan, at: Int) {
   }
 
   prove plan.boards == earlier + plan.boards[at..]
-  count_join(earlier, plan.boards[at..], it => it.supply == supply)
-  prove plan.boards[at..][0].supply == supply
   if supply.origin is :leftover(tag) {
     count_join(earlier, plan.boards[at..], it => it.supply.origin == :leftover(tag))
-    prove plan.boards[at..].count(it => it.supply.origin == :leftover(tag)) >= 1
-    prove earlier.count(it => it.supply.origin == :leftover(tag)) == 0
   }
 
   if plan.supplies.all(it => yard.has_supply(it)) and supply.origin is :stock(_) {
     prove every board in earlier { yard.has_supply(board.supply) }
-    prove earlier.count(it => it.is_new(supply.lumber, supply.length))
-      == earlier.count(it => it.supply == supply)
   }
 }
 
