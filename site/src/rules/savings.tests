@@ -16,6 +16,24 @@ test "the offer is the least shortening that saves the board" {
   expect offers(order_of([("2", "1x10 Oak", "47 9/16")])) == []
 }
 
+test "a larger order is offered the least shortening too" {
+  expect offers(order_of([("6", "1x10 Oak", "4 ft")])) == ["A 47 9/16 in 3 174.00"]
+}
+
+test "a whole board comes before more money for more off" {
+  // One 16 ft board does for two of 10 ft. At 95 1/4 in, two 8 ft boards would save $3.50.
+  expect offers(order_of([("2", "2x4 Fir", "95 3/4")])) == ["A 95 9/16 in 1 1.75"]
+}
+
+test "with no trim, a length that just uses up a board is offered, though less wouldn't fit" {
+  var yard = sample.yard()
+  yard.settings.saw.trim = 0
+
+  // Five pieces and four cuts are 8 ft with A at 31 1/2 in. At 31 7/16 in, a fifth cut has no room.
+  order = order_of([("1", "1x10 Oak", "32 7/16"), ("4", "1x10 Oak", "16")])
+  expect offers(order, yard: yard) == ["B 15 11/16 in 1 10.88", "A 31 1/2 in 1 10.88"]
+}
+
 test "either of two pieces can give way" {
   expect offers(order_of([("1", "1x10 Oak", "60"), ("1", "1x10 Oak", "35 1/2")]))
     == ["A 59 5/8 in 1 58.00", "B 35 1/8 in 1 58.00"]
@@ -85,6 +103,26 @@ test "a length that takes a board whole is offered, though shorter ones wouldn't
 test "a stock length is offered in place of a length that saves less" {
   // At 95 9/16 in, five 16 ft boards would do for ten of 10 ft, but would save only $8.75.
   expect offers(order_of([("10", "2x4 Fir", "96 1/4")])) == ["A 96 in 0 22.50"]
+}
+
+// Each saving has how many 64ths it takes off 8 ft, its boards and its amount.
+fn chosen_from(due: [(Int, Int, Usd)]) -> Int? {
+  row = order_of([("1", "1x10 Oak", "8 ft")]).rows[0]
+  request = try row.request("A")
+  savings = due.map(((off, boards, amount)) => Saving {
+    row,
+    request,
+    shorter: 8 * foot - off,
+    boards,
+    amount,
+  })
+
+  8 * foot - (try best_of(savings, [])).shorter
+}
+
+test "a tie goes to more boards, and more off is never offered for less money" {
+  expect chosen_from([(4, 0, 5.00), (8, 1, 5.00)]) == 8
+  expect chosen_from([(4, 1, 6.00), (8, 2, 5.00), (12, 2, 7.00)]) == 4
 }
 
 // What the customer would be quoted if one row had been typed at another length.
@@ -175,7 +213,7 @@ test "up to five pieces get an offer whenever one is due, and the right one" (se
   }
 }
 
-test "a larger order misses no stock length that's due, and is offered nothing that isn't" (
+test "a larger order is offered only what's due, and tries each stock length and the shortest" (
   seed: u32,
 ) {
   var rng = random.new(seed), yard = drawn_yard(edit rng, rng.below(4))
@@ -191,6 +229,9 @@ test "a larger order misses no stock length that's due, and is offered nothing t
 
     for other in due {
       if is_stock_length(other.length, yard) { expect (saving?.amount.units else 0) >= other.cents }
+      asked = row.asked_length() else 0
+      is_shortest = asked - (other.length - sixteenth) > min(inch, asked / 20)
+      if is_shortest { expect saving is not none }
     }
   }
 }
