@@ -39,6 +39,15 @@ test "an approval can be taken back" {
   expect readings(tab) == ["4 ft 48 in"] and total(tab) == "Total $125.48"
 }
 
+test "an approval for two oak shelves doesn't cover more pieces, or another type" {
+  tab = open_shelves()
+  tab.click("Shorten A")
+  tab.click("Customer approves")
+  (cell, text) = each(("Quantity A", "7"), ("Board A", "cedar"))
+  enter(tab, cell, text)
+  expect readings(tab) == ["4 ft 48 in"]
+}
+
 test "an offer that's turned down stays away until the length changes" {
   tab = open_shelves()
   tab.click("Keep A as it is")
@@ -55,6 +64,16 @@ test "a yes doesn't apply to a length that another tab has changed meanwhile" {
   enter(open_tab("/"), "Length A", "5 ft")
   tab.click("Customer approves")
   expect readings(tab) == ["5 ft 60 in"] and tab.has_text(css(".toast"), "nothing was shortened")
+}
+
+test "a yes doesn't apply to the same row in another customer's order" {
+  tab = open_shelves()
+  tab.click("Shorten A")
+  other = open_tab("/")
+  other.click("New order")
+  add_row(other, "A", "2", "oak", "4 ft")
+  tab.click("Customer approves")
+  expect readings(tab) == ["4 ft 48 in"] and tab.has_text(css(".toast"), "nothing was shortened")
 }
 
 test "a yes doesn't apply once another tab has lowered the yard's limit" {
