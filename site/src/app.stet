@@ -15,7 +15,7 @@ import ./views/settings { SettingsForm }
 import ./views/stock { Stock }
 
 // Nothing on the page shortens a row until the clerk has answered the question about it with a yes.
-claim before Order.approve(_, _, _, _) { dialog.confirm returned true }
+claim before Order.approve(_, _, _, _, _) { dialog.confirm returned true }
 
 // Nor does anything sell an order, which can't be undone.
 claim before Shop.sell(_, _, _) { dialog.confirm returned true }

@@ -27,7 +27,7 @@ task look_for_savings {
 pub action ask_customer(saving: Saving) {
   skip if running
 
-  request = saving.request
+  (number, request) = (state.order.number, saving.request)
   pieces = request.quantity.with_noun("piece", "pieces")
   is_approved = await dialog.confirm(
     "Cut row {request.mark} to {in_feet(saving.shorter)}?",
@@ -36,9 +36,9 @@ pub action ask_customer(saving: Saving) {
   )
   if not is_approved { return }
 
-  // Another tab may have changed the row or the limit while the question was open.
+  // Another tab may have changed the order, the row or the limit while the question was open.
   settings = copy state.yard.settings
-  state.change_order(order => order.approve(saving.row, saving.shorter, settings))
+  state.change_order(order => order.approve(number, saving.row, saving.shorter, settings))
   if not state.order.rows.has(Row { ..saving.row, answer: :approved(saving.shorter) }) {
     toasts.show("The row or the limit has just changed, so nothing was shortened.", kind: :warning)
   }

@@ -71,6 +71,11 @@ pub fn Order.enter(edit self, id: Int, field: Field, text: Str) {
 
   claim every at in (old @rows.size)..@rows.size { @rows[at].answer == :not_asked }
 
+  // An approval never comes to cover other pieces than those that it was given for.
+  claim every at, before in old @rows {
+    if @rows[at].answer is :approved(_) { @rows[at] == Row { ..before, note: @rows[at].note } }
+  }
+
   // The text is kept in its cell, and no other row changes.
   claim if (old self).position_of(id) is some(at) { @rows[at].text(field) == text }
   claim if id == old @next_id and not text.is_blank() {
@@ -107,9 +112,10 @@ pub fn Order.remove(edit self, id: Int) {
   @rows.retain(row => row.id != id)
 }
 
-// The customer agreed about the row as it was `seen`, so nothing happens if it has changed since.
-// Nor does it if the yard doesn't allow that length.
-pub fn Order.approve(edit self, seen: Row, shorter: Length, settings: Settings) {
+// The customer of order `number` agreed about the row as it was `seen`, so nothing happens to any
+// other order, or if the row has changed since. Nor does it if the yard doesn't allow that length.
+pub fn Order.approve(edit self, number: Int, seen: Row, shorter: Length, settings: Settings) {
+  claim if number != old @number { identical(self, old self) }
   claim @rows.size == old @rows.size
   claim every at, before in old @rows {
     @rows[at] == before
@@ -120,7 +126,7 @@ pub fn Order.approve(edit self, seen: Row, shorter: Length, settings: Settings) 
   spec is_allowed =
     seen.asked_length() is some(asked) and settings.is_slightly_shorter(shorter, asked)
   claim if not is_allowed { identical(self, old self) }
-  claim if is_allowed and (old @rows).has(seen) {
+  claim if is_allowed and number == old @number and (old @rows).has(seen) {
     @rows.has(Row { ..seen, answer: :approved(shorter) })
   }
 

@@ -29,7 +29,7 @@ test "a row that can't be read is reported, and a blank one isn't" {
 
 test "an approval lasts until the length is typed again" {
   var order = two_rows()
-  order.approve(copy order.rows[0], 23 * inch, sample.yard().settings)
+  order.approve(order.number, copy order.rows[0], 23 * inch, sample.yard().settings)
   order.enter(1, :note, "shelf")
   order.enter(1, :length, "2 ft")
   expect outline(order) == ["A 3 1x10 Oak 23", "B 1 1x10 Oak 10"]
@@ -41,7 +41,7 @@ test "an approval is void if the row has changed since the customer was asked" {
   var order = two_rows()
   seen = copy order.rows[0]
   order.enter(1, :length, "30")
-  order.approve(seen, 23 * inch, sample.yard().settings)
+  order.approve(order.number, seen, 23 * inch, sample.yard().settings)
   expect outline(order) == ["A 3 1x10 Oak 30", "B 1 1x10 Oak 10"]
 }
 
@@ -63,10 +63,10 @@ test "a length can't be approved unless it's slightly shorter" {
     (1, 9 * inch + 31),
     (1, 1),
   ] {
-    order.approve(copy order.rows[at], length, sample.yard().settings)
+    order.approve(order.number, copy order.rows[at], length, sample.yard().settings)
     expect order == two_rows()
   }
 
-  order.approve(copy order.rows[1], 9 * inch + 32, sample.yard().settings)
+  order.approve(order.number, copy order.rows[1], 9 * inch + 32, sample.yard().settings)
   expect order.rows[1].answer == :approved(9 * inch + 32)
 }

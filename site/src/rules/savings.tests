@@ -75,7 +75,7 @@ test "approving an offer takes just its amount off the whole order" (seed: u32) 
   before = outcome_of(order.requests(yard), yard)
   for saving in find_all(order, yard) {
     var approved = copy order
-    approved.approve(saving.row, saving.shorter, yard.settings)
+    approved.approve(order.number, saving.row, saving.shorter, yard.settings)
     after = outcome_of(approved.requests(yard), yard)
     expect before.cost - after.cost == saving.amount
     expect 0 < saving.request.asked - saving.shorter <= inch

@@ -136,7 +136,12 @@ test "each piece is cut, unavailable or unfinished, and an unfinished order isn'
 
 test "a shop reads back as it was saved, with its approvals, sales and tags" (turns: List<Turn>) {
   var shop = sample.shop()
-  shop.order.approve(copy shop.order.rows[0], 47 * inch + 36, copy shop.yard.settings)
+  shop.order.approve(
+    shop.order.number,
+    copy shop.order.rows[0],
+    47 * inch + 36,
+    copy shop.yard.settings,
+  )
   shop.order.keep_as_asked(2)
   for turn in turns[..min(turns.size, 6)] {
     match turn {
