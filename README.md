@@ -36,7 +36,7 @@ The first visit has a sample yard and order. Put your own in **Stock** and **Set
 | A leftover is never used twice. | No plan uses a leftover twice. A sale uses only leftovers that haven't been used, and marks them as used. Nothing that the rack can do brings a used tag back. | That this holds through saving, reloading and a second tab. |
 | The stock is what's in the yard. | A plan chooses from just the yard's stacks and leftovers, with their lengths, prices and counts, and uses no more of a stack than is on hand. A sale takes just its ticket's boards off the stacks and the rack. The rack gains just the long offcuts that the customer doesn't take, each with its type and length, under a new tag that the ticket gives for that board. | The Stock screen, and printing the tags. |
 | The quote is for what's cut. | Its lines are just the plan's boards, at the yard's prices. The yard's fee is charged for each piece that doesn't take a board whole. The tax and a leftover's price are to the nearest cent, and the total is the sum of these. | Writing the amounts out. |
-| No length changes without approval. | A row is planned at the length that its text was read as, unless it holds an approval. Typing never gives it one and changes no other row, Restore removes it, and an order on hold stays as it was. The page approves a row only after a yes in a dialog, and only if the row is still as it was when the question was asked. An offered or approved length is shorter than the one asked for, by at most the yard's limit and a twentieth. | The dialog's words, that the page passes the current limit, and Undo and Redo, which bring back a row along with any approval that it had. |
+| No length changes without approval. | A row is planned at the length that its text was read as, unless it holds an approval. Typing never gives it one and changes no other row. A new quantity, board or length removes it, and so does Restore. An order on hold stays as it was. The page approves a row only after a yes in a dialog, and only if it's the same order, with the row as it was when the question was asked. An offered or approved length is shorter than the one asked for, by at most the yard's limit and a twentieth. | The dialog's words, that the page passes the right order, row and limit, and Undo and Redo, which bring back a row along with any approval that it had. |
 
 The proofs are about calls that return. They don't rule out a panic, and apart from placing the
 pieces, they don't show that a call ends. What's read from the browser's storage is checked at run
@@ -75,8 +75,9 @@ its way up from that, so it may miss an offer in between.
 - A row gets one offer. It's the least shortening that saves as many boards as the largest saving
   does. If that saves none, it's the least that saves a board or as much money. But a stock length,
   or a smaller shortening, is offered instead if it saves more money.
-- A yes is refused if the row has changed, or the limit has been lowered past it, since the question
-  was asked. Once given, an approval lasts until the row's length is changed, whatever the limit.
+- A yes is refused if the row has changed, another order has come to the counter, or the limit has
+  been lowered past it, since the question was asked. Once given, an approval lasts until the row's
+  quantity, board or length is changed, whatever the limit. The row is then cut as it was typed.
 - A quote reserves nothing, and only a sale has a saw ticket. An order can be sold without its
   unavailable pieces, but not while a row is unfinished, and not if the browser can't save the sale.
 - Tabs of one browser share the order at the counter. A browser has no lock on its storage, so if two

@@ -39,8 +39,9 @@ pub action ask_customer(saving: Saving) {
   // Another tab may have changed the order, the row or the limit while the question was open.
   settings = copy state.yard.settings
   state.change_order(order => order.approve(number, saving.row, saving.shorter, settings))
-  if not state.order.rows.has(Row { ..saving.row, answer: :approved(saving.shorter) }) {
-    toasts.show("The row or the limit has just changed, so nothing was shortened.", kind: :warning)
+  approved = Row { ..saving.row, answer: :approved(saving.shorter) }
+  if state.order.number != number or not state.order.rows.has(approved) {
+    toasts.show("The order or the limit has changed, so nothing was shortened.", kind: :warning)
   }
 }
 

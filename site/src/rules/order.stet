@@ -60,13 +60,19 @@ pub fn Order.is_blank(self) -> Bool { @customer.is_blank() and @rows.all(row => 
 // Stores what was typed in a cell. The id `next_id` stands for the empty row at the end of the
 // grid.
 pub fn Order.enter(edit self, id: Int, field: Field, text: Str) {
-  // Typing never approves anything, and only changes a length if it's typed in that length's cell.
+  // Typing only changes a length if it's typed in that length's cell.
   claim every at, before in old @rows {
-    (@rows[at].length == before.length and @rows[at].answer == before.answer)
+    @rows[at].length == before.length
       or (before.id == id
         and field == :length
         and @rows[at].length == text
         and @rows[at].answer == :not_asked)
+  }
+
+  // It never gives an answer, and only drops one when the pieces that it was about have changed.
+  claim every at, before in old @rows {
+    @rows[at].answer == before.answer
+      or (field != :note and before.text(field) != text and @rows[at].answer == :not_asked)
   }
 
   claim every at in (old @rows.size)..@rows.size { @rows[at].answer == :not_asked }
@@ -97,6 +103,8 @@ pub fn Order.enter(edit self, id: Int, field: Field, text: Str) {
     :length => (@rows[at].length, @rows[at].answer) = (text, :not_asked)
     :note => @rows[at].note = text
   }
+
+  if field != :note and @rows[at].answer is :approved(_) { @rows[at].answer = :not_asked }
 
   // A customer usually reads out several lengths of one type, so the type is carried down.
   if field == :length and @rows[at].lumber.is_blank() { @rows[at].lumber = @lumber_above(at) }
@@ -130,6 +138,7 @@ pub fn Order.approve(edit self, number: Int, seen: Row, shorter: Length, setting
     @rows.has(Row { ..seen, answer: :approved(shorter) })
   }
 
+  if number != @number { return }
   typed = seen.asked_length() else return
   if not (0 < typed - shorter <= settings.most_off(typed)) { return }
   at = @rows.find(seen) else return
