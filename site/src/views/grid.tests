@@ -119,6 +119,12 @@ test "pasted rows go after the others, as one step" {
   expect readings(tab) == ["10 in", "5 in", "6 in"]
 }
 
+test "ditto marks in a pasted list don't swallow a row" {
+  tab = open_empty()
+  tab.paste("Quantity A", "2\toak\t11\tShelf\n3\toak\t10\t\"\n4\toak\t9\t\"\n")
+  expect readings(tab) == ["11 in", "10 in", "9 in"]
+}
+
 test "a long list is all there, and is lettered on past Z" {
   set_time_limit(2m)
   tab = open_empty()
