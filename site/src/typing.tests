@@ -1,0 +1,33 @@
+import random
+import test_tabs { css }
+import ./helpers { open_empty }
+
+with test_tabs
+
+// A cut list is full of quote marks, as inches and as dittos.
+const quantities: List<Text> = ["2", "", "\""]
+const boards: List<Text> = ["1x10 Oak", "teak", "\""]
+const lengths: List<Text> = ["11", "11", "11", "10\"", "\""]
+const notes: List<Text> = ["", "Top", "\"", "\"", "\"A\" side"]
+
+test "each pasted line becomes a row of its own, with its own cells" (seed: u32) {
+  var rng = random.new(seed)
+  tab = open_empty()
+  first = [0, 0, 1, 2][rng.below(4)]
+  columns = [quantities, boards, lengths, notes][first..3 + rng.below(2)]
+  lines = List.filled_by(2 + rng.below(3), _ => columns.map(it => it[rng.below(it.size)]))
+
+  // It may come from a spreadsheet, which quotes its cells, or from a message, which doesn't.
+  text = if rng.below(4) == 0 {
+    clipboard_text.write(lines)
+  } else {
+    lines.map(cells => cells.join("\t")).join(["\n", "\r\n"][rng.below(2)])
+  }
+
+  labels = ["Quantity", "Board", "Length", "Note"][first..]
+  tab.paste("{labels[0]} A", text)
+  expect tab.count(css(".cut-list tbody tr")) == lines.size + 1
+  for at, cells in lines {
+    for column, cell in cells { expect tab.value("{labels[column]} {mark_of(at)}") == cell }
+  }
+}
