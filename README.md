@@ -59,6 +59,8 @@ its way up from that, so it may miss an offer in between.
   as long as a board takes it whole, so 8 ft comes from an 8 ft board but 7 ft 11 3/4 doesn't.
 - A length that isn't a whole number of 64ths, such as 7.3 or 120 cm, is never rounded. The row
   offers the sixteenth on each side. `3 7`, `75/8` and `3 ft 14` are refused as likely slips.
+- Each pasted line is a row, apart from the lines of a cell that a spreadsheet has put in quotes. A
+  ditto mark is kept as it is, and doesn't stand for the cell above.
 - A row has up to 999 pieces, of up to 100 ft.
 - A row whose board isn't one of the yard's types, but could mean one or more of them, such as a
   pasted `2x4`, is unfinished until the clerk chooses. It isn't charged for, and is listed under "Not

@@ -61,7 +61,7 @@ fn tidy(text: Str, field: Field, yard: Yard) -> Text {
 pub fn paste_rows(text: Str, first: Field) -> Bool {
   if not text.trim().has('\t') and not text.trim().has('\n') { return false }
   finish()
-  (lines, yard, before) = (clipboard_text.read(text), copy state.yard, state.order.rows.size)
+  (lines, yard, before) = (cells_in(text), copy state.yard, state.order.rows.size)
   state.change_order(
     order => for cells in lines {
       id = order.next_id
@@ -75,6 +75,15 @@ pub fn paste_rows(text: Str, first: Field) -> Bool {
   toasts.show("Added {(state.order.rows.size - before).with_noun("row", "rows")}.")
   Window.focus(cell_id(state.order.next_id, :quantity))
   true
+}
+
+// A spreadsheet puts quotes round a cell that has several lines. But a ditto mark looks like such a
+// quote too, and would take in every cell and row up to the next ditto or inch mark.
+fn cells_in(text: Str) -> List<List<Text>> {
+  lines = clipboard_text.read(text)
+  has_dittos = lines.any(cells => cells.any(it => it.has('\t') or it.bytes is ['\r' | '\n', ..]))
+  if not has_dittos { return lines }
+  text.lines().map(line => line.split('\t').list().map(cell => Text(cell)))
 }
 
 pub fn cell_id(row_id: Int, field: Field) -> HtmlName { "cell-{row_id}-{field.name}" }

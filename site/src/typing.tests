@@ -1,8 +1,6 @@
 import random
 import test_tabs { css }
-import ./helpers { open_empty }
-
-with test_tabs
+import ./helpers { open_empty, readings }
 
 // A cut list is full of quote marks, as inches and as dittos.
 const quantities: List<Text> = ["2", "", "\""]
@@ -10,7 +8,8 @@ const boards: List<Text> = ["1x10 Oak", "teak", "\""]
 const lengths: List<Text> = ["11", "11", "11", "10\"", "\""]
 const notes: List<Text> = ["", "Top", "\"", "\"", "\"A\" side"]
 
-test "each pasted line becomes a row of its own, with its own cells" (seed: u32) {
+test "each pasted line becomes a row of its own, with its own cells" (seed: u32) with test_tabs {
+  set_time_limit(3m)
   var rng = random.new(seed)
   tab = open_empty()
   first = [0, 0, 1, 2][rng.below(4)]
@@ -29,5 +28,22 @@ test "each pasted line becomes a row of its own, with its own cells" (seed: u32)
   expect tab.count(css(".cut-list tbody tr")) == lines.size + 1
   for at, cells in lines {
     for column, cell in cells { expect tab.value("{labels[column]} {mark_of(at)}") == cell }
+  }
+}
+
+test "a spreadsheet's note of two lines stays in its row" with test_tabs {
+  tab = open_empty()
+  tab.paste("Quantity A", "2\toak\t\"10\"\"\"\t\"Top\nSand it\"\n3\toak\t11\n")
+  expect readings(tab) == ["10 in", "11 in"]
+}
+
+test "any six cells with quote marks in them are told apart, however they're laid out" {
+  kinds: List<Text> = ["7", "7\"", "\"", "\"A\" side"]
+  (width, line_end) = (each(1, 2, 3), each("\n", "\r\n"))
+  for code in 0..kinds.size.pow(6) {
+    cells = List.filled_by(6, at => kinds[code / kinds.size.pow(at) % kinds.size])
+    lines = List.filled_by(6 / width, at => cells[at * width..(at + 1) * width].map(it => it))
+    expect cells_in(lines.map(line => line.join("\t") + line_end).join("")) == lines
+    expect cells_in(clipboard_text.write(lines)) == lines
   }
 }
