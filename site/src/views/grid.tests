@@ -150,6 +150,17 @@ test "a type can be picked with the pointer, and one that's left unclear is poin
   expect tab.value("Board A") == "2x4 Treated" and readings(tab) == ["10 in"]
 }
 
+test "a size that the yard doesn't stock isn't taken for a larger one" {
+  tab = open_empty()
+  if each(true, false) {
+    tab.paste("Quantity A", "2\t1x1 Oak\t10")
+  } else {
+    add_row(tab, "A", "2", "1x1 Oak", "10")
+  }
+
+  expect tab.value("Board A") == "1x1 Oak" and readings(tab) == ["10 in 2 unavailable"]
+}
+
 test "a row asks for its type before it has a length, and while that's being typed" {
   tab = open_empty()
   tab.type("Board A", "2x4")
