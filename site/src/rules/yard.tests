@@ -50,3 +50,17 @@ test "a type is found from the start of its words" {
   expect yard.resolve("teak") == "teak"
   expect yard.resolve(" ") == ""
 }
+
+test "a size finds that size, and no other" {
+  sides = ["1", "2", "5", "10", "12", "1.5", "1-1/2", "1/2", "5/4"]
+  sizes = sides.flat_map(thick => sides.map(wide => "{thick}x{wide}"))
+  for stocked in sizes {
+    var yard = sample.yard()
+    yard.lumber = Map.of([stocked], size => ("{size} Oak", sample.yard().lumber["1x10 Oak"]))
+    for size in sizes {
+      for typed in ["{size}", "{size} o", "oak {size}"] {
+        expect (typed, yard.lumber_matching(typed).size) == (typed, Int(size == stocked))
+      }
+    }
+  }
+}
