@@ -199,8 +199,15 @@ pub fn Yard.remove_lumber(edit self, name: Str) {
 pub fn Yard.lumber_matching(self, typed: Str) -> List<Text> {
   wanted = words_of(typed)
   @lumber.keys()
-    .filter(name => wanted.all(word => words_of(name).any(it => it.starts_with(word))))
+    .filter(name => wanted.all(word => words_of(name).any(it => is_short_for(word, it))))
     .sorted_by(name => words_of(name) != wanted)
+}
+
+// A word may be cut short, but not a number: 1x1 is another size than 1x10 or 1x1-1/2.
+fn is_short_for(typed: Str, word: Str) -> Bool {
+  rest = word.strip_prefix(typed) else return false
+  not (typed.bytes is [.., '0'..='9']
+    and rest.bytes is ['0'..='9', ..] | ['.' | '/' | '-', '0'..='9', ..])
 }
 
 // Whether a text isn't one of the yard's types, but could mean one or more of them.
