@@ -34,6 +34,24 @@ test "opening the list of types and pressing Enter keeps the row's type" {
   expect tab.value("Board A") == "1x10 Oak"
 }
 
+test "a click and a Tab don't turn teak into fir" {
+  tab = open_empty()
+  add_row(tab, "A", "1", "teak", "11")
+  tab.click("Board A")
+  tab.press("tab")
+  expect tab.value("Board A") == "teak"
+}
+
+test "an emptied board cell takes the type above, as it shows" {
+  tab = open_empty()
+  add_row(tab, "A", "1", "oak", "11")
+  add_row(tab, "B", "1", "pine", "11")
+  tab.type("Board B", "")
+  expect tab.attribute("Board B", "placeholder") == "1x10 Oak"
+  tab.press("enter")
+  expect tab.value("Board B") == "1x10 Oak"
+}
+
 test "the arrows move between rows, and Escape takes back what was typed" {
   tab = open_empty()
   add_row(tab, "A", "1", "oak", "11")
