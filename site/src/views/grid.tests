@@ -42,6 +42,16 @@ test "a click and a Tab don't turn teak into fir" {
   expect tab.value("Board A") == "teak"
 }
 
+test "passing through a board cell leaves the row's type alone, whatever that is" {
+  tab = open_empty()
+  lumber = each("1x4 Pine", "2x4", "fir", "teak")
+  tab.paste("Quantity A", "1\toak\t10\n1\t{lumber}\t11")
+  if each(true, false) { tab.click("Board B") } else { tab.focus("Board B") }
+  tab.press(each("enter", "tab", "shift+tab", "escape"))
+  tab.focus("Note A")
+  expect tab.value("Board B") == lumber
+}
+
 test "an emptied board cell takes the type above, as it shows" {
   tab = open_empty()
   add_row(tab, "A", "1", "oak", "11")
