@@ -2,6 +2,7 @@
 import browser
 import widgets/combobox
 import ../rules/order { Field, Row }
+import ../rules/yard { Yard }
 import ../state
 import ../typing
 
@@ -47,12 +48,7 @@ pub fn press(event: KeyEvent, row: Row, field: Field) {
 
 // `above` is the type that the row takes if this is left empty.
 pub view LumberCell(row: Row, mark: Str, above: Str) {
-  live typed = typing.text_in(row, :lumber) else ""
-
-  // Until something is typed, the row's own type comes first, so that Enter or Tab keeps it.
-  live own: Text = if row.lumber.is_empty() { above } else { row.lumber }
-  live options =
-    state.yard.lumber_matching(@typed).sorted_by(name => @typed.is_blank() and name != @own)
+  live options = options_for(typing.text_in(row, :lumber), row, above, state.yard)
   live list = combobox.choices(@options, mode: :in_text, on.pick: pick(value))
 
   fn pick(name: Str) {
@@ -78,4 +74,14 @@ pub view LumberCell(row: Row, mark: Str, above: Str) {
   <combobox.Listbox list={@list} no_options="Not stocked">
     view row(name) { {name} }
   </combobox.Listbox>
+}
+
+// Enter and Tab pick the first option. So until something is typed, that's the type that the cell
+// shows, even if the yard has no such type.
+fn options_for(draft: Text?, row: Row, above: Str, yard: Yard) -> List<Text> {
+  if draft is some(typed) and not typed.is_blank() { return yard.lumber_matching(typed) }
+  shown: Text = if draft is none and not row.lumber.is_empty() { row.lumber } else { above }
+  var options = yard.lumber.keys().filter(name => name != shown)
+  if not shown.is_empty() { options.insert(0, shown) }
+  options
 }

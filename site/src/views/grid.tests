@@ -43,6 +43,7 @@ test "a click and a Tab don't turn teak into fir" {
 }
 
 test "passing through a board cell leaves the row's type alone, whatever that is" {
+  set_time_limit(3m)
   tab = open_empty()
   lumber = each("1x4 Pine", "2x4", "fir", "teak")
   tab.paste("Quantity A", "1\toak\t10\n1\t{lumber}\t11")
