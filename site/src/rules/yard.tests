@@ -64,3 +64,9 @@ test "a size finds that size, and no other" {
     }
   }
 }
+
+test "a type is found whatever its case and spacing" {
+  var yard = sample.yard()
+  yard.lumber["1x6 Ipé"] = sample.yard().lumber["1x10 Oak"]
+  expect yard.resolve(each("1X6 IPÉ", "1x6\u{a0}Ipé", "1  x  6 ipé", "ipe\u{301}")) == "1x6 Ipé"
+}

@@ -154,6 +154,13 @@ test "ditto marks in a pasted list don't swallow a row" {
   expect readings(tab) == ["11 in", "10 in", "9 in"]
 }
 
+test "a table from an e-mail, with its no-break spaces, reads as it looks" {
+  tab = open_empty()
+  tab.paste("Quantity A", "2\u{a0}\t2x4\u{a0}Fir\t11\n\u{a0}\t\u{a0}\t\u{a0}\n\u{a0}\t\u{a0}\t10")
+  expect readings(tab) == ["11 in", "10 in"]
+  expect ["Board A", "Board B"].map(cell => tab.value(cell)) == ["2x4 Fir", "2x4 Fir"]
+}
+
 test "a long list is all there, and is lettered on past Z" {
   set_time_limit(2m)
   tab = open_empty()
