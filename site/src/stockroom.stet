@@ -1,4 +1,5 @@
 // Changes to the yard's stock. Those that take typed text fail with a sentence for the clerk.
+import unicode
 import widgets/dialog
 import ./rules/length { Length, foot, in_feet }
 import ./rules/money { Price }
@@ -10,7 +11,7 @@ import ./state
 pub data Mistake { advice: Text }
 
 pub fn add_lumber(typed: Str) {
-  name = typed.words().list().join(" ")
+  name = unicode.words(typed).join(" ")
   if name.is_empty() {
     fail Mistake { advice: "Give the type a name, such as 2x8 Fir." }
   }

@@ -1,5 +1,6 @@
 // The cell that's being typed in. Its text joins the order when the clerk moves on, so the plan
 // doesn't jump about through "3", "3 f" and "3 ft 7 5/".
+import unicode
 import extra/data_table/clipboard_text
 import widgets/toasts
 import ./rules/order { Field, Row, mark_of }
@@ -15,7 +16,7 @@ var focused_row: Int? = none
 pub live focused_mark = state.order.position_of(@focused_row else 0).map(at => mark_of(at))
 
 pub live is_starting_row =
-  @draft is some(it) and it.row_id == state.order.next_id and not it.text.is_blank()
+  @draft is some(it) and it.row_id == state.order.next_id and not unicode.trim(it.text).is_empty()
 
 pub live is_in_grid = @focused_row is not none
 
@@ -53,7 +54,8 @@ pub fn finish() {
 }
 
 fn tidy(text: Str, field: Field, yard: Yard) -> Text {
-  if field == :lumber { yard.resolve(text) } else { text.trim() }
+  trimmed = unicode.trim(text)
+  if field == :lumber { yard.resolve(trimmed) } else { trimmed }
 }
 
 // Cells from a spreadsheet become new rows at the end, so they never overwrite a length. Their

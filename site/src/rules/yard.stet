@@ -1,5 +1,6 @@
 // What the yard has to sell, and how it cuts and charges.
 import json { Json }
+import unicode
 import ./length { Gap, Length, foot }
 import ./money { Price, TaxRate, Usd }
 import ./plan { Board, Plan, Supply }
@@ -231,6 +232,7 @@ pub fn Yard.has_lumber_like(self, name: Str) -> Bool {
 }
 
 fn words_of(name: Str) -> List<Text> {
-  plain = name.lower_ascii().replace("×", "x").replace(" by ", "x").replace(" x ", "x")
+  spaced = unicode.words(unicode.name_key(name)).join(" ")
+  plain = spaced.replace("×", "x").replace(" by ", "x").replace(" x ", "x")
   plain.words().list().map(word => Text(word))
 }
