@@ -40,3 +40,18 @@ test "what's being typed isn't lost when the window narrows" {
   tab.reload()
   expect tab.value("Length A") == "11"
 }
+
+test "the customer's name isn't lost when a tablet is turned" {
+  tab = open_empty()
+  tab.type("Customer", "Ada")
+  tab.resize(800, 1200)
+  expect tab.value("Customer") == "Ada"
+}
+
+test "a corrected length isn't lost by a reload" {
+  tab = open_empty()
+  add_row(tab, "A", "1", "oak", "4 ft")
+  tab.type("Length A", "5 ft")
+  tab.reload()
+  expect tab.value("Length A") == "5 ft"
+}
