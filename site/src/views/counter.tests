@@ -55,3 +55,18 @@ test "a corrected length isn't lost by a reload" {
   tab.reload()
   expect tab.value("Length A") == "5 ft"
 }
+
+test "whichever field of the order is being typed in, its text is kept through an interruption" {
+  set_time_limit(3m)
+  tab = open_empty()
+  field = each("Customer", "Quantity A", "Board A", "Length A", "Note A")
+  tab.type(field, "77")
+  match each("resize", "reload", "close", "hide") {
+    "resize" => tab.resize(800, 1200)
+    "reload" => tab.reload()
+    "close" => tab.close()
+    else => tab.hide()
+  }
+
+  expect open_tab("/").value(field) == "77"
+}
