@@ -1,4 +1,4 @@
-// The cell that's being typed in. Its text joins the order when the clerk moves on, so the plan
+// The field that's being typed in. Its text joins the order when the clerk moves on, so the plan
 // doesn't jump about through "3", "3 f" and "3 ft 7 5/".
 import unicode
 import extra/data_table/clipboard_text
@@ -10,6 +10,7 @@ import ./state
 data Draft { row_id: Int, field: Field, text: Text }
 
 var draft: Draft? = none
+var customer_draft: Text? = none
 var focused_row: Int? = none
 
 // The drawing picks out this row's pieces.
@@ -22,6 +23,18 @@ pub live is_in_grid = @focused_row is not none
 
 // In a cell where nothing has been typed yet, Undo means the order's and not the field's own.
 pub live is_idle_in_cell = @is_in_grid and @draft is none
+
+pub live customer = @customer_draft else state.order.customer
+
+pub fn set_customer(text: Str) { @customer_draft = text }
+
+// A field isn't told that it has been left when the page is hidden, closed or reloaded.
+task finish_before_the_page_goes {
+  loop {
+    await Window.wait_for(["visibilitychange", "pagehide"])
+    finish()
+  }
+}
 
 pub fn arrive(row: Row) { @focused_row = row.id }
 
@@ -48,6 +61,10 @@ pub fn set(row: Row, field: Field, text: Str) { @draft = Draft { row_id: row.id,
 pub fn cancel() { @draft = none }
 
 pub fn finish() {
+  if replace(edit @customer_draft, none) is some(name) {
+    state.change_order(order => order.customer = unicode.trim(name))
+  }
+
   Draft { row_id, field, text } = replace(edit @draft, none) else return
   entry = tidy(text, field, state.yard)
   state.change_order(order => order.enter(row_id, field, entry))

@@ -25,7 +25,7 @@ pub view Counter() {
       await Window.wait_for(["resize"])
       if has_room_for_panes() == @is_wide { continue }
 
-      // The grid is drawn afresh, and its cells don't hear that they've lost the focus.
+      // The order is drawn afresh, and its fields don't hear that they've lost the focus.
       typing.leave()
       @is_wide = not @is_wide
     }
@@ -64,8 +64,6 @@ view OrderSheet() {
 }
 
 view OrderHeader() {
-  fn set_customer(name: Text) { state.change_order(order => order.customer = name.trim()) }
-
   <header>
     <h2>"Order {state.order.number}"</h2>
     <input
@@ -75,8 +73,9 @@ view OrderHeader() {
       placeholder="Customer or job"
       autocomplete="off"
       key={state.order.number}
-      value={state.order.customer}
-      on.change={set_customer(value)}
+      value={typing.customer}
+      on.input={typing.set_customer(value)}
+      on.blur={typing.finish()}
       on.keydown.enter={Window.focus(typing.cell_id(state.order.next_id, :quantity))}
     />
     <div class="history">
