@@ -76,3 +76,12 @@ test "what's removed from the yard leaves the plan" {
   expect tab.texts(css(".source")) == ["1 board of 10 ft"]
   expect readings(tab)[1] == "3 ft 1 in 37 in 1 unavailable"
 }
+
+test "one stray click doesn't lose a stack" {
+  tab = open_empty()
+  tab.click("Stock")
+  tab.click("Remove 2x4 Fir 8 ft")
+  tab.reload()
+  tab.click("Stock")
+  expect tab.count(css(".stock tbody tr")) == 14
+}
