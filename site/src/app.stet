@@ -6,7 +6,9 @@ import widgets/tooltips
 import ./desk
 import ./keys
 import ./rules/order { Order }
+import ./rules/rack { Rack }
 import ./rules/shop { Shop }
+import ./rules/yard { Yard }
 import ./state
 import ./views/counter { Counter }
 import ./views/orders { Orders }
@@ -19,6 +21,12 @@ claim before Order.approve(_, _, _, _, _) { dialog.confirm returned true }
 
 // Nor does anything sell an order, which can't be undone.
 claim before Shop.sell(_, _, _) { dialog.confirm returned true }
+
+// Undo doesn't cover the stock or the orders on hold, so these remove nothing without a yes either.
+claim before Yard.remove_lumber(_, _) { dialog.confirm returned true }
+claim before Yard.remove_stack(_, _, _) { dialog.confirm returned true }
+claim before Rack.remove(_, _) { dialog.confirm returned true }
+claim before Shop.discard(_, _) { dialog.confirm returned true }
 
 view Page() {
   <div class="app" on.keydown={keys.press(event)}>

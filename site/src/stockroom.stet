@@ -62,9 +62,7 @@ pub fn set_on_hand(name: Str, length: Length, on_hand: Size) {
 }
 
 pub fn remove_stack(name: Str, length: Length) {
-  state.change_yard(
-    yard => yard.change_lumber(name, lumber => _ = lumber.stacks.swap_remove(length))
-  )
+  state.change_yard(yard => yard.remove_stack(name, length))
 }
 
 pub fn add_leftover(name: Str, typed: Str) {

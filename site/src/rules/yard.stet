@@ -187,6 +187,10 @@ pub fn Yard.change_stack(edit self, name: Str, length: Length, make_change: fn(e
   if edit lumber.stacks.get(length) is some(stack) { make_change(edit stack) }
 }
 
+pub fn Yard.remove_stack(edit self, name: Str, length: Length) {
+  @change_lumber(name, lumber => _ = lumber.stacks.swap_remove(length))
+}
+
 // Its leftovers go with it.
 pub fn Yard.remove_lumber(edit self, name: Str) {
   @lumber.retain((other, _) => other != name)
