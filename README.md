@@ -35,7 +35,7 @@ The first visit has a sample yard and order. Put your own in **Stock** and **Set
 | Every piece appears once, or is listed as unavailable. | At the counter and in a sale, a finished row's pieces on boards and its unavailable ones add up to its quantity, and there are no other pieces. A row is listed as short just once, and only if it is. A piece is unavailable only if it fits on none of the plan's boards, and on no spare one in the yard. A row with anything in it is either planned or listed as unfinished, and no two rows share a mark. | Reading a quantity, the reason given for a shortage, and what the page shows. |
 | An order is never sold while a row's type is still to be chosen. | Such a row is listed as unfinished, and never as unavailable. A sale is refused just when a row is unfinished or the order no longer works out as the clerk saw it, and then nothing changes. The page sells only after a yes in a dialog. | Finding the types that a text could mean, and calling off a sale that the browser couldn't save. |
 | A leftover is never used twice. | No plan uses a leftover twice. A sale uses only leftovers that haven't been used, and marks them as used. Nothing that the rack can do brings a used tag back. | That this holds through saving, reloading and a second tab. |
-| The stock is what's in the yard. | A plan chooses from just the yard's stacks and leftovers, with their lengths, prices and counts, and uses no more of a stack than is on hand. A sale takes just its ticket's boards off the stacks and the rack. The rack gains just the long offcuts that the customer doesn't take, each with its type and length, under a new tag that the ticket gives for that board. | The Stock screen, and printing the tags. |
+| The stock is what's in the yard. | A plan chooses from just the yard's stacks and leftovers, with their lengths, prices and counts, and uses no more of a stack than is on hand. A sale takes just its ticket's boards off the stacks and the rack. The rack gains just the long offcuts that the customer doesn't take, each with its type and length, under a new tag that the ticket gives for that board. The page removes a type, a stack, a leftover or an order on hold only after a yes in a dialog. | The Stock screen, and printing the tags. |
 | The quote is for what's cut. | Its lines are just the plan's boards, at the yard's prices. The yard's fee is charged for each piece that doesn't take a board whole. The tax and a leftover's price are to the nearest cent, and the total is the sum of these. | Writing the amounts out. |
 | No length changes without approval. | A row is planned at the length that its text was read as, unless it holds an approval. Typing never gives it one and changes no other row. A new quantity, board or length removes it, and so does Restore. An order on hold stays as it was. The page approves a row only after a yes in a dialog, and only if it's the same order, with the row as it was when the question was asked. An offered or approved length is shorter than the one asked for, by at most the yard's limit and a twentieth. | The dialog's words, that the page passes the right order, row and limit, and Undo and Redo, which bring back a row along with any approval that it had. |
 

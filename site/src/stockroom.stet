@@ -61,8 +61,14 @@ pub fn set_on_hand(name: Str, length: Length, on_hand: Size) {
   state.change_yard(yard => yard.change_stack(name, length, stack => stack.on_hand = on_hand))
 }
 
-pub fn remove_stack(name: Str, length: Length) {
-  state.change_yard(yard => yard.remove_stack(name, length))
+pub action remove_stack(name: Text, length: Length) {
+  skip if running
+
+  title = "Remove the {in_feet(length)} boards of {name}?"
+  detail = "Their price and count go with them."
+  if await dialog.confirm(title, detail: detail, accept: "Remove", is_destructive: true) {
+    state.change_yard(yard => yard.remove_stack(name, length))
+  }
 }
 
 pub fn add_leftover(name: Str, typed: Str) {

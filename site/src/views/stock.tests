@@ -70,6 +70,7 @@ test "what's removed from the yard leaves the plan" {
   tab.click("Remove leftover #4")
   tab.click("Take it off")
   tab.click("Remove 4x4 Cedar 8 ft")
+  tab.click(role(:button, "Remove"))
   tab.click("Remove 1x4 Pine")
   tab.click(role(:button, "Remove"))
   tab.click("Counter")
