@@ -1,5 +1,5 @@
 import json
-import test_tabs { css, wait }
+import test_tabs { css, open_tab, wait }
 import ../helpers { add_row, enter, open_empty, send_to_saw, total }
 import ../rules/sample
 import ../rules/shop { Sale, Shop }
@@ -65,6 +65,17 @@ test "sales are listed from the latest, and their paperwork can be printed again
   ]
   tab.click("Paperwork for 1001")
   expect tab.texts(css(".job h3")) == ["1x10 Oak: 1 board of 8 ft"]
+}
+
+test "a sale's papers keep the name that the yard had then" {
+  tab = open_tab("/")
+  send_to_saw(tab)
+  tab.click("Close")
+  tab.click("Settings")
+  enter(tab, "Name of the yard", "Oak & Ash")
+  tab.click("Orders")
+  tab.click("Paperwork for 1001")
+  expect tab.texts(css(".paper header b")) == ["Millbrook Lumber"]
 }
 
 // This was saved when an order could still be sold with a row whose type was unclear.
