@@ -1,8 +1,11 @@
 import json
-import test_tabs { css, open_tab, wait }
+import test_tabs { css, open_tab, role, wait }
 import ../helpers { add_row, enter, open_empty, send_to_saw, total }
+import ../rules/rack { Rack }
 import ../rules/sample
+import ../rules/saw { Saw }
 import ../rules/shop { Sale, Shop }
+import ../rules/yard { Settings, Yard }
 
 with test_tabs
 
@@ -76,6 +79,35 @@ test "a sale's papers keep the name that the yard had then" {
   tab.click("Orders")
   tab.click("Paperwork for 1001")
   expect tab.texts(css(".paper header b")) == ["Millbrook Lumber"]
+}
+
+test "nothing on a sale's papers depends on the yard as it is now" {
+  tab = open_tab("/")
+  send_to_saw(tab)
+  sheet = each("Saw ticket", "Quote")
+  tab.click(role(:tab, sheet))
+  printed = tab.texts(css(".paper"))
+
+  var shop = json.decode<Shop>(tab.stored(:unsent, "shop") else "")
+  shop.yard = Yard {
+    settings: Settings {
+      name: "Another yard",
+      saw: Saw { blade: 1, trim: 0 },
+      shortest_leftover: 1,
+      max_shortening: 0,
+      cutting_fee: 9.00,
+      tax_rate: 1.000,
+    },
+    lumber: Map(),
+    rack: Rack(),
+  }
+
+  tab.store(:unsent, "shop", json.encode(shop))
+  tab.reload()
+  tab.click("Orders")
+  tab.click("Paperwork for 1001")
+  tab.click(role(:tab, sheet))
+  expect printed.size == 1 and tab.texts(css(".paper")) == printed
 }
 
 // This was saved when an order could still be sold with a row whose type was unclear.
