@@ -11,7 +11,12 @@ import ./yard { OutOfDate, Yard }
 pub const max_sales = 100
 
 // The offcuts that went on the rack were tagged in the order of the batches, from `first_tag`.
-pub data Sale is Json { estimate: Estimate, sold_at: Moment, first_tag: Int }
+pub data Sale is Json {
+  estimate: Estimate,
+  sold_at: Moment,
+  first_tag: Int,
+  yard_name: Text? = none,  // Old sales were saved without it.
+}
 
 pub data Shop is Json {
   yard: Yard,
@@ -119,7 +124,7 @@ pub fn Shop.sell(edit self, seen: Estimate, now: Moment) -> Sale {
   if not estimate.unfinished.is_empty() { fail Unfinished {} }
 
   @yard.take_boards(plan)
-  sale = Sale { estimate, sold_at: now, first_tag: @yard.rack.next_tag }
+  sale = Sale { estimate, sold_at: now, first_tag: @yard.rack.next_tag, yard_name: @yard.settings.name }
   offcuts = new_leftovers(seen)
   @yard.rack.add_all(offcuts)
   prove every tag, _ in @yard.rack.leftovers {

@@ -41,14 +41,14 @@ pub view Papers(paperwork: Paperwork) {
       </button>
     </div>
     match paperwork {
-      :quote(at) => <Paper sheet={:quote} estimate={state.estimate} at={at}>
+      :quote(at) => <Paper sheet={:quote} estimate={state.estimate} yard_name={state.yard.settings.name} at={at}>
         <QuoteBody estimate={state.estimate}/>
         <p class="small-print">
           "Boards and leftovers aren’t reserved until the order goes to the saw."
         </p>
       </Paper>
       :sale(sale) => <tabs.Panel id="sheets">
-        <Paper sheet={@sheet} estimate={sale.estimate} at={sale.sold_at}>
+        <Paper sheet={@sheet} estimate={sale.estimate} yard_name={sale.yard_name else state.yard.settings.name} at={sale.sold_at}>
           if @sheet == :ticket {
             <TicketBody sale={sale}/>
           } else {
@@ -60,11 +60,11 @@ pub view Papers(paperwork: Paperwork) {
   </dialog.Dialog>
 }
 
-view Paper(sheet: Sheet, estimate: Estimate, at: Moment, children: view()) {
+view Paper(sheet: Sheet, estimate: Estimate, yard_name: Str, at: Moment, children: view()) {
   <article class="paper light">
     <header>
       <div><h2>"{sheet.title} {estimate.number}"</h2><p>{estimate.customer}</p></div>
-      <div><b>{state.yard.settings.name}</b><p>{locale.date_time(at)}</p></div>
+      <div><b>{yard_name}</b><p>{locale.date_time(at)}</p></div>
     </header>
     <Omissions estimate={estimate}/>
     children()
