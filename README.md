@@ -32,27 +32,29 @@ The first visit has a sample yard and order. Put your own in **Stock** and **Set
 |-|-|-|
 | Lengths are exact. | A length is a whole number of 64ths of an inch. Once its digits and units have been read, turning it into 64ths either is exact or is refused. | Reading the digits and units, and writing lengths out. |
 | Pieces and cuts never exceed their board. | Every board in a plan has room for its pieces, cuts and trims at the yard's settings, and is of the pieces' type. The stretches that it's drawn from add up to its length, and the saw ticket's steps cut each of its pieces once. | Their widths on the screen, and the ticket's words. |
-| Every piece appears once, or is listed as unavailable. | At the counter and in a sale, a finished row's pieces on boards and its unavailable ones add up to its quantity, and there are no other pieces. A row is listed as short just once, and only if it is. A piece is unavailable only if it fits on none of the plan's boards, and on no spare one in the yard. A row with anything in it is either planned or listed as unfinished, and no two rows share a mark. | Reading a quantity, the reason given for a shortage, and what the page shows. |
+| Every piece appears once, or is listed as unavailable. | At the counter and in a sale, a finished row's pieces on boards and its unavailable ones add up to its quantity, and there are no other pieces. A row is listed as short just once, and only if it is. A piece is unavailable only if it fits on none of the plan's boards, and on no spare one in the yard. A row with anything in it is either planned or listed as unfinished, and no two rows share a mark. | Splitting a paste into rows, reading a quantity, the reason given for a shortage, and what the page shows. |
 | An order is never sold while a row's type is still to be chosen. | Such a row is listed as unfinished, and never as unavailable. A sale is refused just when a row is unfinished or the order no longer works out as the clerk saw it, and then nothing changes. The page sells only after a yes in a dialog. | Finding the types that a text could mean, and calling off a sale that the browser couldn't save. |
 | A leftover is never used twice. | No plan uses a leftover twice. A sale uses only leftovers that haven't been used, and marks them as used. Nothing that the rack can do brings a used tag back. | That this holds through saving, reloading and a second tab. |
-| The stock is what's in the yard. | A plan chooses from just the yard's stacks and leftovers, with their lengths, prices and counts, and uses no more of a stack than is on hand. A sale takes just its ticket's boards off the stacks and the rack. The rack gains just the long offcuts that the customer doesn't take, each with its type and length, under a new tag that the ticket gives for that board. The page removes a type, a stack, a leftover or an order on hold only after a yes in a dialog. | The Stock screen, and printing the tags. |
+| The stock is what's in the yard. | A plan chooses from just the yard's stacks and leftovers, with their lengths, prices and counts, and uses no more of a stack than is on hand. A sale takes just its ticket's boards off the stacks and the rack. The rack gains just the long offcuts that the customer doesn't take, each with its type and length, under a new tag that the ticket gives for that board. Remove and Discard act only after a yes in a dialog. | The rest of the Stock screen, and printing the tags. |
 | The quote is for what's cut. | Its lines are just the plan's boards, at the yard's prices. The yard's fee is charged for each piece that doesn't take a board whole. The tax and a leftover's price are to the nearest cent, and the total is the sum of these. | Writing the amounts out. |
-| No length changes without approval. | A row is planned at the length that its text was read as, unless it holds an approval. Typing never gives it one and changes no other row. A new quantity, board or length removes it, and so does Restore. An order on hold stays as it was. The page approves a row only after a yes in a dialog, and only if it's the same order, with the row as it was when the question was asked. An offered or approved length is shorter than the one asked for, by at most the yard's limit and a twentieth. | The dialog's words, that the page passes the right order, row and limit, and Undo and Redo, which bring back a row along with any approval that it had. |
+| No length changes without approval. | A row is planned at the length that its text was read as, unless it holds an approval. Typing never gives it one and changes no other row. A new quantity, board or length removes it, and so does Restore. An order on hold stays as it was. The page approves a row only after a yes in a dialog, and only if it's the same order, with the row as it was when the question was asked. An offered or approved length is shorter than the one asked for, by at most the yard's limit at that time, and a twentieth. | The dialog's words, that the page passes the right order, row and limit, and Undo and Redo, which bring back a row along with any approval that it had. |
 
 The proofs are about calls that return. They don't rule out a panic, and apart from placing the
-pieces, they don't show that a call ends. What's read from the browser's storage is checked at run
-time, for its numbers' ranges and the rack's tags. An approval or a past sale in it is taken as it is.
+pieces, they don't show that a call ends. Where they ask for a yes, it's only tested that the
+question was the right one. What's read from the browser's storage is checked at run time, for its
+numbers' ranges and the rack's tags. An approval or a past sale in it is taken as it is.
 
 The search for the cheapest plan isn't proved. It only proposes layouts, and `rules/plan.stet` takes
 as much of them as is valid. With up to five pieces of a type it searches to the end, and its quote
 is tested against brute force, with various fees and up to 300 leftovers. On a larger order it stops
-after a fixed effort, so it may miss a cheaper plan, or a way to fit one more piece when stock is
-short.
+after a fixed effort, so it may miss a cheaper plan, or a way to fit more pieces when stock is
+short. In 700 drawn orders of up to 160 pieces, a fifth could have been cheaper, by up to 5%.
 
 That an offer is made when one is due, which one it is, and what it saves, are only tested, against
 retyping the row at every length and reading the quote. With up to five pieces of a type, every
 length is tried. A larger order tries each stock length and the shortest that's allowed, and halves
-its way up from that, so it may miss an offer in between.
+its way up from that, so it may miss an offer in between. It may also offer a saving that a better
+plan would have made with nothing shortened.
 
 ## Where the brief was silent
 
@@ -83,6 +85,7 @@ its way up from that, so it may miss an offer in between.
   quantity, board or length is changed, whatever the limit. The row is then cut as it was typed.
 - A quote reserves nothing, and only a sale has a saw ticket. An order can be sold without its
   unavailable pieces, but not while a row is unfinished, and not if the browser can't save the sale.
+- What's being typed in the order is saved when its field is left, or the page is hidden or closed.
 - Tabs of one browser share the order at the counter. A browser has no lock on its storage, so if two
   tabs saved within a few milliseconds of each other, one change could be lost.
 
