@@ -48,7 +48,8 @@ The search for the cheapest plan isn't proved. It only proposes layouts, and `ru
 as much of them as is valid. With up to five pieces of a type it searches to the end, and its quote
 is tested against brute force, with various fees and up to 300 leftovers. On a larger order it stops
 after a fixed effort, so it may miss a cheaper plan, or a way to fit more pieces when stock is
-short. In 700 drawn orders of up to 160 pieces, a fifth could have been cheaper, by up to 5%.
+short. In 700 drawn orders of up to 160 pieces, a fifth came out cheaper, by up to 5%, when some of
+the stacks were left out.
 
 That an offer is made when one is due, which one it is, and what it saves, are only tested, against
 retyping the row at every length and reading the quote. With up to five pieces of a type, every
