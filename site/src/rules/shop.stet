@@ -124,7 +124,13 @@ pub fn Shop.sell(edit self, seen: Estimate, now: Moment) -> Sale {
   if not estimate.unfinished.is_empty() { fail Unfinished {} }
 
   @yard.take_boards(plan)
-  sale = Sale { estimate, sold_at: now, first_tag: @yard.rack.next_tag, yard_name: @yard.settings.name }
+  sale = Sale {
+    estimate,
+    sold_at: now,
+    first_tag: @yard.rack.next_tag,
+    yard_name: @yard.settings.name,
+  }
+
   offcuts = new_leftovers(seen)
   @yard.rack.add_all(offcuts)
   prove every tag, _ in @yard.rack.leftovers {

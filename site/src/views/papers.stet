@@ -41,14 +41,24 @@ pub view Papers(paperwork: Paperwork) {
       </button>
     </div>
     match paperwork {
-      :quote(at) => <Paper sheet={:quote} estimate={state.estimate} yard_name={state.yard.settings.name} at={at}>
+      :quote(at) => <Paper
+        sheet={:quote}
+        estimate={state.estimate}
+        yard_name={state.yard.settings.name}
+        at={at}
+      >
         <QuoteBody estimate={state.estimate}/>
         <p class="small-print">
           "Boards and leftovers aren’t reserved until the order goes to the saw."
         </p>
       </Paper>
       :sale(sale) => <tabs.Panel id="sheets">
-        <Paper sheet={@sheet} estimate={sale.estimate} yard_name={sale.yard_name else state.yard.settings.name} at={sale.sold_at}>
+        <Paper
+          sheet={@sheet}
+          estimate={sale.estimate}
+          yard_name={sale.yard_name else state.yard.settings.name}
+          at={sale.sold_at}
+        >
           if @sheet == :ticket {
             <TicketBody sale={sale}/>
           } else {
