@@ -1,4 +1,4 @@
-import test_tabs { css, role }
+import test_tabs { BrowserTab, css, role }
 import ../helpers { add_row, enter, open_empty, readings, send_to_saw, total }
 
 with test_tabs
@@ -60,6 +60,39 @@ test "a form that's wrong or half filled says so, and adds nothing" {
     "That type is already listed.",
   ]
   expect tab.count(css(".stock tbody tr")) == 14 and tab.count(css(".rack li")) == 5
+}
+
+fn add_stack(tab: BrowserTab, length: Str) {
+  tab.type("New length of 2x4 Fir", length)
+  tab.type("New price of 2x4 Fir", "20")
+  enter(tab, "New count of 2x4 Fir", "3")
+}
+
+test "a stack of 24 is questioned, and is added once it has a unit" {
+  tab = open_empty()
+  tab.click("Stock")
+  lengths = css("[aria-label='2x4 Fir'] tbody tr > :first-child")
+  add_stack(tab, "24")
+  expect tab.texts(css(".adder .problem")) == ["Is that 24 ft or 24 in? Add the unit."]
+  expect tab.texts(lengths) == ["8 ft", "10 ft", "12 ft", "16 ft"]
+
+  for length in ["24 ft", "24 in", "48"] { add_stack(tab, length) }
+  expect tab.texts(lengths) == ["2 ft", "4 ft", "8 ft", "10 ft", "12 ft", "16 ft", "24 ft"]
+  expect tab.count(css(".adder .problem")) == 0
+}
+
+test "a leftover of 8 1/2 is questioned, and is added once it has a unit" {
+  tab = open_empty()
+  tab.click("Stock")
+  rack = css("[aria-label='1x4 Pine'] .rack li")
+  enter(tab, "New leftover of 1x4 Pine", "8 1/2")
+  expect tab.texts(css(".adder .problem")) == ["Is that 8 1/2 ft or 8 1/2 in? Add the unit."]
+  enter(tab, "New leftover of 1x4 Pine", "6.5")
+  expect tab.texts(css(".adder .problem")) == ["Is that 6.5 ft or 6.5 in? Add the unit."]
+  expect tab.count(rack) == 0
+
+  for length in ["8 1/2 in", "24"] { enter(tab, "New leftover of 1x4 Pine", length) }
+  expect tab.texts(rack) == ["#6 8 1/2 in, $0.39", "#7 2 ft, $1.10"]
 }
 
 test "what's removed from the yard leaves the plan" {
