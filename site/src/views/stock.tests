@@ -95,6 +95,22 @@ test "a leftover of 8 1/2 is questioned, and is added once it has a unit" {
   expect tab.texts(rack) == ["#6 8 1/2 in, $0.39", "#7 2 ft, $1.10"]
 }
 
+test "any short length is questioned if it has no unit, however it's written, and only then" {
+  tab = open_empty()
+  tab.click("Stock")
+  (field, limit) = each(("New length of 2x4 Fir", 48), ("New leftover of 2x4 Fir", 24))
+  for whole in [1, limit - 1, limit] {
+    for part in ["", " 1/2", "-63/64", "⅝", " and 1/4", " 1/3", ".0", ".5", ".3"] {
+      for unit in ["", " in", "'"] {
+        enter(tab, field, " {whole}{part}{unit} ")
+        question = "Is that {whole}{part} ft or {whole}{part} in? Add the unit."
+        expect tab.texts(css(".adder .problem")).filter(it => it.starts_with("Is that"))
+          == if unit == "" and whole < limit { [question] } else { List<Text>() }
+      }
+    }
+  }
+}
+
 test "what's removed from the yard leaves the plan" {
   tab = open_empty()
   add_row(tab, "A", "1", "cedar", "37")
