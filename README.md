@@ -19,7 +19,8 @@ The first visit has a sample yard and order. Put your own in **Stock** and **Set
 - Type a quantity, a board and a length, with Enter after each. `2x4 t` finds 2x4 Treated, but a
   number is typed in full, so `1x1` doesn't find 1x10. An empty quantity is one, and an empty board
   is the one above. You can also paste rows from a spreadsheet.
-- A length can be `3 ft 7 5/8`, `3' 7.5"` or `43 5/8`. A bare number is inches.
+- A length can be `3 ft 7 5/8`, `3' 7.5"` or `43 5/8`. A bare number is inches. In **Stock**, one
+  that's under 48 for a stack, or under 24 for a leftover, is questioned, and nothing is added.
 - **Shorten…** on an offer asks for the customer's approval, and **Restore** takes it back.
 - **Send to saw** takes the boards out of stock, tags the long offcuts as new leftovers, and opens
   the saw ticket. It can't be undone.

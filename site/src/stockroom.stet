@@ -10,6 +10,11 @@ import ./state
 
 pub data Mistake { advice: Text }
 
+// A bare number is inches everywhere, but someone who lists a board as "8" surely means feet. So a
+// length that's under these needs its unit.
+const shortest_bare_stack = 4 * foot
+const shortest_bare_leftover = 2 * foot
+
 pub fn add_lumber(typed: Str) {
   name = unicode.words(typed).join(" ")
   if name.is_empty() {
@@ -40,7 +45,7 @@ pub fn set_leftover_rate(name: Str, rate: Price) {
 }
 
 pub fn add_stack(name: Str, typed: Str, price: Price?, on_hand: Size?) {
-  length = board_length(typed)
+  length = board_length(typed, shortest_bare_stack)
   if state.yard.lumber.get(name)?.stacks.has(length) else false {
     fail Mistake { advice: "{in_feet(length)} is already listed." }
   }
@@ -72,7 +77,7 @@ pub action remove_stack(name: Text, length: Length) {
 }
 
 pub fn add_leftover(name: Str, typed: Str) {
-  leftover = Leftover { lumber: name, length: board_length(typed) }
+  leftover = Leftover { lumber: name, length: board_length(typed, shortest_bare_leftover) }
   state.change_yard(yard => _ = yard.rack.add(leftover))
 }
 
@@ -84,12 +89,11 @@ pub action scrap_leftover(tag: Int) {
   }
 }
 
-// A bare number is inches everywhere, but someone who lists a board as "8" surely means feet.
-fn board_length(typed: Str) -> Length {
-  length = tape.read_length(typed) catch problem { fail Mistake { advice: problem.explanation() } }
-  if typed.trim().to_int() is some(number) and length < 2 * foot {
+fn board_length(typed: Str, shortest_bare: Length) -> Length {
+  if tape.is_bare_under(typed, shortest_bare) {
+    number = unicode.trim(typed)
     fail Mistake { advice: "Is that {number} ft or {number} in? Add the unit." }
   }
 
-  length
+  tape.read_length(typed) catch problem { fail Mistake { advice: problem.explanation() } }
 }

@@ -33,6 +33,12 @@ pub fn read_gap(text: Str) -> Gap {
   Gap.of(to_sixty_fourths(total_inches(tokens(text)))) else fail Misreading.too_long
 }
 
+// Whether a text is a number with no unit, which as inches would be over nothing and under `limit`.
+pub fn is_bare_under(text: Str, limit: Length) -> Bool {
+  inches = amount(tokens(text)) catch _ { return false }
+  0 < inches.top * inch < limit * inches.bottom
+}
+
 fn to_sixty_fourths(inches: Ratio) -> Int {
   claim if succeeds { result * inches.bottom == inches.top * inch }
 

@@ -43,6 +43,13 @@ test "a likely slip is refused" {
   expect read_gap("0") == 0
 }
 
+test "only a number by itself is bare" {
+  expect ["8", "1/64", ".5", "23.999"].all(it => is_bare_under(it, 2 * foot))
+  expect not ["", "0", "24", "8 in", "1 ft 2", "254 mm", "3 7"].any(
+    it => is_bare_under(it, 2 * foot)
+  )
+}
+
 test "whatever the page writes reads back the same" (length: Length) {
   expect read_length(in_feet(length)) == length
   expect read_length(in_inches(length)) == length

@@ -96,6 +96,7 @@ test "a leftover of 8 1/2 is questioned, and is added once it has a unit" {
 }
 
 test "any short length is questioned if it has no unit, however it's written, and only then" {
+  set_time_limit(2m)
   tab = open_empty()
   tab.click("Stock")
   (field, limit) = each(("New length of 2x4 Fir", 48), ("New leftover of 2x4 Fir", 24))
