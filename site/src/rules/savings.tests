@@ -105,6 +105,10 @@ test "a stock length is offered in place of a length that saves less" {
   expect offers(order_of([("10", "2x4 Fir", "96 1/4")])) == ["A 96 in 0 22.50"]
 }
 
+test "nothing is offered for a saving that needs nothing shortened" {
+  expect offers(order_of([("42", "2x4 Fir", "63"), ("23", "2x4 Fir", "47")])) == []
+}
+
 // Each saving has how many 64ths it takes off 8 ft, its boards and its amount.
 fn chosen_from(due: [(Int, Int, Usd)]) -> Int? {
   row = order_of([("1", "1x10 Oak", "8 ft")]).rows[0]
