@@ -23,6 +23,11 @@ pub fn find_all(order: Order, yard: Yard) -> List<Saving> {
   // It's shorter than the length that was typed, within the yard's limits, and lowers the price.
   claim every saving in result { saving.is_fair(yard.settings) }
 
+  // The customer isn't asked for nothing: a board of the offer's own plan needs the pieces shorter.
+  claim every saving in result {
+    saving.is_needed(of_type(order.requests(yard), saving.request.lumber), yard)
+  }
+
   requests = order.requests(yard)
   var savings = List<Saving>(), outcomes = Map<Text, Outcome>()
   for at, row in order.rows {
@@ -30,11 +35,14 @@ pub fn find_all(order: Order, yard: Yard) -> List<Saving> {
       saving.is_for_a_row_of(order, yard) and saving.is_fair(yard.settings)
     }
 
+    invariant every saving in savings {
+      saving.is_needed(of_type(requests, saving.request.lumber), yard)
+    }
+
     if row.answer is not :not_asked { continue }
     request = row.ready_request(mark_of(at), yard) else continue
 
-    // Other types are planned apart from this one, so they can be left out.
-    rivals = requests.filter(other => other.lumber == request.lumber)
+    rivals = of_type(requests, request.lumber)
     before = outcomes.get(request.lumber) else outcome_of(rivals, yard)
     outcomes[request.lumber] = before
     if Trial { row, request, rivals, before }.best_saving(yard) is some(saving) {
@@ -43,6 +51,16 @@ pub fn find_all(order: Order, yard: Yard) -> List<Saving> {
   }
 
   savings.sorted_by(saving => (-saving.amount.units, saving.request.length - saving.shorter))
+}
+
+// Other types are planned apart from this one, so they can be left out.
+fn of_type(requests: [Request], lumber: Str) -> List<Request> {
+  requests.filter(request => request.lumber == lumber)
+}
+
+// The requests as they'd be if the customer approved this length for one of them.
+fn shortened(requests: [Request], mark: Str, shorter: Length) -> List<Request> {
+  requests.map(it => if it.mark == mark { Request { ..it, length: shorter } } else { it })
 }
 
 pub spec fn Saving.is_for_a_row_of(self, order: Order, yard: Yard) -> Bool {
@@ -57,6 +75,15 @@ pub spec fn Saving.is_fair(self, settings: Settings) -> Bool {
     and @amount > 0.00
 }
 
+// Whether a board of the plan that's offered couldn't be cut with the row at its present length.
+pub spec fn Saving.is_needed(self, rivals: [Request], yard: Yard) -> Bool {
+  any board in plan_for(shortened(rivals, @request.mark, @shorter), yard).boards {
+    wood =
+      board.pieces.sum(it => if it.mark == @request.mark { @request.length } else { it.length })
+    not yard.settings.saw.fits(board.supply.length, wood, board.pieces.size)
+  }
+}
+
 data Trial { row: Row, request: Request, rivals: List<Request>, before: Outcome }
 
 // Shorter isn't always cheaper: 8 ft takes an 8 ft board whole, but 7 ft 11 3/4 needs a longer one.
@@ -64,7 +91,7 @@ data Trial { row: Row, request: Request, rivals: List<Request>, before: Outcome 
 // lengths and what halving finds.
 fn Trial.best_saving(self, yard: Yard) -> Saving? {
   claim if result is some(saving) {
-    @has_offer(saving) and yard.settings.is_slightly_shorter(saving.shorter, @request.length)
+    @has_offer(saving, yard) and yard.settings.is_slightly_shorter(saving.shorter, @request.length)
   }
 
   lengths = lengths_to_offer(@request.length, yard.settings)
@@ -74,7 +101,7 @@ fn Trial.best_saving(self, yard: Yard) -> Saving? {
 
   var due = List<Saving>()
   for length in if is_small { lengths } else { stock } {
-    invariant every saving in due { @has_offer(saving) and lengths.has(saving.shorter) }
+    invariant every saving in due { @has_offer(saving, yard) and lengths.has(saving.shorter) }
 
     if @saving_at(length, yard) is some(saving) { due.push(saving) }
   }
@@ -83,8 +110,11 @@ fn Trial.best_saving(self, yard: Yard) -> Saving? {
   best_of(due, stock)
 }
 
-spec fn Trial.has_offer(self, saving: Saving) -> Bool {
-  saving.row == @row and saving.request == @request and saving.amount > 0.00
+spec fn Trial.has_offer(self, saving: Saving, yard: Yard) -> Bool {
+  saving.row == @row
+    and saving.request == @request
+    and saving.amount > 0.00
+    and saving.is_needed(@rivals, yard)
 }
 
 // The lengths are on sixteenths, which are easy to measure. The shortest comes first.
@@ -108,7 +138,7 @@ fn lengths_to_offer(asked: Length, settings: Settings) -> List<Length> {
 
 // Tries the most that's allowed, and then halves its way to the least that does as much good.
 fn Trial.by_halving(self, lengths: [Length], yard: Yard) -> Saving? {
-  claim if result is some(saving) { @has_offer(saving) and lengths.has(saving.shorter) }
+  claim if result is some(saving) { @has_offer(saving, yard) and lengths.has(saving.shorter) }
 
   var best = try @saving_at(try lengths.first(), yard)
   var works = 0, too_long = Int(lengths.size)
@@ -142,11 +172,9 @@ fn Saving.does_as_well_as(self, other: Saving) -> Bool {
 }
 
 fn Trial.saving_at(self, shorter: Length, yard: Yard) -> Saving? {
-  claim if result is some(saving) { @has_offer(saving) and saving.shorter == shorter }
+  claim if result is some(saving) { @has_offer(saving, yard) and saving.shorter == shorter }
 
-  changed =
-    @rivals.map(it => if it.mark == @request.mark { Request { ..it, length: shorter } } else { it })
-  after = outcome_of(changed, yard)
+  after = outcome_of(shortened(@rivals, @request.mark, shorter), yard)
   amount = @before.cost - after.cost
   boards = if after.new_boards == @before.new_boards {
     @before.boards - after.boards
