@@ -5,7 +5,9 @@ import ./estimate { plan_for }
 import ./length { Length, sixteenth }
 import ./money { Usd }
 import ./order { Order, Request, Row, mark_of }
+import ./plan { Board, Plan }
 import ./quote { Quote }
+import ./saw { Saw }
 import ./search
 import ./yard { Settings, Yard }
 
@@ -43,7 +45,7 @@ pub fn find_all(order: Order, yard: Yard) -> List<Saving> {
     request = row.ready_request(mark_of(at), yard) else continue
 
     rivals = of_type(requests, request.lumber)
-    before = outcomes.get(request.lumber) else outcome_of(rivals, yard)
+    before = outcomes.get(request.lumber) else outcome_of(plan_for(rivals, yard), rivals, yard)
     outcomes[request.lumber] = before
     if Trial { row, request, rivals, before }.best_saving(yard) is some(saving) {
       savings.push(saving)
@@ -174,7 +176,13 @@ fn Saving.does_as_well_as(self, other: Saving) -> Bool {
 fn Trial.saving_at(self, shorter: Length, yard: Yard) -> Saving? {
   claim if result is some(saving) { @has_offer(saving, yard) and saving.shorter == shorter }
 
-  after = outcome_of(shortened(@rivals, @request.mark, shorter), yard)
+  changed = shortened(@rivals, @request.mark, shorter)
+  plan = plan_for(changed, yard)
+
+  // Such a plan is only one that the search missed for the order as it is.
+  if plan.boards.all(board => holds_in_full(board, @request, plan.saw)) { return none }
+
+  after = outcome_of(plan, changed, yard)
   amount = @before.cost - after.cost
   boards = if after.new_boards == @before.new_boards {
     @before.boards - after.boards
@@ -193,8 +201,12 @@ fn Trial.saving_at(self, shorter: Length, yard: Yard) -> Saving? {
   Saving { row: @row, request: @request, shorter, boards: max(boards, 0), amount }
 }
 
-fn outcome_of(requests: [Request], yard: Yard) -> Outcome {
-  plan = plan_for(requests, yard)
+fn holds_in_full(board: Board, request: Request, saw: Saw) -> Bool {
+  wood = board.pieces.sum(it => if it.mark == request.mark { request.length } else { it.length })
+  saw.fits(board.supply.length, wood, board.pieces.size)
+}
+
+fn outcome_of(plan: Plan, requests: [Request], yard: Yard) -> Outcome {
   Outcome {
     new_boards: plan.boards.count(board => board.supply.origin is :stock(_)),
     boards: plan.boards.size,

@@ -9,6 +9,10 @@ fn offers(order: Order, yard: Yard = sample.yard()) -> List<Text> {
     .map(it => "{it.request.mark} {in_inches(it.shorter)} {it.boards} {it.amount}")
 }
 
+fn subtotal(order: Order, yard: Yard = sample.yard()) -> Usd {
+  Estimate(order, plan_for(order.requests(yard), yard), yard).quote.subtotal()
+}
+
 test "the offer is the least shortening that saves the board" {
   // Trims and three cuts leave 95 1/8 of 8 ft, which is two pieces of 47 9/16.
   expect offers(order_of([("2", "1x10 Oak", "4 ft")])) == ["A 47 9/16 in 1 58.00"]
@@ -72,12 +76,11 @@ test "approving an offer takes just its amount off the whole order" (seed: u32) 
     order.enter(4, :length, ["6 ft", "73"][rng.below(2)])
   }
 
-  before = outcome_of(order.requests(yard), yard)
+  before = subtotal(order, yard: yard)
   for saving in find_all(order, yard) {
     var approved = copy order
     approved.approve(order.number, saving.row, saving.shorter, yard.settings)
-    after = outcome_of(approved.requests(yard), yard)
-    expect before.cost - after.cost == saving.amount
+    expect before - subtotal(approved, yard: yard) == saving.amount
     expect 0 < saving.request.asked - saving.shorter <= inch
   }
 }
@@ -151,12 +154,22 @@ fn all_due(order: Order, row: Row, yard: Yard) -> List<Due> {
     if boards == 0 { boards = before.board_count() - after.board_count() }
     is_worthwhile = boards > 0 or (cents >= 100 and 20 * cents >= before.quote.subtotal().units)
     loses_piece = after.shortages.any(it => it.count > before.missing(it.request.mark))
-    if cents > 0 and is_worthwhile and not loses_piece {
+    if cents > 0 and is_worthwhile and not loses_piece and not is_needless(before, after) {
       due.push(Due { length: asked - less, cents, boards: max(boards, 0) })
     }
   }
 
   due
+}
+
+// Whether each board of `after` would hold its pieces as they are in `before`. With up to five
+// pieces that's no excuse, since `before` has to be the best plan.
+fn is_needless(before: Estimate, after: Estimate) -> Bool {
+  lengths = Map.of(before.requests, request => (request.mark, request.length))
+  before.requests.sum(request => request.quantity) > 5 and after.batches.all(batch => {
+    wood = batch.board.pieces.sum(piece => lengths[piece.mark])
+    before.saw.fits(batch.board.supply.length, wood, batch.board.pieces.size)
+  })
 }
 
 fn new_boards(estimate: Estimate) -> Int {
