@@ -47,6 +47,21 @@ test "an offcut is kept from two feet up" {
   expect estimate_of(order).offcut(estimate.batches[1].board) == (24 * inch, :customer)
 }
 
+test "short pieces go in the gaps that longer ones leave" {
+  estimate = estimate_of(order_of([
+    ("6", "2x6 Fir", "87"), ("14", "2x6 Fir", "38 1/2"), ("7", "2x6 Fir", "18"),
+  ]))
+  expect (estimate.quote.subtotal(), estimate.quote.total()) == (113.80, 122.05)
+  expect estimate.board_count() == 13
+}
+
+test "a job is cut from the cheapest mix of stacks" {
+  quote = estimate_of(order_of([("42", "2x4 Fir", "63"), ("23", "2x4 Fir", "47")])).quote
+  expect (quote.subtotal(), quote.total()) == (234.19, 251.17)
+  expect estimate_of(order_of([("57", "2x4 Fir", "52"), ("42", "2x4 Fir", "13")])).quote.subtotal()
+    == 234.14
+}
+
 type Kind = oak | cedar | pine | teak
 type Count = Int where 1 <= it <= 12
 type Eighths = Int where 1 <= it <= 1000

@@ -112,6 +112,14 @@ test "nothing is offered for a saving that needs nothing shortened" {
   expect offers(order_of([("42", "2x4 Fir", "63"), ("23", "2x4 Fir", "47")])) == []
 }
 
+test "a job is offered just what it can save on its best plan" {
+  var order =
+    order_of([("6", "2x6 Fir", "87"), ("14", "2x6 Fir", "38 1/2"), ("7", "2x6 Fir", "18")])
+  expect offers(order) == ["B 38 in 3 2.15"]
+  order.approve(order.number, copy order.rows[1], 38 * inch, sample.yard().settings)
+  expect subtotal(order) == 111.65
+}
+
 // Each saving has how many 64ths it takes off 8 ft, its boards and its amount.
 fn chosen_from(due: [(Int, Int, Usd)]) -> Int? {
   row = order_of([("1", "1x10 Oak", "8 ft")]).rows[0]
