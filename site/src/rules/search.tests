@@ -3,6 +3,7 @@ import ./length { foot, inch }
 import ./money { Price, Usd }
 import ./plan { Piece, Plan }
 import ./quote { Quote }
+import ./sample
 
 const usual = Saw { blade: 8, trim: 16 }
 
@@ -100,4 +101,134 @@ test "a small order gets the best plan that there is" (seed: u32, has_trim: Bool
   subtotal = Quote(plan.boards, fee, 0.000).subtotal()
   expect (outcome(plan).0, subtotal.units, plan.boards.size)
     == best_by_brute_force(lengths, boards, saw, fee)
+}
+
+// A length, and how many pieces there are of it.
+type Row = (Length, Int)
+
+fn lengths_in(rows: [Row]) -> List<Length> {
+  rows.flat_map(((length, count)) => List.filled(count, length))
+}
+
+// The rows share up to `pieces` pieces, from 6 in to a little over 8 ft, on inches or on eighths.
+fn drawn_rows(edit rng: random.Rng, count: Int, pieces: Int) -> List<Row> {
+  step = [inch, inch / 8][rng.below(2)]
+  var rows = Map<Length, Int>()
+  while rows.size < count {
+    rows[6 * inch + step * rng.below(8 * foot / step)] = 1 + rng.below(pieces / count)
+  }
+
+  rows.map((length, quantity) => (length, quantity))
+}
+
+// The stacks and leftovers of one of the sample yard's types. Its saw and fee are the usual ones.
+fn drawn_supplies(edit rng: random.Rng) -> List<Supply> {
+  yard = sample.yard()
+  yard.supplies(yard.lumber.keys()[rng.below(yard.lumber.size)])
+    .map(supply => Supply { ..supply, lumber: "pine" })
+}
+
+// The length that's missing, the subtotal in cents and the number of boards.
+type Standing = (Int, Int, Int)
+
+fn standing(rows: [Row], supplies: [Supply]) -> Standing {
+  plan = planned(lengths_in(rows), supplies)
+  (outcome(plan).0, Quote(plan.boards, 0.50, 0.000).subtotal().units, plan.boards.size)
+}
+
+// Each way of filling a board from three rows, with as many of the last as will go.
+fn fillings(rows: [Row], board: Length) -> List<(Int, Int, Int)> {
+  var found = List<(Int, Int, Int)>()
+  for a in 0..=rows[0].1 {
+    for b in 0..=rows[1].1 {
+      for c in reverse 0..=min(rows[2].1, board / rows[2].0) {
+        if usual.fits(board, a * rows[0].0 + b * rows[1].0 + c * rows[2].0, a + b + c) {
+          found.push((a, b, c))
+          break
+        }
+      }
+    }
+  }
+
+  found
+}
+
+// The exact answer for two or three rows, if a stack of `plenty` or more never ran out. A table has
+// the best standing for each smaller order. It starts with no boards, and gains one at a time.
+fn best_by_table(given: [Row], supplies: [Supply], plenty: Int) -> Standing {
+  rows = given + [(Length(foot), 0)]
+  (size_b, size_c) = (rows[1].1 + 1, rows[2].1 + 1)
+  orders = List.filled_by(
+    (rows[0].1 + 1) * size_b * size_c,
+    at => (at / size_c / size_b, at / size_c % size_b, at % size_c),
+  )
+  woods = orders.map(((a, b, c)) => a * rows[0].0 + b * rows[1].0 + c * rows[2].0)
+  var best = woods.map(wood => (wood, 0, 0))
+  for supply in supplies {
+    ways = fillings(rows, supply.length)
+    is_endless = supply.count() >= plenty
+    for _ in 0..if is_endless { 1 } else { supply.count() } {
+      for step in 0..orders.size {
+        // Going up, an order builds on those that already have this board, and going down it can't.
+        at = if is_endless { step } else { orders.size - 1 - step }
+        for (most_a, most_b, most_c) in ways {
+          (a, b, c) =
+            (min(most_a, orders[at].0), min(most_b, orders[at].1), min(most_c, orders[at].2))
+          cut = (a * size_b + b) * size_c + c
+          fees = if a + b + c == 1 and woods[cut] == supply.length { 0 } else { 50 * (a + b + c) }
+          (missing, cents, boards) = best[at - cut]
+          best[at] = min(best[at], (missing, cents + supply.price.units + fees, boards + 1))
+        }
+      }
+    }
+  }
+
+  best[orders.size - 1]
+}
+
+// Endless stacks are far quicker to work out, and a real plan that ties with them is the best.
+fn is_the_best(rows: [Row], supplies: [Supply]) -> Bool {
+  found = standing(rows, supplies)
+  for plenty in [2, 25, Int.max_value()] {
+    best = best_by_table(rows, supplies, plenty)
+    if found < best { panic("the table missed a plan") }
+    if found == best { return true }
+  }
+
+  false
+}
+
+test "at least 19 in 20 jobs of two or three lengths get the best plan" {
+  set_time_limit(5m)
+  var rng = random.new(1), missed = 0
+  for job in 0..400 {
+    rows = drawn_rows(edit rng, 2 + job % 2, 120)
+    if not is_the_best(rows, drawn_supplies(edit rng)) { missed += 1 }
+  }
+
+  expect missed <= 400 / 20
+}
+
+// Whether it would be a better quote if the yard had only some of its stacks.
+fn is_better_with_less(rows: [Row], supplies: [Supply]) -> Bool {
+  (missing, cents, _) = standing(rows, supplies)
+  stacks = supplies.filter(supply => supply.origin is :stock(_))
+  for set in 1..(1 << stacks.size) - 1 {
+    fewer = supplies.filter(it => stacks.find(it) is not some(at) or ((set >> at) & 1) == 1)
+    other = standing(rows, fewer)
+    if (other.0, other.1) < (missing, cents) { return true }
+  }
+
+  false
+}
+
+test "at most 1 in 50 jobs of more lengths is cheaper with some stacks left out" {
+  set_time_limit(5m)
+  var rng = random.new(2), cheaper = 0
+  for job in 0..300 {
+    rows = drawn_rows(edit rng, 4 + job % 9, 160)
+    if is_better_with_less(rows, drawn_supplies(edit rng)) { cheaper += 1 }
+  }
+
+  expect cheaper <= 300 / 50
 }
