@@ -62,6 +62,15 @@ test "a job is cut from the cheapest mix of stacks" {
     == 234.14
 }
 
+test "a job that just fits the stock has nothing unavailable" {
+  var yard = sample.yard()
+  yard.lumber["1x10 Oak"].stacks[8 * foot].on_hand = 20
+  expect yard.rack.remove(5)
+  order = order_of([("14", "1x10 Oak", "46"), ("21", "1x10 Oak", "34"), ("41", "1x10 Oak", "12")])
+  estimate = Estimate(order, plan_for(order.requests(yard), yard), yard)
+  expect estimate.shortages == [] and estimate.quote.subtotal() == 1_198.00
+}
+
 type Kind = oak | cedar | pine | teak
 type Count = Int where 1 <= it <= 12
 type Eighths = Int where 1 <= it <= 1000
