@@ -232,3 +232,54 @@ test "at most 1 in 50 jobs of more lengths is cheaper with some stacks left out"
 
   expect cheaper <= 300 / 50
 }
+
+// Fills a board at random a few times, and keeps the fullest.
+fn drawn_filling(edit rng: random.Rng, lengths: [Length], board: Length) -> List<Length> {
+  var fullest = List<Length>()
+  for _ in 0..=rng.below(8) {
+    var pieces = List<Length>()
+    for _ in 0..40 {
+      length = lengths[rng.below(lengths.size)]
+      if usual.fits(board, pieces.sum() + length, pieces.size + 1) { pieces.push(length) }
+    }
+
+    if pieces.sum() > fullest.sum() { fullest = pieces }
+  }
+
+  fullest
+}
+
+// Cuts some boards into pieces of this many lengths. Returns the pieces, and just those boards.
+fn drawn_to_fit(edit rng: random.Rng, count: Int) -> (List<Length>, List<Supply>) {
+  lengths = drawn_rows(edit rng, count, count).map(row => row.0)
+  var pieces = List<Length>(), supplies = List<Supply>()
+  for supply in drawn_supplies(edit rng) {
+    if supply.origin is :leftover(_) {
+      pieces += drawn_filling(edit rng, lengths, supply.length)
+      supplies.push(supply)
+      continue
+    }
+
+    var boards = 0
+    for _ in 0..=rng.below(3) {
+      (filling, times) = (drawn_filling(edit rng, lengths, supply.length), 1 + rng.below(8))
+      for _ in 0..times { pieces += filling }
+      boards += times
+    }
+
+    supplies.push(Supply { ..supply, origin: :stock(boards) })
+  }
+
+  (pieces, supplies)
+}
+
+test "at most 1 in 200 jobs that are known to fit their stock is short" {
+  set_time_limit(5m)
+  var rng = random.new(3), short = 0
+  for job in 0..1000 {
+    (lengths, supplies) = drawn_to_fit(edit rng, 2 + job % 11)
+    if not planned(lengths, supplies).unavailable.is_empty() { short += 1 }
+  }
+
+  expect short <= 1000 / 200
+}
