@@ -5,9 +5,10 @@
 // value. Later passes allow more and more detours from that, until they have tried everything or
 // the effort runs out. The effort is counted and not timed, so an order always gets the same plan.
 // A small order has just one pass, with no limit on either.
+import ./choice { Choice }
 import ./length { Length }
 import ./money { Price }
-import ./patterns { Need, Pattern }
+import ./patterns { Need }
 import ./plan { Layout, Supply }
 import ./saw { Saw }
 
@@ -19,8 +20,6 @@ const unlimited = 1_000_000_000_000
 
 // A larger order is first brought down to this many pieces by best value alone.
 const max_searched_pieces = 60
-
-data Choice { supply: Size, pattern: Pattern }
 
 // A lower score is better, and the earlier fields matter more. `cents` is the quote's subtotal.
 data Score { missing_wood: Int = 0, cents: Int = 0, boards: Int = 0 }
@@ -93,15 +92,6 @@ fn Search.new(lengths: [Length], supplies: [Supply], saw: Saw, cutting_fee: Pric
 // What a board costs for each length of it that's used, in units that are only for comparing.
 fn rate(supply: Supply, used: Int) -> Int { supply.price.units * 1_000_000 / used }
 
-fn Search.is_whole(self, choice: Choice) -> Bool {
-  choice.pattern.count == 1 and choice.pattern.wood == @supplies[choice.supply].length
-}
-
-fn Search.cost_of(self, choice: Choice) -> Int {
-  cut_pieces = if @is_whole(choice) { 0 } else { choice.pattern.count }
-  @supplies[choice.supply].price.units + cut_pieces * @cutting_fee.units
-}
-
 fn Search.cut_the_bulk(edit self) {
   while @is_large() and @longest_need() is some(longest) {
     if @choices(longest).first() is some(choice) {
@@ -171,7 +161,7 @@ fn Search.drop_dearer_boards(self, edit choices: List<Choice>) {
     edit seen = boards_seen.get_or_insert(choice.pattern.picks, 0)
     seen += 1
     other_pieces = pieces - choice.pattern.count
-    seen <= other_pieces + 1 or @is_whole(choice)
+    seen <= other_pieces + 1 or choice.is_whole(@supplies)
   })
 }
 
@@ -210,7 +200,7 @@ fn Search.take_back(edit self, choice: Choice) {
 fn Search.count_in(edit self, choice: Choice, boards: Int) {
   for (at, count) in choice.pattern.picks { @needs[at].count -= boards * count }
   @spare[choice.supply] -= boards
-  @score.cents += boards * @cost_of(choice)
+  @score.cents += boards * choice.cents(@supplies, @cutting_fee)
   @score.boards += boards
 }
 
