@@ -62,6 +62,16 @@ test "a job is cut from the cheapest mix of stacks" {
     == 234.14
 }
 
+test "a rack full of leftovers that are too short doesn't change the price" {
+  var yard = sample.yard()
+  for _ in 0..100 {
+    _ = yard.rack.add(Leftover { lumber: "2x4 Fir", length: 2 * foot })
+  }
+
+  order = order_of([("42", "2x4 Fir", "63"), ("23", "2x4 Fir", "47")])
+  expect Estimate(order, plan_for(order.requests(yard), yard), yard).quote.subtotal() == 234.19
+}
+
 test "a job that just fits the stock has nothing unavailable" {
   var yard = sample.yard()
   yard.lumber["1x10 Oak"].stacks[8 * foot].on_hand = 20

@@ -1,12 +1,15 @@
 // Looks for the cheapest way to cut pieces of one type of lumber. Nothing here is trusted, since
 // plan.stet takes only as much of a proposal as is valid.
 //
-// Each step chooses a board for the longest piece that's left. The first pass always takes the best
-// value. Later passes allow more and more detours from that, until they have tried everything or
-// the effort runs out. The effort is counted and not timed, so an order always gets the same plan.
-// A small order has just one pass, with no limit on either.
+// It goes board by board, and each step chooses one for the longest piece that's left. The first
+// pass always takes the best value. Later passes allow more and more detours from that, until they
+// have tried everything or the effort runs out. A small order has just one pass, with no limit on
+// either. A larger one is also planned by mix.stet, and gets the better of the two plans.
+//
+// Effort is counted and not timed, so an order always gets the same plan.
 import ./choice { Choice }
 import ./length { Length }
+import ./mix
 import ./money { Price }
 import ./patterns { Need }
 import ./plan { Layout, Supply }
@@ -44,26 +47,22 @@ pub fn propose(
   supplies: [Supply],
   saw: Saw,
   cutting_fee: Price,
-  effort: Int = usual_effort,
 ) -> List<Layout> {
-  var search = Search(lengths, supplies, saw, cutting_fee)
-  search.cut_the_bulk()
-  search.effort_left = if search.is_exact { unlimited } else { effort }
-  var detours = if search.is_exact { unlimited } else { 0 }
-  loop {
-    search.has_skipped_choices = false
-    search.explore(detours)
-    if search.effort_left <= 0 or not search.has_skipped_choices { break }
-    detours += 1 + detours / 2
+  search = Search(lengths, supplies, saw, cutting_fee)
+  var choices = (copy search).board_by_board()
+  if not search.is_exact {
+    mixed = (copy search).as_a_mix(choices)
+    if search.score_of(mixed) < search.score_of(choices) { choices = mixed }
   }
 
-  (_, choices) = search.best else panic("the first pass always finishes")
   choices.map(choice => search.layout_of(choice))
 }
 
 fn Search.new(lengths: [Length], supplies: [Supply], saw: Saw, cutting_fee: Price) -> Search {
+  // Leftovers that are too short for every piece would only take up the mix's rows.
+  distinct = Set.of(lengths)
   by_value = supplies
-    .filter(supply => supply.count() > 0)
+    .filter(supply => supply.count() > 0 and distinct.any(it => saw.fits(supply.length, it, 1)))
     .sorted_by(supply => (rate(supply, supply.length + saw.blade), supply.length))
   var counts = Map<Length, Int>()
   for length in lengths.sorted().reversed() {
@@ -91,6 +90,48 @@ fn Search.new(lengths: [Length], supplies: [Supply], saw: Saw, cutting_fee: Pric
 
 // What a board costs for each length of it that's used, in units that are only for comparing.
 fn rate(supply: Supply, used: Int) -> Int { supply.price.units * 1_000_000 / used }
+
+fn Search.board_by_board(take self) -> List<Choice> {
+  // A mix makes better use of the time, if it can plan the whole order.
+  effort = if mix.can_plan(@needs, @spare) { usual_effort / 5 } else { usual_effort }
+  @cut_the_bulk()
+  @effort_left = if @is_exact { unlimited } else { effort }
+  var detours = if @is_exact { unlimited } else { 0 }
+  loop {
+    @has_skipped_choices = false
+    @explore(detours)
+    if @effort_left <= 0 or not @has_skipped_choices { break }
+    detours += 1 + detours / 2
+  }
+
+  (_, choices) = @best else panic("the first pass always finishes")
+  choices
+}
+
+// If the rack is too full for a mix, its leftovers are cut as in `first`, and the stacks are mixed.
+fn Search.as_a_mix(take self, first: [Choice]) -> List<Choice> {
+  if not mix.can_plan(@needs, @spare) {
+    for choice in first {
+      if @supplies[choice.supply].origin is :leftover(_) { @choose(choice) }
+    }
+
+    for at, supply in @supplies {
+      if supply.origin is :leftover(_) { @spare[at] = 0 }
+    }
+
+    if not mix.can_plan(@needs, @spare) { return first }
+  }
+
+  @chosen + mix.cheapest(@needs, @supplies, @spare, @saw, @cutting_fee)
+}
+
+fn Search.score_of(self, choices: [Choice]) -> Score {
+  Score {
+    missing_wood: @needs.sum(it => it.count * it.length) - choices.sum(it => it.pattern.wood),
+    cents: choices.sum(choice => choice.cents(@supplies, @cutting_fee)),
+    boards: choices.size,
+  }
+}
 
 fn Search.cut_the_bulk(edit self) {
   while @is_large() and @longest_need() is some(longest) {
