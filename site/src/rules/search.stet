@@ -28,11 +28,13 @@ const max_searched_pieces = 60
 data Score { missing_wood: Int = 0, cents: Int = 0, boards: Int = 0 }
 Score is Ordered
 
+// Leftovers of one length and price count as one supply. `alike` has all that each stands for.
 type Search {
   saw: Saw,
   cutting_fee: Price,
   needs: List<Need>,
   supplies: List<Supply>,
+  alike: List<List<Supply>>,
   spare: List<Int>,
   is_exact: Bool,
   effort_left: Int,
@@ -55,7 +57,7 @@ pub fn propose(
     if search.score_of(mixed) < search.score_of(choices) { choices = mixed }
   }
 
-  choices.map(choice => search.layout_of(choice))
+  search.layouts_of(choices)
 }
 
 fn Search.new(lengths: [Length], supplies: [Supply], saw: Saw, cutting_fee: Price) -> Search {
@@ -64,6 +66,11 @@ fn Search.new(lengths: [Length], supplies: [Supply], saw: Saw, cutting_fee: Pric
   by_value = supplies
     .filter(supply => supply.count() > 0 and distinct.any(it => saw.fits(supply.length, it, 1)))
     .sorted_by(supply => (rate(supply, supply.length + saw.blade), supply.length))
+  var kinds = Map<(Length, Price, Bool), List<Supply>>()
+  for supply in by_value {
+    kinds.get_or_insert((supply.length, supply.price, supply.origin is :stock(_)), []).push(supply)
+  }
+
   var counts = Map<Length, Int>()
   for length in lengths.sorted().reversed() {
     if by_value.any(supply => saw.fits(supply.length, length, 1)) {
@@ -77,12 +84,14 @@ fn Search.new(lengths: [Length], supplies: [Supply], saw: Saw, cutting_fee: Pric
     Need { length, count, can_go_whole: whole is not none, is_cheaper_whole }
   })
 
+  alike = kinds.values()
   Search {
     saw,
     cutting_fee,
     needs,
-    supplies: by_value,
-    spare: by_value.map(supply => supply.count()),
+    supplies: alike.map(kind => kind[0]),
+    alike,
+    spare: alike.map(kind => kind.sum(supply => supply.count())),
     is_exact: lengths.size <= max_exact_pieces,
     effort_left: 0,
   }
@@ -179,7 +188,7 @@ fn Search.longest_need(self) -> Size? { @needs.find_where(need => need.count > 0
 fn Search.choices(edit self, longest: Size) -> List<Choice> {
   var choices = List<Choice>(), last_length = 0
   for at in 0..@supplies.size {
-    // A rack can have many leftovers of one length, and only the cheapest is worth trying.
+    // A leftover may be as long as a stack's boards, and only the cheaper is worth trying.
     if @spare[at] == 0 or @supplies[at].length == last_length { continue }
     last_length = @supplies[at].length
     (found, tries) = patterns.find(@needs, longest, @supplies[at].length, @saw)
@@ -250,9 +259,18 @@ fn Search.go_without(edit self, at: Size, pieces: Int) {
   @score.missing_wood += pieces * @needs[at].length
 }
 
-fn Search.layout_of(self, choice: Choice) -> Layout {
-  Layout {
-    supply: @supplies[choice.supply],
-    lengths: choice.pattern.picks.flat_map(((at, count)) => List.filled(count, @needs[at].length)),
+fn Search.layouts_of(self, choices: [Choice]) -> List<Layout> {
+  var used = @supplies.map(_ => 0), layouts = List<Layout>()
+  for choice in choices {
+    layouts.push(Layout {
+      supply: @alike[choice.supply][used[choice.supply]],
+      lengths: choice.pattern.picks.flat_map(
+        ((at, count)) => List.filled(count, @needs[at].length)
+      ),
+    })
+
+    if @supplies[choice.supply].origin is :leftover(_) { used[choice.supply] += 1 }
   }
+
+  layouts
 }

@@ -3,6 +3,7 @@ import ./length { foot, inch }
 import ./money { Price, Usd }
 import ./plan { Piece, Plan }
 import ./quote { Quote }
+import ./rack { Leftover }
 import ./sample
 
 const usual = Saw { blade: 8, trim: 16 }
@@ -207,6 +208,27 @@ test "at least 19 in 20 jobs of two or three lengths get the best plan" {
   }
 
   expect missed <= 400 / 20
+}
+
+fn fir_with_leftovers(lengths: [Length]) -> List<Supply> {
+  var yard = sample.yard()
+  for length in lengths { _ = yard.rack.add(Leftover { lumber: "2x4 Fir", length }) }
+  yard.supplies("2x4 Fir").map(supply => Supply { ..supply, lumber: "pine" })
+}
+
+test "the many like leftovers that a sale leaves are part of the mix" {
+  supplies = fir_with_leftovers(List.filled(40, Length(4 * foot)))
+  expect is_the_best([(63 * inch, 42), (47 * inch, 23)], supplies)
+  expect is_the_best([(52 * inch, 57), (13 * inch, 42)], supplies)
+}
+
+test "the stacks are still mixed when the rack has too many lengths to mix" {
+  supplies = fir_with_leftovers(List.filled_by(40, at => Length(2 * foot + 8 * at)))
+  search = Search(lengths_in([(52 * inch, 57), (13 * inch, 42)]), supplies, usual, 0.50)
+  expect not mix.can_plan(search.needs, search.spare)
+
+  first = (copy search).board_by_board()
+  expect search.score_of((copy search).as_a_mix(first)) < search.score_of(first)
 }
 
 // Whether it would be a better quote if the yard had only some of its stacks.
