@@ -78,14 +78,19 @@ pub fn cheapest(
   cents_per_missing = F64(dearest + cutting_fee.units + 1)
   var mixer = Mixer { saw, cutting_fee, supplies, cents_per_missing }
   mixer.start(needs, spare)
-  while mixer.effort < usual_effort and mixer.open.pop(has_lower_bound) is some(branch) {
+
+  // If there's more wood in the order than in the yard, a long search would only gain inches.
+  var to_spare = -F64(needs.sum(need => need.count * need.length))
+  for at, supply in supplies { to_spare += F64(spare[at]) * F64(supply.length) }
+  effort = if to_spare < 0.0 { usual_effort / 8 } else { usual_effort }
+  while mixer.effort < effort and mixer.open.pop(has_lower_bound) is some(branch) {
     mixer.follow(branch)
   }
 
   best = mixer.best else return []
   best.cut
+    .sorted_by(((column, _)) => mixer.way(column).choice.pattern.picks)
     .flat_map(((column, boards)) => List.filled(boards, mixer.way(column).choice))
-    .sorted_by(choice => choice.pattern.picks)
 }
 
 fn has_lower_bound(a: Branch, b: Branch) -> Bool { a.bound < b.bound }
