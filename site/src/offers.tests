@@ -97,6 +97,20 @@ test "a row that's just over a stock length is offered that board whole" {
   expect tab.texts(css(".totals dd"))[0] == "$62.00" and tab.count(css(".toast")) == 0
 }
 
+test "a job's best plan is in the quote, and only the offer that it needs is shown" {
+  tab = open_empty()
+  add_row(tab, "A", "6", "2x6", "87")
+  add_row(tab, "B", "14", "2x6", "38 1/2")
+  add_row(tab, "C", "7", "2x6", "18")
+  wait(1s)
+  expect tab.texts(css(".totals dd"))[0] == "$113.80" and total(tab) == "Total $122.05"
+  expect tab.texts(css(".offer h3")) == ["Save 3 whole boards: $2.15 less"]
+  expect tab.texts(css(".offer p")) == ["Take 1/2 in off B, and cut each to 3 ft 2 in."]
+  tab.click("Shorten B")
+  tab.click("Customer approves")
+  expect tab.texts(css(".totals dd"))[0] == "$111.65"
+}
+
 test "the first visit has an offer to try" {
   tab = open_tab("/")
   wait(1s)

@@ -112,6 +112,17 @@ test "nothing is offered for a saving that needs nothing shortened" {
   expect offers(order_of([("42", "2x4 Fir", "63"), ("23", "2x4 Fir", "47")])) == []
 }
 
+test "when the search has missed a plan, a length is offered only if its boards need it" {
+  missed = Outcome { new_boards: 6, boards: 6, cost: 351.00, missing: [0] }
+
+  // Two pieces of 47 9/16 in just fit on a board.
+  (asked, is_offered) = each(("47 9/16", false), ("47 37/64", true))
+  order = order_of([("6", "1x10 Oak", asked)])
+  rivals = order.requests(sample.yard())
+  trial = Trial { row: order.rows[0], request: rivals[0], rivals, before: missed }
+  expect (trial.saving_at(47 * inch, sample.yard()) is not none) == is_offered
+}
+
 test "a job is offered just what it can save on its best plan" {
   var order =
     order_of([("6", "2x6 Fir", "87"), ("14", "2x6 Fir", "38 1/2"), ("7", "2x6 Fir", "18")])
