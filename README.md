@@ -39,24 +39,39 @@ The first visit has a sample yard and order. Put your own in **Stock** and **Set
 | The stock is what's in the yard. | A plan chooses from just the yard's stacks and leftovers, with their lengths, prices and counts, and uses no more of a stack than is on hand. A sale takes just its ticket's boards off the stacks and the rack. The rack gains just the long offcuts that the customer doesn't take, each with its type and length, under a new tag that the ticket gives for that board. Remove and Discard act only after a yes in a dialog. | The rest of the Stock screen, and printing the tags. |
 | The quote is for what's cut. | Its lines are just the plan's boards, at the yard's prices. The yard's fee is charged for each piece that doesn't take a board whole. The tax and a leftover's price are to the nearest cent, and the total is the sum of these. | Writing the amounts out. |
 | No length changes without approval. | A row is planned at the length that its text was read as, unless it holds an approval. Typing never gives it one and changes no other row. A new quantity, board or length removes it, and so does Restore. An order on hold stays as it was. The page approves a row only after a yes in a dialog, and only if it's the same order, with the row as it was when the question was asked. An offered or approved length is shorter than the one asked for, by at most the yard's limit at that time, and a twentieth. | The dialog's words, that the page passes the right order, row and limit, and Undo and Redo, which bring back a row along with any approval that it had. |
+| Nobody is asked to shorten a row for nothing. | An offer's own plan has a board that wouldn't hold its pieces at the lengths that they have now. | That approving the offer takes just its amount off the quote. |
 
 The proofs are about calls that return. They don't rule out a panic, and apart from placing the
 pieces, they don't show that a call ends. Where they ask for a yes, it's only tested that the
 question was the right one. What's read from the browser's storage is checked at run time, for its
-numbers' ranges and the rack's tags. An approval or a past sale in it is taken as it is.
+numbers' ranges and the rack's tags. Otherwise it's trusted, so an approval or a past sale that's edited
+there by hand is taken as it is.
 
 The search for the cheapest plan isn't proved. It only proposes layouts, and `rules/plan.stet` takes
 as much of them as is valid. With up to five pieces of a type it searches to the end, and its quote
-is tested against brute force, with various fees and up to 300 leftovers. On a larger order it stops
-after a fixed effort, so it may miss a cheaper plan, or a way to fit more pieces when stock is
-short. In 700 drawn orders of up to 160 pieces, a fifth came out cheaper, by up to 5%, when some of
-the stacks were left out.
+is tested against brute force, with various fees and up to 300 leftovers. A larger order is planned
+board by board, and also as a mix of patterns, and gets the better plan. The effort is counted and
+not timed, so the same order in the same yard always gets the same plan. `rules/search.tests`
+measures it on drawn orders of one type, with the sample yard's boards and prices:
+
+| Orders | Measured | The test allows |
+|-|-|-|
+| 2 or 3 lengths, and up to 120 pieces | All 400 got the best plan, by an exact answer. | 20 misses |
+| 4 to 12 lengths, and up to 160 pieces | 1 of 300 was cheaper with some stacks left out. | 6 |
+| 2 to 12 lengths, with just the boards that they're known to fit | None of 1,000 was short. | 5 |
+
+The limit that remains is that the search stops after a fixed effort, so above five pieces it may
+still miss a cheaper plan, or a way to fit more pieces when stock is short. That grows with the number
+of lengths: with 13 to 30, 4 of 200 orders were cheaper with some stacks left out. A mix has room for
+64 rows. Each length of the type in the order takes one, and each stack or length of leftover that
+could be used takes two. Beyond that, the leftovers are chosen board by board and only the stacks are
+mixed, and beyond about 56 lengths nothing is. Such a plan can be several percent dearer than the best.
 
 That an offer is made when one is due, which one it is, and what it saves, are only tested, against
 retyping the row at every length and reading the quote. With up to five pieces of a type, every
 length is tried. A larger order tries each stock length and the shortest that's allowed, and halves
-its way up from that, so it may miss an offer in between. It may also offer a saving that a better
-plan would have made with nothing shortened.
+its way up from that, so it may miss an offer in between. Where the search has missed a plan, an offer
+may still include a saving that the pieces would have made in full, if they were arranged another way.
 
 ## Where the brief was silent
 
@@ -65,7 +80,8 @@ plan would have made with nothing shortened.
 - A length that isn't a whole number of 64ths, such as 7.3 or 120 cm, is never rounded. The row
   offers the sixteenth on each side. `3 7`, `75/8` and `3 ft 14` are refused as likely slips.
 - Each pasted line is a row, apart from the lines of a cell that a spreadsheet has put in quotes. A
-  ditto mark is kept as it is, and doesn't stand for the cell above.
+  note that opens with a quote mark, followed by a line that's just `50"`, looks the same, and is read
+  as one cell. A ditto mark is kept as it is, and doesn't stand for the cell above.
 - A row has up to 999 pieces, of up to 100 ft.
 - A row whose board isn't one of the yard's types, but could mean one or more of them, such as a
   pasted `2x4`, is unfinished until the clerk chooses. It isn't charged for, and is listed under "Not
@@ -78,15 +94,21 @@ plan would have made with nothing shortened.
   the customer asks for them.
 - An offer shortens all of a row's pieces alike, to a sixteenth, by at most the yard's limit and a
   twentieth of their length. It has to lower the price, leave no row with fewer pieces, and either
-  save a board or save at least $1 and 5% of what that type costs. Its amount is before tax.
+  save a board or save at least $1 and 5% of what that type costs. Its amount is before tax. Since it
+  has to lower the price, no offer rescues an unavailable piece. None is shown if every board of its
+  own plan would hold its pieces at the lengths that they have now.
 - A row gets one offer. It's the least shortening that saves as many boards as the largest saving
   does. If that saves none, it's the least that saves a board or as much money. But a stock length,
-  or a smaller shortening, is offered instead if it saves more money.
+  or a smaller shortening, is offered instead if it saves more money, even where another length saves
+  more boards.
 - A yes is refused if the row has changed, another order has come to the counter, or the limit has
   been lowered past it, since the question was asked. Once given, an approval lasts until the row's
-  quantity, board or length is changed, whatever the limit. The row is then cut as it was typed.
+  quantity, board or length is changed, even if the limit is lowered. The row is then cut as it was
+  typed. Undo brings an approval back without asking again.
 - A quote reserves nothing, and only a sale has a saw ticket. An order can be sold without its
   unavailable pieces, but not while a row is unfinished, and not if the browser can't save the sale.
+- Sales can't be deleted, and a full storage blocks a sale. 100 sales of 130 rows take 3.5 of a
+  browser's 5 MB or so.
 - What's being typed in the order is saved when its field is left, or the page is hidden or closed.
 - Tabs of one browser share the order at the counter. A browser has no lock on its storage, so if two
   tabs saved within a few milliseconds of each other, one change could be lost.
@@ -94,6 +116,7 @@ plan would have made with nothing shortened.
 ## The code
 
 - `site/src/rules/` has the rules and their claims, with no vars or views. Start at `plan.stet`.
+  `search.stet` proposes its layouts, with `mix.stet` for larger orders.
 - `site/src/state.stet` keeps what's saved. The files beside it are what the clerk can do.
 - `site/src/views/` and `site/styles/` draw it.
 
