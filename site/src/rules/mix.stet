@@ -116,7 +116,8 @@ fn Mixer.start(edit self, needs: [Need], spare: [Int]) {
     // With boards that are bought and left empty, any quota can be met.
     @add_way(root, at, Pattern {})
     length = @supplies[quota.supply].length
-    if needs.find_where(need => need.length == length) is some(whole) {
+    for whole, need in needs {
+      if need.length != length { continue }
       @add_way(root, at, Pattern { picks: [(whole, 1)], wood: length, count: 1 })
     }
   }

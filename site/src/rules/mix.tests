@@ -31,6 +31,11 @@ test "a tie goes to fewer boards, and a piece goes whole if that saves its fee" 
   expect boards([need(4 * foot, 2)], supplies, usual, 0.01) == ["48: 1x48", "48: 1x48"]
 }
 
+test "two needs of one length can both go whole" {
+  expect boards([need(4 * foot, 1), need(4 * foot, 1)], [stack(4 * foot, 2.00, 9)], usual, 0.50)
+    == ["48: 1x48", "48: 1x48"]
+}
+
 test "the last board takes the most wood, whatever its fees" {
   expect boards(
     [need(94 * inch, 1), need(47 * inch + 1, 2)],
