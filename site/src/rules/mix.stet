@@ -73,9 +73,9 @@ pub fn cheapest(
   saw: Saw,
   cutting_fee: Price,
 ) -> List<Choice> {
-  // Leaving out even a 64th of an inch costs more than any board.
+  // Leaving out even a 64th of an inch costs far more than any board.
   dearest = supplies.map(supply => supply.price.units).max() else return []
-  cents_per_missing = F64(dearest + cutting_fee.units + 1)
+  cents_per_missing = F64(2 * (dearest + cutting_fee.units) + 1)
   var mixer = Mixer { saw, cutting_fee, supplies, cents_per_missing }
   mixer.start(needs, spare)
 
@@ -188,7 +188,7 @@ fn Mixer.step_effort(self, branch: Branch) -> Int {
 }
 
 // A saving that's smaller than this may only be a rounding error.
-fn Mixer.tolerance(self) -> F64 { @cents_per_missing / 10_000_000.0 }
+fn Mixer.tolerance(self) -> F64 { @cents_per_missing / 20_000_000.0 }
 
 // A way that the branch can't cut is made dearer than going without its pieces.
 fn Mixer.costs_in(self, branch: Branch) -> List<F64> {

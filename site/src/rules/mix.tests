@@ -36,6 +36,10 @@ test "two needs of one length can both go whole" {
     == ["48: 1x48", "48: 1x48"]
 }
 
+test "the smallest piece is cut, even from the dearest board" {
+  expect boards([need(1, 1)], [stack(inch, 99_999.99, 9)], usual, 4.50).size == 1
+}
+
 test "the last board takes the most wood, whatever its fees" {
   expect boards(
     [need(94 * inch, 1), need(47 * inch + 1, 2)],
