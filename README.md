@@ -62,7 +62,7 @@ measures it on drawn orders of one type, with the sample yard's boards and price
 
 The limit that remains is that the search stops after a fixed effort, so above five pieces it may
 still miss a cheaper plan, or a way to fit more pieces when stock is short. That grows with the number
-of lengths: with 13 to 30, 4 of 200 orders were cheaper with some stacks left out. A mix has room for
+of lengths: with 13 to 30, 2 of 200 orders were cheaper with some stacks left out. A mix has room for
 64 rows. Each length of the type in the order takes one, and each stack or length of leftover that
 could be used takes two. Beyond that, the leftovers are chosen board by board and only the stacks are
 mixed, and beyond about 56 lengths nothing is. Such a plan can be several percent dearer than the best.
