@@ -21,10 +21,15 @@ The first visit has a sample yard and order. Put your own in **Stock** and **Set
   is the one above. You can also paste rows from a spreadsheet.
 - A length can be `3 ft 7 5/8`, `3' 7.5"` or `43 5/8`. A bare number is inches. In **Stock**, one
   that's under 48 for a stack, or under 24 for a leftover, is questioned, and nothing is added.
+  **Settings** never questions one.
 - **Shorten…** on an offer asks for the customer's approval, and **Restore** takes it back.
 - **Send to saw** takes the boards out of stock, tags the long offcuts as new leftovers, and opens
   the saw ticket. It can't be undone.
-- **New order** puts the current one on hold. **Orders** has those, and the latest 100 sales.
+- **Reserve** sets the order's wood aside and fixes its quote, for the days that **Settings** gives.
+  Nothing leaves the stock, and **Stock** shows what's reserved.
+- Every saw ticket and reserved quote has a pull list, with a line for each stack and leftover.
+- **New order** puts the current one on hold. **Orders** has those, the reserved orders, and the
+  latest 100 sales. A reserved order is sent to the saw from there, or reopened to change or cancel it.
 - Ctrl+Z undoes an entry, Ctrl+Shift+Z redoes it, and Ctrl+P opens the quote.
 
 ## Its rules
@@ -73,6 +78,25 @@ length is tried. A larger order tries each stock length and the shortest that's 
 its way up from that, so it may miss an offer in between. Where the search has missed a plan, an offer
 may still include a saving that the pieces would have made in full, if they were arranged another way.
 
+## Reservations
+
+- Reserve is refused whenever Send to saw would be. It fixes the plan and the quote as the clerk saw
+  them, with any unavailable pieces, and starts a new order.
+- No wood is promised twice. Other orders, and their offers, are planned without the reserved wood. A
+  row that's short names, under "Not included", the orders that have wood which could hold its piece.
+- On hand counts reserved boards. A count can't go below them, and a leftover, stack or type with
+  reserved wood can't be removed. The refusal names the orders.
+- A reserved order is sold at most once, for just the pieces, boards and total that were reserved. Its
+  ticket and offcuts follow the blade, trim and shortest leftover at the time of the sale, which is
+  refused if a board no longer holds its pieces. The order at the counter stays there.
+- Reopen frees the wood, and brings the order to the counter with its approvals, to be priced afresh.
+- The last day is 1 to 90 days after the day of the yes, by the browser's calendar, and never moves.
+  When it ends, the wood is free, and the order is on hold and marked until it's resumed.
+- Reserving, reopening and expiry never lose or double an order, change a length, or change what's on
+  hand.
+- A yes to Send to saw or Reopen is refused if the order has since been sold, has expired or has been
+  reopened, even if it was then reserved again. So is one that the browser can't save.
+
 ## Where the brief was silent
 
 - A board that's cut loses the trim from both ends, and a blade's width at every cut. A piece exactly
@@ -96,7 +120,7 @@ may still include a saving that the pieces would have made in full, if they were
   twentieth of their length. It has to lower the price, leave no row with fewer pieces, and either
   save a board or save at least $1 and 5% of what that type costs. Its amount is before tax. Since it
   has to lower the price, no offer rescues an unavailable piece. None is shown if every board of its
-  own plan would hold its pieces at the lengths that they have now.
+  own plan would hold its pieces at the lengths that they have now. That's judged for the whole row.
 - A row gets one offer. It's the least shortening that saves as many boards as the largest saving
   does. If that saves none, it's the least that saves a board or as much money. But a stock length,
   or a smaller shortening, is offered instead if it saves more money, even where another length saves
@@ -105,7 +129,7 @@ may still include a saving that the pieces would have made in full, if they were
   been lowered past it, since the question was asked. Once given, an approval lasts until the row's
   quantity, board or length is changed, even if the limit is lowered. The row is then cut as it was
   typed. Undo brings an approval back without asking again.
-- A quote reserves nothing, and only a sale has a saw ticket. An order can be sold without its
+- Printing a quote reserves nothing, and only a sale has a saw ticket. An order can be sold without its
   unavailable pieces, but not while a row is unfinished, and not if the browser can't save the sale.
 - Sales can't be deleted, and a full storage blocks a sale. 100 sales of 130 rows take 3.5 of a
   browser's 5 MB or so.
