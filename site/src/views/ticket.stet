@@ -3,6 +3,7 @@ import ../rules/length { foot, in_feet, in_inches }
 import ../rules/shop { Sale }
 import ./drawing { Plank, Source, offcut_text }
 import ./parts { Mark }
+import ./pull_list { PullList }
 
 pub view TicketBody(sale: Sale) {
   estimate = sale.estimate
@@ -12,6 +13,7 @@ pub view TicketBody(sale: Sale) {
     "{estimate.board_count().with_noun("board", "boards")}. "
     "The blade is {in_inches(estimate.saw.blade)}, so cut on the waste side of each line."
   </p>
+  <PullList quote={estimate.quote}/>
   for at, batch in estimate.batches key at {
     <section class="job">
       <h3>"{batch.board.supply.lumber}: " <Source batch={batch}/></h3>
