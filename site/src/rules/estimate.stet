@@ -2,7 +2,7 @@
 import json { Json }
 import ./length { Length }
 import ./order { Order, Request, have_distinct_marks, mark_of }
-import ./plan { Board, Layout, Piece, Plan, Supply }
+import ./plan { Board, Layout, Piece, Plan, Source, Supply }
 import ./quote { Quote }
 import ./rack { Leftover }
 import ./saw { Saw, Stretch }
@@ -48,9 +48,9 @@ pub spec fn listed(piece: Piece, shortages: [Shortage]) -> Int {
   shortages.sum(shortage => if shortage.request.piece() == piece { shortage.count } else { 0 })
 }
 
-// How many boards are drawn from the stack of this type and length.
-pub spec fn new_boards(lumber: Text, length: Length, batches: [Batch]) -> Int {
-  batches.sum(batch => if batch.board.is_new(lumber, length) { batch.count } else { 0 })
+// How many boards are drawn from this stack or leftover.
+pub spec fn boards_from(source: Source, batches: [Batch]) -> Int {
+  batches.sum(batch => if batch.board.supply.source() == source { batch.count } else { 0 })
 }
 
 pub fn plan_for(requests: [Request], yard: Yard) -> Plan {
@@ -153,10 +153,12 @@ pub fn Estimate.new(order: Order, plan: Plan, yard: Yard) -> Estimate {
       == plan.boards.count_of(board)
   }
 
-  claim every lumber: Text, length: Length {
-    new_boards(lumber, length, result.batches)
-      == plan.boards.count(board => board.is_new(lumber, length))
+  claim every source: Source {
+    boards_from(source, result.batches) == plan.boards.count(it => it.supply.source() == source)
   }
+
+  // The yard has all of those boards.
+  claim every source: Source { boards_from(source, result.batches) <= yard.on_hand(source) }
 
   // A row whose type is still to be chosen is unfinished, and is never called unavailable.
   claim every at, row in order.rows {
@@ -195,8 +197,8 @@ fn batches_of(boards: [Board]) -> List<Batch> {
       == boards.count_of(board)
   }
 
-  claim every lumber: Text, length: Length {
-    new_boards(lumber, length, result) == boards.count(board => board.is_new(lumber, length))
+  claim every source: Source {
+    boards_from(source, result) == boards.count(board => board.supply.source() == source)
   }
 
   var batches = List<Batch>()

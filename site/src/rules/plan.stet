@@ -14,6 +14,9 @@ pub Origin is Json
 // Something that pieces can be cut from: a stack of new boards, or one leftover.
 pub data Supply is Json { lumber: Text, length: Length, price: Price, origin: Origin }
 
+// Which stack or leftover a supply is, whatever its price and its count have become since.
+pub type Source = stack(lumber: Text, length: Length) | leftover(tag: Int)
+
 pub data Board is Json { supply: Supply, pieces: List<Piece> }
 
 // What the search proposes for one board.
@@ -57,11 +60,6 @@ pub spec fn Board.is_sound(self, saw: Saw) -> Bool {
   }
 
   count >= 1 and has_room and every piece in @pieces { piece.lumber == @supply.lumber }
-}
-
-// Whether it comes off the stack of this type and length.
-pub spec fn Board.is_new(self, lumber: Text, length: Length) -> Bool {
-  @supply.origin is :stock(_) and @supply.lumber == lumber and @supply.length == length
 }
 
 pub fn Board.used(self) -> Int { @pieces.sum(piece => piece.length) }
@@ -191,6 +189,13 @@ fn Board.has_room_for(self, piece: Piece, saw: Saw) -> Bool {
 
 pub fn Supply.holds(self, piece: Piece, saw: Saw) -> Bool {
   piece.lumber == @lumber and saw.fits(@length, piece.length, 1)
+}
+
+pub fn Supply.source(self) -> Source {
+  match @origin {
+    :stock(_) => :stack(@lumber, @length)
+    :leftover(tag) => :leftover(tag)
+  }
 }
 
 pub fn Supply.count(self) -> Int {

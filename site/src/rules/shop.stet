@@ -1,9 +1,9 @@
 // All that the page saves: the yard, the order at the counter, those on hold, and past sales.
 import json { Json }
-import ./estimate { Estimate, drawn, listed, new_boards, plan_for, wanted }
+import ./estimate { Estimate, boards_from, drawn, listed, plan_for, wanted }
 import ./length { Length }
 import ./order { Order }
-import ./plan { Piece }
+import ./plan { Piece, Source }
 import ./rack { Leftover }
 import ./yard { OutOfDate, Yard }
 
@@ -29,33 +29,30 @@ pub data Shop is Json {
 // The order has a row that has to be finished or removed first.
 pub data Unfinished {}
 
+// The order at the counter, worked out.
+pub fn Shop.estimate(self) -> Estimate {
+  Estimate(@order, plan_for(@order.requests(@yard), @yard), @yard)
+}
+
 // Sends the order at the counter to the saw, provided that it still works out as the clerk saw it.
 pub fn Shop.sell(edit self, seen: Estimate, now: Moment) -> Sale {
-  // Each leftover on the saw ticket had never been used before, and can never be used again.
-  claim if succeeds {
-    every batch in result.estimate.batches {
-      if batch.board.supply.origin is :leftover(tag) {
-        not (old @yard.rack).is_spent(tag) and @yard.rack.is_spent(tag)
-      }
-    }
-  }
-
+  spec order = old @order
+  spec yard = old @yard
+  claim if succeeds { result.has_taken_its_boards(yard, @yard) }
+  claim if succeeds { result.has_racked_its_offcuts(yard, @yard) }
   claim every tag: Int {
-    if (old @yard.rack).is_spent(tag) { @yard.rack.is_spent(tag) }
+    if yard.rack.is_spent(tag) { @yard.rack.is_spent(tag) }
   }
 
   // An order is never sold while a row's type is still to be chosen, or a row is unfinished.
   claim if succeeds {
-    every row in old @order.rows { not (old @yard).is_unclear(row.lumber) }
+    every row in order.rows { not yard.is_unclear(row.lumber) }
   }
 
   claim if succeeds { result.estimate.unfinished.is_empty() }
 
   // A finished order is sold if it works out as it was seen, and a refusal changes nothing.
-  spec order = old @order
-  spec yard = old @yard
-  spec is_as_seen = seen == Estimate(order, plan_for(order.requests(yard), yard), yard)
-  claim succeeds == (is_as_seen and seen.unfinished.is_empty())
+  claim succeeds == (seen == (old self).estimate() and seen.unfinished.is_empty())
   claim if fails { identical(self, old self) } else { result.estimate == seen }
 
   // The papers have each of the order's pieces just once, on a board or as unavailable.
@@ -66,64 +63,36 @@ pub fn Shop.sell(edit self, seen: Estimate, now: Moment) -> Sale {
     }
   }
 
-  // Each stack loses just the boards that the saw ticket calls for.
-  claim if succeeds {
-    every name: Text, length: Length {
-      @yard.has_given(yard, name, length, new_boards(name, length, seen.batches))
-    }
-  }
-
-  // Each long offcut is on the rack, under a new tag that the saw ticket gives for its board,
-  claim if succeeds {
-    every at, batch in seen.batches {
-      every tag: Int {
-        if result.gives_tag(at, tag) {
-          tag >= yard.rack.next_tag
-            and @yard.rack.leftovers.get(tag) is some(leftover)
-            and seen.leaves(batch.board, leftover)
-        }
-      }
-    }
-  }
-
-  // no tag is given for two batches,
-  claim if succeeds {
-    every later in 0..seen.batches.size {
-      every earlier in 0..later {
-        every tag: Int {
-          not (result.gives_tag(earlier, tag) and result.gives_tag(later, tag))
-        }
-      }
-    }
-  }
-
-  // the rack gains nothing else,
-  claim if succeeds {
-    every tag, leftover in @yard.rack.leftovers {
-      yard.rack.leftovers.get(tag) == leftover
-        or any at in 0..seen.batches.size { result.gives_tag(at, tag) }
-    }
-  }
-
-  // and it loses only what the ticket calls for.
-  claim if succeeds {
-    every tag, leftover in yard.rack.leftovers {
-      @yard.rack.leftovers.get(tag) == leftover
-        or any batch in seen.batches { batch.board.supply.origin == :leftover(tag) }
-    }
-  }
-
   // The sale is kept, and its order leaves the counter, so that it can't be sold again.
   claim if succeeds {
     @sales.first() == result and @order.is_blank() and @held == old @held
   }
 
-  plan = plan_for(@order.requests(@yard), @yard)
-  estimate = Estimate(@order, plan, @yard)
+  estimate = @estimate()
   if estimate != seen { fail OutOfDate {} }
   if not estimate.unfinished.is_empty() { fail Unfinished {} }
 
-  @yard.take_boards(plan)
+  sale = @cut(estimate, now)
+  @order = Order(@next_number)
+  @next_number += 1
+  sale
+}
+
+// Takes an estimate's boards out of stock, racks its offcuts, and keeps the sale.
+fn Shop.cut(edit self, estimate: Estimate, now: Moment) -> Sale {
+  proved require every batch in estimate.batches { batch.count >= 1 }
+  proved require every source: Source {
+    boards_from(source, estimate.batches) <= @yard.on_hand(source)
+  }
+
+  claim succeeds and result.estimate == estimate and @sales.first() == result
+  claim succeeds and result.has_taken_its_boards(old @yard, @yard)
+  claim succeeds and result.has_racked_its_offcuts(old @yard, @yard)
+  claim every tag: Int {
+    if (old @yard.rack).is_spent(tag) { @yard.rack.is_spent(tag) }
+  }
+
+  @yard.take_boards(estimate.batches)
   sale = Sale {
     estimate,
     sold_at: now,
@@ -131,21 +100,64 @@ pub fn Shop.sell(edit self, seen: Estimate, now: Moment) -> Sale {
     yard_name: @yard.settings.name,
   }
 
-  offcuts = new_leftovers(seen)
-  @yard.rack.add_all(offcuts)
+  @yard.rack.add_all(new_leftovers(estimate))
   prove every tag, _ in @yard.rack.leftovers {
     if tag >= sale.first_tag {
-      any at in 0..seen.batches.size { sale.gives_tag(at, tag) }
+      any at in 0..estimate.batches.size { sale.gives_tag(at, tag) }
     }
   } by {
-    proof is_for_a_batch(sale, tag, seen.batches.size)
+    proof is_for_a_batch(sale, tag, estimate.batches.size)
   }
 
   @sales.insert(0, sale)
   @sales.truncate(max_sales)
-  @order = Order(@next_number)
-  @next_number += 1
   sale
+}
+
+pub spec fn Sale.has_taken_its_boards(self, before: Yard, after: Yard) -> Bool {
+  // Each leftover on the saw ticket had never been used before, and can never be used again.
+  has_spent_leftovers = every batch in @estimate.batches {
+    if batch.board.supply.origin is :leftover(tag) {
+      not before.rack.is_spent(tag) and after.rack.is_spent(tag)
+    }
+  }
+
+  // The rack loses only what the ticket calls for,
+  has_kept_the_rest = every tag, leftover in before.rack.leftovers {
+    after.rack.leftovers.get(tag) == leftover
+      or any batch in @estimate.batches { batch.board.supply.origin == :leftover(tag) }
+  }
+
+  // and each stack loses just the boards that it calls for.
+  has_spent_leftovers and has_kept_the_rest and every name: Text, length: Length {
+    after.has_given(before, name, length, boards_from(:stack(name, length), @estimate.batches))
+  }
+}
+
+pub spec fn Sale.has_racked_its_offcuts(self, before: Yard, after: Yard) -> Bool {
+  // Each long offcut is on the rack, under a new tag that the saw ticket gives for its board,
+  has_each = every at, batch in @estimate.batches {
+    every tag: Int {
+      if @gives_tag(at, tag) {
+        tag >= before.rack.next_tag
+          and after.rack.leftovers.get(tag) is some(leftover)
+          and @estimate.leaves(batch.board, leftover)
+      }
+    }
+  }
+
+  // no tag is given for two batches,
+  has_distinct_tags = every later in 0..@estimate.batches.size {
+    every earlier in 0..later {
+      every tag: Int { not (@gives_tag(earlier, tag) and @gives_tag(later, tag)) }
+    }
+  }
+
+  // and the rack gains nothing else.
+  has_each and has_distinct_tags and every tag, leftover in after.rack.leftovers {
+    before.rack.leftovers.get(tag) == leftover
+      or any at in 0..@estimate.batches.size { @gives_tag(at, tag) }
+  }
 }
 
 // How many offcuts the batches before this one put on the rack.

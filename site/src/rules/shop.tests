@@ -6,10 +6,6 @@ import ./yard { Lumber }
 
 const noon = Moment.checked_from_ms(1_800_000_000_000) else panic("this is in range")
 
-fn Shop.estimate(self) -> Estimate {
-  Estimate(@order, plan_for(@order.requests(@yard), @yard), @yard)
-}
-
 fn Shop.sell_now(edit self) -> Sale { @sell(@estimate(), noon) }
 
 test "a sale takes its boards, and racks its long offcuts under the tags on its ticket" {

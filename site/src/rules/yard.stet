@@ -1,9 +1,10 @@
 // What the yard has to sell, and how it cuts and charges.
 import json { Json }
 import unicode
+import ./estimate { Batch, boards_from }
 import ./length { Gap, Length, foot }
 import ./money { Price, TaxRate, Usd }
-import ./plan { Board, Plan, Supply }
+import ./plan { Source, Supply }
 import ./rack { Leftover, Rack }
 import ./saw { Allowance, Saw }
 
@@ -95,12 +96,22 @@ pub spec fn Yard.has_given(self, before: Yard, name: Text, length: Length, count
   }
 }
 
-// Takes a plan's boards out of the stacks and off the rack. If it fails, it may have taken some.
-pub fn Yard.take_boards(edit self, plan: Plan) {
-  // A plan is refused if it has a leftover that was used before, and its own can't be used again.
+// How many boards a stack has. A leftover counts as one while it's on the rack.
+pub fn Yard.on_hand(self, source: Source) -> Size {
+  match source {
+    :stack(name, length) => @lumber.get(name)?.stacks.get(length)?.on_hand else 0
+    :leftover(tag) => if @rack.leftovers.has(tag) { 1 } else { 0 }
+  }
+}
+
+// Takes boards out of the stacks and off the rack. If it fails, it may have taken some.
+pub fn Yard.take_boards(edit self, batches: [Batch]) {
+  proved require every batch in batches { batch.count >= 1 }
+
+  // They're refused if they have a leftover that was used before, and theirs can't be used again.
   claim if succeeds {
-    every board in plan.boards {
-      if board.supply.origin is :leftover(tag) {
+    every batch in batches {
+      if batch.board.supply.origin is :leftover(tag) {
         not (old @rack).is_spent(tag) and @rack.is_spent(tag)
       }
     }
@@ -110,70 +121,42 @@ pub fn Yard.take_boards(edit self, plan: Plan) {
     if (old @rack).is_spent(tag) { @rack.is_spent(tag) }
   }
 
-  // It takes just the plan's boards,
+  // It takes just those boards,
   claim if succeeds {
     every name: Text, length: Length {
-      @has_given(old self, name, length, plan.boards.count(it => it.is_new(name, length)))
+      @has_given(old self, name, length, boards_from(:stack(name, length), batches))
     }
   }
 
   claim if succeeds {
     every tag: Int {
-      is_used = plan.boards.any(board => board.supply.origin == :leftover(tag))
+      is_used = batches.any(batch => batch.board.supply.origin == :leftover(tag))
       @rack.leftovers.get(tag) == if is_used { none } else { (old @rack).leftovers.get(tag) }
     }
   }
 
   claim @rack.next_tag == old @rack.next_tag and @settings == old @settings
 
-  // and never refuses a plan that was made from the yard as it is.
-  spec is_current = plan.supplies.all(supply => (old self).has_supply(supply))
-  claim if is_current { succeeds }
+  // and never refuses boards that the yard has.
+  spec has_all = every source: Source { boards_from(source, batches) <= (old self).on_hand(source) }
+  claim if has_all { succeeds }
 
-  for at, board in plan.boards {
+  for at, batch in batches {
     invariant every name: Text, length: Length {
-      @has_given(old self, name, length, plan.boards[..at].count(it => it.is_new(name, length)))
+      @has_given(old self, name, length, boards_from(:stack(name, length), batches[..at]))
     }
 
     invariant every tag: Int {
-      is_used = plan.boards[..at].any(it => it.supply.origin == :leftover(tag))
+      is_used = batches[..at].any(it => it.board.supply.origin == :leftover(tag))
       @rack.leftovers.get(tag) == if is_used { none } else { (old @rack).leftovers.get(tag) }
     }
 
-    proof is_still_there(old self, plan, at)
-    match board.supply.origin {
-      :leftover(tag) => if not @rack.remove(tag) { fail OutOfDate {} }
-      :stock(_) => {
-        edit lumber = @lumber.get(board.supply.lumber) else fail OutOfDate {}
-        edit stack = lumber.stacks.get(board.supply.length) else fail OutOfDate {}
-        if stack.on_hand == 0 { fail OutOfDate {} }
-        stack.on_hand -= 1
-      }
+    supply = batch.board.supply
+    if batch.count > @on_hand(supply.source()) { fail OutOfDate {} }
+    match supply.origin {
+      :leftover(tag) => _ = @rack.remove(tag)
+      :stock(_) => @lumber[supply.lumber].stacks[supply.length].on_hand -= batch.count
     }
-  }
-}
-
-// The boards before this one haven't used up what it's cut from.
-proof fn is_still_there(yard: Yard, plan: Plan, at: Int) {
-  require 0 <= at < plan.boards.size
-
-  spec supply = plan.boards[at].supply
-  spec earlier = plan.boards[..at]
-  claim if supply.origin is :leftover(tag) {
-    not earlier.any(it => it.supply.origin == :leftover(tag))
-  }
-
-  claim if plan.supplies.all(it => yard.has_supply(it)) and supply.origin is :stock(on_hand) {
-    earlier.count(it => it.is_new(supply.lumber, supply.length)) < on_hand
-  }
-
-  prove plan.boards == earlier + plan.boards[at..]
-  if supply.origin is :leftover(tag) {
-    count_join(earlier, plan.boards[at..], it => it.supply.origin == :leftover(tag))
-  }
-
-  if plan.supplies.all(it => yard.has_supply(it)) and supply.origin is :stock(_) {
-    prove every board in earlier { yard.has_supply(board.supply) }
   }
 }
 

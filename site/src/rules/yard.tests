@@ -1,15 +1,15 @@
 import ./length { inch }
-import ./plan { Piece }
+import ./plan { Piece, Plan }
 import ./rack { Leftover }
 import ./sample
 import ./search
 
-fn oak_plan(yard: Yard, inches: [Int]) -> Plan {
+fn oak_plan(yard: Yard, inches: [Int]) -> List<Batch> {
   lengths = inches.map(it => Length(it * inch))
   pieces = lengths.map(length => Piece { mark: "A", lumber: "1x10 Oak", length })
   supplies = yard.supplies("1x10 Oak")
   layouts = search.propose(lengths, supplies, yard.settings.saw, yard.settings.cutting_fee)
-  Plan(pieces, supplies, yard.settings.saw, layouts)
+  Plan(pieces, supplies, yard.settings.saw, layouts).boards.map(board => Batch { board, count: 1 })
 }
 
 test "a leftover is priced by the foot, to the nearest cent" {
