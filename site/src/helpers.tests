@@ -7,7 +7,7 @@ import ./rules/shop { Shop }
 // Opens the page on the sample yard, with nothing ordered.
 pub fn open_empty() -> BrowserTab {
   tab = open_tab("/")
-  tab.store(:unsent, "shop", json.encode(Shop { ..sample.shop(), order: Order(1001) }))
+  tab.store(:unsent, "shop", json.encode(Shop(sample.yard(), Order(1001))))
   tab.reload()
   tab
 }

@@ -14,9 +14,9 @@ pub var is_stale = false
 
 // This plans the order many times over, so it's kept away from the clerk's typing.
 task look_for_savings {
-  restart on state.order.rows, state.yard
+  restart on state.order.rows, state.free_yard
 
-  (order, yard) = (copy state.order, copy state.yard)
+  (order, yard) = (copy state.order, copy state.free_yard)
   @is_stale = true
 
   // If the browser can't start a worker, the page does the work itself.

@@ -3,6 +3,7 @@ import storage
 import extra/undo
 import ./rules/estimate { Estimate, plan_for }
 import ./rules/order { Order }
+import ./rules/reservation { free_part }
 import ./rules/sample
 import ./rules/shop { Sale }
 import ./rules/yard { Yard }
@@ -18,10 +19,14 @@ pub live yard = @store.value.yard
 pub live order = @store.value.order
 pub live held = @store.value.held
 pub live sales = @store.value.sales
+pub live reserved = @store.value.reserved
 
-live requests = @order.requests(@yard)
-live plan = plan_for(@requests, @yard)
-pub live estimate = Estimate(@order, @plan, @yard)
+// Plans and offers are made from this.
+pub live free_yard = free_part(@yard, @reserved)
+
+live requests = @order.requests(@free_yard)
+live plan = plan_for(@requests, @free_yard)
+pub live estimate = Estimate(@order, @plan, @free_yard)
 
 pub fn change_order(make_change: pure fn(edit Order)) {
   before = @store.change(shop => {
@@ -51,7 +56,7 @@ fn restore(version: Order) {
 }
 
 pub fn change_yard(make_change: pure fn(edit Yard)) {
-  @store.change(shop => make_change(edit shop.yard))
+  @store.change(shop => shop.change_yard(make_change))
 }
 
 pub fn start_order() {

@@ -1,12 +1,14 @@
 // Changes to the yard's stock. Those that take typed text fail with a sentence for the clerk.
 import unicode
 import widgets/dialog
+import widgets/toasts
 import ./rules/length { Length, foot, in_feet }
 import ./rules/money { Price }
 import ./rules/rack { Leftover }
 import ./rules/tape
-import ./rules/yard { Lumber, Stack }
+import ./rules/yard { Lumber, Stack, Yard }
 import ./state
+import ./views/parts { name_orders }
 
 pub data Mistake { advice: Text }
 
@@ -15,6 +17,17 @@ pub data Mistake { advice: Text }
 const shortest_bare_stack = 4 * foot
 const shortest_bare_leftover = 2 * foot
 
+pub fn change_yard(make_change: pure fn(edit Yard)) {
+  state.change_yard(make_change) catch reserved { refuse(reserved.orders) }
+}
+
+fn refuse(orders: [Int]) {
+  toasts.show(
+    "That would take wood that’s reserved for {name_orders(orders)}, so nothing was changed.",
+    kind: :warning,
+  )
+}
+
 pub fn add_lumber(typed: Str) {
   name = unicode.words(typed).join(" ")
   if name.is_empty() {
@@ -22,7 +35,7 @@ pub fn add_lumber(typed: Str) {
   }
 
   if state.yard.has_lumber_like(name) { fail Mistake { advice: "That type is already listed." } }
-  state.change_yard(yard => _ =
+  change_yard(yard => _ =
     yard.lumber.get_or_insert(name, Lumber { leftover_rate: 0.50, stacks: Map() }))
 }
 
@@ -36,12 +49,12 @@ pub action remove_lumber(name: Text) {
     accept: "Remove",
     is_destructive: true,
   ) {
-    state.change_yard(yard => yard.remove_lumber(name))
+    change_yard(yard => yard.remove_lumber(name))
   }
 }
 
 pub fn set_leftover_rate(name: Str, rate: Price) {
-  state.change_yard(yard => yard.change_lumber(name, lumber => lumber.leftover_rate = rate))
+  change_yard(yard => yard.change_lumber(name, lumber => lumber.leftover_rate = rate))
 }
 
 pub fn add_stack(name: Str, typed: Str, price: Price?, on_hand: Size?) {
@@ -55,15 +68,15 @@ pub fn add_stack(name: Str, typed: Str, price: Price?, on_hand: Size?) {
     on_hand: on_hand else fail Mistake { advice: "Say how many are on hand." },
   }
 
-  state.change_yard(yard => yard.change_lumber(name, lumber => lumber.stacks[length] = stack))
+  change_yard(yard => yard.change_lumber(name, lumber => lumber.stacks[length] = stack))
 }
 
 pub fn set_price(name: Str, length: Length, price: Price) {
-  state.change_yard(yard => yard.change_stack(name, length, stack => stack.price = price))
+  change_yard(yard => yard.change_stack(name, length, stack => stack.price = price))
 }
 
 pub fn set_on_hand(name: Str, length: Length, on_hand: Size) {
-  state.change_yard(yard => yard.change_stack(name, length, stack => stack.on_hand = on_hand))
+  change_yard(yard => yard.change_stack(name, length, stack => stack.on_hand = on_hand))
 }
 
 pub action remove_stack(name: Text, length: Length) {
@@ -72,20 +85,20 @@ pub action remove_stack(name: Text, length: Length) {
   title = "Remove the {in_feet(length)} boards of {name}?"
   detail = "Their price and count go with them."
   if await dialog.confirm(title, detail: detail, accept: "Remove", is_destructive: true) {
-    state.change_yard(yard => yard.remove_stack(name, length))
+    change_yard(yard => yard.remove_stack(name, length))
   }
 }
 
 pub fn add_leftover(name: Str, typed: Str) {
   leftover = Leftover { lumber: name, length: board_length(typed, shortest_bare_leftover) }
-  state.change_yard(yard => _ = yard.rack.add(leftover))
+  change_yard(yard => _ = yard.rack.add(leftover))
 }
 
 pub action scrap_leftover(tag: Int) {
   skip if running
 
   if await dialog.confirm("Take leftover #{tag} off the rack?", accept: "Take it off") {
-    state.change_yard(yard => _ = yard.rack.remove(tag))
+    change_yard(yard => _ = yard.rack.remove(tag))
   }
 }
 

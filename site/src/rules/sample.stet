@@ -7,7 +7,7 @@ import ./saw { Saw }
 import ./shop { Shop }
 import ./yard { Lumber, Settings, Stack, Yard }
 
-pub fn shop() -> Shop { Shop { yard: yard(), order: order(), next_number: 1002 } }
+pub fn shop() -> Shop { Shop(yard(), order()) }
 
 fn order() -> Order {
   var order = Order(1001)

@@ -1,10 +1,13 @@
-// All that the page saves: the yard, the order at the counter, those on hold, and past sales.
+// All that the page saves: the yard, the order at the counter, those on hold or reserved, and past
+// sales.
 import json { Json }
+import time { Date }
 import ./estimate { Estimate, boards_from, drawn, listed, plan_for, wanted }
 import ./length { Length }
 import ./order { Order }
 import ./plan { Piece, Source }
 import ./rack { Leftover }
+import ./reservation { Reservation, boards_reserved, count_reserved, free_part, orders_with }
 import ./yard { OutOfDate, Yard }
 
 // A browser gives a site about 5 MB, so only the latest sales are kept.
@@ -18,20 +21,64 @@ pub data Sale is Json {
   yard_name: Text? = none,  // Old sales were saved without it.
 }
 
-pub data Shop is Json {
-  yard: Yard,
-  order: Order,
-  next_number: Int,
-  held: List<Order> = [],
-  sales: List<Sale> = [],
+pub type Shop {
+  pub readonly yard: Yard,
+  pub order: Order,
+  pub readonly next_number: Int,
+  pub readonly held: List<Order> = [],
+  pub sales: List<Sale> = [],
+  pub readonly reserved: List<Reservation> = [],
+}
+  // No wood is promised twice. A stack's reserved boards never exceed its count, and a reserved
+  // leftover is on the rack and belongs to one order.
+  // allow(slow-guard): a browser's storage only has room for a few thousand batches.
+  claim every reservation in @reserved {
+    every batch in reservation.estimate.batches {
+      source = batch.board.supply.source()
+      batch.count >= 1 and boards_reserved(source, @reserved) <= @yard.on_hand(source)
+    }
+  }
+
+pub Shop is Json
+
+pub fn Shop.new(yard: Yard, order: Order) -> Shop {
+  Shop { yard, order, next_number: order.number + 1 }
 }
 
 // The order has a row that has to be finished or removed first.
 pub data Unfinished {}
 
-// The order at the counter, worked out.
+// A change to the stock would take wood that these orders have reserved.
+pub data WoodReserved { orders: List<Int> }
+
+// The stock and the settings are changed only through here.
+pub fn Shop.change_yard(edit self, make_change: pure fn(edit Yard)) {
+  claim if fails { identical(self, old self) }
+  claim identical(self, Shop { ..old self, yard: @yard })
+
+  var yard = copy @yard
+  make_change(edit yard)
+  orders =
+    orders_with(@reserved, it => yard.on_hand(it.source()) < count_reserved(it.source(), @reserved))
+  if not orders.is_empty() { fail WoodReserved { orders } }
+  @yard = yard
+}
+
+// The order at the counter, worked out from the wood that isn't reserved.
 pub fn Shop.estimate(self) -> Estimate {
-  Estimate(@order, plan_for(@order.requests(@yard), @yard), @yard)
+  claim every source: Source {
+    boards_from(source, result.batches) + boards_reserved(source, @reserved)
+      <= @yard.on_hand(source)
+  }
+
+  free = free_part(@yard, @reserved)
+  Estimate(@order, plan_for(@order.requests(free), free), free)
+}
+
+// An order can be sold or reserved if it's finished, and still works out as the clerk saw it.
+fn Shop.check(self, seen: Estimate) {
+  if seen != @estimate() { fail OutOfDate {} }
+  if not seen.unfinished.is_empty() { fail Unfinished {} }
 }
 
 // Sends the order at the counter to the saw, provided that it still works out as the clerk saw it.
@@ -68,21 +115,50 @@ pub fn Shop.sell(edit self, seen: Estimate, now: Moment) -> Sale {
     @sales.first() == result and @order.is_blank() and @held == old @held
   }
 
-  estimate = @estimate()
-  if estimate != seen { fail OutOfDate {} }
-  if not estimate.unfinished.is_empty() { fail Unfinished {} }
-
-  sale = @cut(estimate, now)
+  @check(seen)
+  sale = @cut(seen, now)
   @order = Order(@next_number)
   @next_number += 1
   sale
+}
+
+// Sets the wood aside for the order at the counter, as the clerk saw it, and starts a new order.
+pub fn Shop.reserve(edit self, seen: Estimate, now: Moment, today: Date) -> Reservation {
+  // It's refused just when a sale would be, and then nothing changes.
+  claim succeeds == (seen == (old self).estimate() and seen.unfinished.is_empty())
+  claim if fails { identical(self, old self) }
+
+  claim if succeeds {
+    @reserved == old @reserved + [result]
+      and result.order == old @order
+      and result.estimate == seen
+      and result.last_day.day_number() == today.day_number() + @yard.settings.days_to_reserve
+      and @order.is_blank()
+  }
+
+  claim @has_same_orders_and_stock(old self)
+
+  @check(seen)
+  reservation = Reservation {
+    order: @order,
+    estimate: seen,
+    reserved_at: now,
+    last_day: today.plus_days(@yard.settings.days_to_reserve) else panic("the calendar has ended"),
+    yard_name: @yard.settings.name,
+  }
+
+  @reserved.push(reservation)
+  @order = Order(@next_number)
+  @next_number += 1
+  reservation
 }
 
 // Takes an estimate's boards out of stock, racks its offcuts, and keeps the sale.
 fn Shop.cut(edit self, estimate: Estimate, now: Moment) -> Sale {
   proved require every batch in estimate.batches { batch.count >= 1 }
   proved require every source: Source {
-    boards_from(source, estimate.batches) <= @yard.on_hand(source)
+    boards_from(source, estimate.batches) + boards_reserved(source, @reserved)
+      <= @yard.on_hand(source)
   }
 
   claim succeeds and result.estimate == estimate and @sales.first() == result
@@ -214,19 +290,22 @@ pub fn Sale.tags_for(self, at: Size) -> (Int, Int)? {
   (first, first + batch.count - 1)
 }
 
-// How many times the shop has just this order, at the counter or on hold.
+// How many times the shop has just this order, at the counter, on hold or reserved.
 pub spec fn Shop.copies_of(self, order: Order) -> Int {
-  @held.count_of(order) + Int(@order == order)
+  Int(@order == order) + @held.count_of(order) + @reserved.count(it => it.order == order)
+}
+
+// No order has been lost, changed or doubled, and the yard and the sales have been left alone.
+pub spec fn Shop.has_same_orders_and_stock(self, before: Shop) -> Bool {
+  identical(@yard, before.yard) and @sales == before.sales and every order: Order {
+    order.is_blank() or @copies_of(order) == before.copies_of(order)
+  }
 }
 
 // An order on hold reserves nothing. It's planned afresh when it comes back to the counter.
 pub fn Shop.start_order(edit self) {
-  // No order is lost, changed or doubled, and the yard is left alone.
-  claim every order: Order {
-    order.is_blank() or @copies_of(order) == (old self).copies_of(order)
-  }
-
-  claim @order.is_blank() and identical(@yard, old @yard)
+  claim @has_same_orders_and_stock(old self) and @reserved == old @reserved
+  claim @order.is_blank()
 
   if @order.is_blank() { return }
   @held.insert(0, replace(edit @order, Order(@next_number)))
@@ -234,12 +313,8 @@ pub fn Shop.start_order(edit self) {
 }
 
 pub fn Shop.resume(edit self, number: Int) {
-  claim every order: Order {
-    order.is_blank() or @copies_of(order) == (old self).copies_of(order)
-  }
-
+  claim @has_same_orders_and_stock(old self) and @reserved == old @reserved
   claim if (old @held).any(order => order.number == number) { @order.number == number }
-  claim identical(@yard, old @yard)
 
   at = @held.find_where(order => order.number == number) else return
   resumed = @held.remove(at)

@@ -24,7 +24,7 @@ test "a sale takes its boards, and racks its long offcuts under the tags on its 
 test "nothing is sold if the order or the yard has changed since it was shown" {
   var shop = sample.shop()
   seen = shop.estimate()
-  _ = shop.yard.rack.remove(4)
+  shop.change_yard(yard => _ = yard.rack.remove(4))
   before = copy shop
   expect shop.sell(seen, noon) fails OutOfDate {}
   expect shop == before
@@ -90,7 +90,7 @@ test "each piece is cut, unavailable or unfinished, and an unfinished order isn'
   rows: [(Count, Typed, Bool); 3],
   has_yard_changed: Bool,
 ) {
-  var shop = Shop { ..sample.shop(), order: Order(1) }
+  var shop = Shop(sample.yard(), Order(1))
   for at, (count, typed, has_length) in rows {
     shop.order.enter(at + 1, :quantity, "{count}")
     shop.order.enter(at + 1, :length, if has_length { "70" } else { "7 0" })

@@ -13,6 +13,8 @@ pub data Stack is Json { price: Price, on_hand: Size }
 // A type of board. Leftovers are sold by the foot, and new boards by the stack that they're from.
 pub data Lumber is Json { leftover_rate: Price, stacks: Map<Length, Stack> }
 
+pub type Days = Int where 1 <= it <= 90, "must be from 1 to 90"
+
 pub data Settings is Json {
   name: Text,
   saw: Saw,
@@ -20,6 +22,7 @@ pub data Settings is Json {
   max_shortening: Allowance,
   cutting_fee: Price,
   tax_rate: TaxRate,
+  days_to_reserve: Days = 7,
 }
 
 pub data Yard is Json { settings: Settings, lumber: Map<Text, Lumber>, rack: Rack }

@@ -89,7 +89,7 @@ test "nothing on a sale's papers depends on the yard as it is now" {
   printed = tab.texts(css(".paper"))
 
   var shop = json.decode<Shop>(tab.stored(:unsent, "shop") else "")
-  shop.yard = Yard {
+  another = Yard {
     settings: Settings {
       name: "Another yard",
       saw: Saw { blade: 1, trim: 0 },
@@ -102,6 +102,7 @@ test "nothing on a sale's papers depends on the yard as it is now" {
     rack: Rack(),
   }
 
+  shop.change_yard(yard => yard = copy another)
   tab.store(:unsent, "shop", json.encode(shop))
   tab.reload()
   tab.click("Orders")
@@ -130,11 +131,9 @@ const old_sale = `
 
 test "an old sale with an unclear row keeps its papers" {
   tab = open_empty()
-  tab.store(:unsent, "shop", json.encode(Shop {
-    ..sample.shop(),
-    sales: [json.decode<Sale>(old_sale)],
-  }))
-
+  var shop = sample.shop()
+  shop.sales = [json.decode<Sale>(old_sale)]
+  tab.store(:unsent, "shop", json.encode(shop))
   tab.reload()
   tab.click("Orders")
   tab.click("Paperwork for 1000")

@@ -18,3 +18,8 @@ pub view Mark(mark: Str, ...span) {<span class="mark paint-{paint_of(mark)}" ...
 pub fn paint_of(mark: Str) -> Int { (Int(mark[mark.size - 1]) - 65) % 8 }
 
 pub fn dollars(amount: Usd) -> Text { locale.money(amount, "USD") }
+
+pub fn name_orders(numbers: [Int]) -> Text {
+  noun = if numbers.size == 1 { "order" } else { "orders" }
+  "{noun} {locale.list(numbers.sorted().map(number => "{number}"))}"
+}

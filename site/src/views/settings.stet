@@ -5,9 +5,10 @@ import ../rules/saw { Allowance }
 import ../rules/tape
 import ../rules/yard { Settings }
 import ../state
+import ../stockroom
 
 fn change(make_change: pure fn(edit Settings)) {
-  state.change_yard(yard => make_change(edit yard.settings))
+  stockroom.change_yard(yard => make_change(edit yard.settings))
 }
 
 pub view SettingsForm() {
