@@ -19,8 +19,9 @@ import ./views/stock { Stock }
 // Nothing on the page shortens a row until the clerk has answered the question about it with a yes.
 claim before Order.approve(_, _, _, _, _) { dialog.confirm returned true }
 
-// Nor does anything sell an order, which can't be undone.
+// Nor does anything sell an order, which can't be undone, or promise its wood.
 claim before Shop.sell(_, _, _) { dialog.confirm returned true }
+claim before Shop.reserve(_, _, _, _) { dialog.confirm returned true }
 
 // Undo doesn't cover the stock or the orders on hold, so these remove nothing without a yes either.
 claim before Yard.remove_lumber(_, _) { dialog.confirm returned true }

@@ -2,8 +2,9 @@
 import widgets/dialog
 import widgets/toasts
 import ./rules/estimate { Estimate }
+import ./rules/reservation { Reservation }
 import ./rules/shop { Sale }
-import ./state
+import ./state { NotSaved }
 import ./typing
 import ./views/parts { dollars }
 
@@ -15,7 +16,7 @@ pub table Screen | label: Str {
 }
 
 // Only a sale has a saw ticket, so two tickets can never call for the same leftover.
-pub type Paperwork = quote(Moment) | sale(Sale)
+pub type Paperwork = quote(Moment) | reservation(Reservation) | sale(Sale)
 
 pub var screen = Screen.counter
 pub var paperwork: Paperwork? = none
@@ -54,6 +55,8 @@ pub fn show_quote() {
   @paperwork = :quote(Clock.now())
 }
 
+pub fn show_reservation(reservation: Reservation) { @paperwork = :reservation(reservation) }
+
 pub fn show_sale(sale: Sale) { @paperwork = :sale(sale) }
 
 pub fn close_paperwork() { @paperwork = none }
@@ -61,29 +64,58 @@ pub fn close_paperwork() { @paperwork = none }
 pub action send_to_saw() {
   skip if running
 
-  typing.finish()
-  seen = copy state.estimate
-  if seen.unfinished.first() is some(mark) {
-    return toasts.show("Finish or remove row {mark} first.", kind: :warning)
-  }
-
+  seen = finished_order() else return
   title = "Send order {seen.number} to the saw?"
   if not await dialog.confirm(title, detail: summary(seen), accept: "Send it") { return }
   show_sale(state.sell(seen)) catch refusal {
-    toasts.show(explain(refusal), kind: :error, duration: 0s)
+    refuse(match refusal {
+      NotSaved(_) => "This browser couldn’t save the sale, so nothing was sent."
+      else => "The order or the stock has just changed, so nothing was sent. Check it again."
+    })
   }
 }
 
-table explain(refusal: state.Refusal) -> Str {
-  :out_of_date => "The order or the stock has just changed, so nothing was sent. Check it again."
-  :not_saved   => "This browser couldn’t save the sale, so nothing was sent."
+pub action reserve() {
+  skip if running
+
+  seen = finished_order() else return
+  days = state.yard.settings.days_to_reserve.with_noun("day", "days")
+  detail = "This sets {boards_of(seen)} aside for {days}, at {dollars(seen.quote.total())}.{left_out(seen)}"
+  if not await dialog.confirm(
+    "Reserve order {seen.number}?",
+    detail: detail,
+    accept: "Reserve it",
+  ) {
+    return
+  }
+
+  show_reservation(state.reserve(seen)) catch refusal {
+    refuse(match refusal {
+      NotSaved(_) => "This browser couldn’t save the reservation, so nothing was reserved."
+      else => "The order or the stock has just changed, so nothing was reserved. Check it again."
+    })
+  }
 }
 
+// The order at the counter as the clerk sees it. If a row is unfinished, the clerk is told instead.
+fn finished_order() -> Estimate? {
+  typing.finish()
+  mark = state.estimate.unfinished.first() else return state.estimate
+  toasts.show("Finish or remove row {mark} first.", kind: :warning)
+  none
+}
+
+fn refuse(why: Str) { toasts.show(why, kind: :error, duration: 0s) }
+
 fn summary(estimate: Estimate) -> Text {
-  boards = estimate.board_count().with_noun("board", "boards")
-  sale =
-    "This takes {boards} out of stock, for {dollars(estimate.quote.total())}. It can’t be undone."
+  total = dollars(estimate.quote.total())
+  "This takes {boards_of(estimate)} out of stock, for {total}. It can’t be undone.{left_out(estimate)}"
+}
+
+fn boards_of(estimate: Estimate) -> Text { estimate.board_count().with_noun("board", "boards") }
+
+fn left_out(estimate: Estimate) -> Text {
   missing = estimate.shortages.sum(shortage => shortage.count)
-  if missing == 0 { return sale }
-  "{sale} It leaves out {missing.with_noun("unavailable piece", "unavailable pieces")}."
+  if missing == 0 { return "" }
+  " It leaves out {missing.with_noun("unavailable piece", "unavailable pieces")}."
 }

@@ -33,3 +33,26 @@ pub fn send_to_saw(tab: BrowserTab) {
   tab.click("Send to saw")
   tab.click("Send it")
 }
+
+pub fn reserve(tab: BrowserTab) {
+  tab.click("Reserve")
+  tab.click("Reserve it")
+}
+
+// Order 1001 has two of the nine oak boards and leftover #5, for $137.69, through Mar 8.
+pub fn open_with_1001_reserved() -> BrowserTab {
+  tab = open_empty()
+  add_row(tab, "A", "2", "oak", "70")
+  add_row(tab, "B", "1", "oak", "28")
+  reserve(tab)
+  tab.click("Close")
+  tab
+}
+
+pub fn subtotal(tab: BrowserTab) -> Text { tab.texts(css(".sheet .totals dd"))[0] }
+
+// Changes fields on one screen, and stays there.
+pub fn set_fields(tab: BrowserTab, screen: Str, entries: [(Str, Str)]) {
+  tab.click(screen)
+  for (label, text) in entries { enter(tab, label, text) }
+}

@@ -1,11 +1,13 @@
 // The shop, which is saved in the browser and is the same in every tab, and what follows from it.
+import locale
 import storage
+import time { Date }
 import extra/undo
 import ./rules/estimate { Estimate, plan_for }
 import ./rules/order { Order }
-import ./rules/reservation { free_part }
+import ./rules/reservation { Reservation, free_part }
 import ./rules/sample
-import ./rules/shop { Sale }
+import ./rules/shop { Sale, Shop }
 import ./rules/yard { Yard }
 
 // This area outlasts a crash, which could otherwise put a sold leftover back on the rack.
@@ -71,21 +73,35 @@ pub fn resume(number: Int) {
 
 pub fn discard(number: Int) { @store.change(shop => shop.discard(number)) }
 
-pub type Refusal = out_of_date | not_saved
-
 // The order may no longer work out as it was `seen`, as when another tab has sold a leftover.
 pub fn sell(seen: Estimate) -> Sale {
   now = Clock.now()
-  (before, sale) = @store.change(shop => (copy shop, shop.sell(seen, now))) catch _ {
-    fail Refusal.out_of_date
-  }
-
-  // After a reload, the leftovers of an unsaved sale would be back on the rack, so it's called off.
-  if @store.has_failed {
-    @store.change(shop => shop = copy before)
-    fail Refusal.not_saved
-  }
-
+  sale = commit(shop => shop.sell(seen, now))
   @history.clear()
   sale
 }
+
+pub fn reserve(seen: Estimate) -> Reservation {
+  now = Clock.now()
+  today = day_of(now)
+  reservation = commit(shop => shop.reserve(seen, now, today))
+  @history.clear()
+  reservation
+}
+
+pub data NotSaved {}
+
+// A reload would undo a sale or a promise that wasn't saved, and its wood could go twice. So such a
+// change is called off.
+fn commit<R: Owned, E>(make_change: pure fn(edit Shop) -> R fails E) -> R {
+  (before, outcome) = @store.change(shop => (copy shop, make_change(edit shop)))
+  if @store.has_failed {
+    @store.change(shop => shop = copy before)
+    fail NotSaved {}
+  }
+
+  outcome
+}
+
+// A browser that doesn't know its time zone goes by UTC.
+fn day_of(now: Moment) -> Date { locale.local_date(now) else time.date(now) }

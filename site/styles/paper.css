@@ -41,6 +41,7 @@
 .paper > header > :last-child { align-self: end; text-align: right }
 .paper .totals { break-inside: avoid }
 .paper .mark { print-color-adjust: exact }
+.promise { padding: 0.5rem 0.8rem; border: 1.5px solid; border-radius: var(--radius); font-weight: 700 }
 .small-print { color: #57534e; font-size: 0.85em }
 
 .job { display: grid; gap: 0.5rem; padding-top: 0.8rem; border-top: 1px dashed #a8a29e; break-inside: avoid }

@@ -11,6 +11,7 @@ import ../rules/length { in_feet, in_inches }
 import ../rules/order { Request }
 import ../state
 import ./parts { every_row }
+import ./pull_list { PullList }
 import ./quote { Omissions, QuoteTable }
 import ./ticket { TicketBody }
 
@@ -49,8 +50,18 @@ pub view Papers(paperwork: Paperwork) {
       >
         <QuoteBody estimate={state.estimate}/>
         <p class="small-print">
-          "Boards and leftovers aren’t reserved until the order goes to the saw."
+          "This quote reserves nothing. Its wood and its price may change until the order is reserved."
         </p>
+      </Paper>
+      :reservation(reservation) => <Paper
+        sheet={:quote}
+        estimate={reservation.estimate}
+        yard_name={reservation.yard_name}
+        at={reservation.reserved_at}
+      >
+        <p class="promise">"Reserved through {locale.date(reservation.last_day)}"</p>
+        <QuoteBody estimate={reservation.estimate}/>
+        <PullList quote={reservation.estimate.quote}/>
       </Paper>
       :sale(sale) => <tabs.Panel id="sheets">
         <Paper

@@ -73,6 +73,16 @@ pub view SettingsForm() {
           on.change={change(it => it.tax_rate = value)}
         />
       </label>
+      <label>
+        "Days to reserve for"
+        <input
+          aria-label="Days to reserve for"
+          inputmode="numeric"
+          value={settings.days_to_reserve}
+          on.change={change(it => it.days_to_reserve = value)}
+        />
+        <small>"From 1 to 90. Orders that are already reserved keep their last day."</small>
+      </label>
       <p class="hint">"The stock, the orders and these settings are kept in this browser only."</p>
     </section>
   </div>

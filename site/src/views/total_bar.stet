@@ -31,6 +31,7 @@ pub view TotalBar() {
       <button disabled={estimate.requests.is_empty()} on.click={desk.show_quote()}>
         <Icon name={icons.printer}/>"Print quote"
       </button>
+      <button disabled={estimate.batches.is_empty()} on.click={desk.reserve()}>"Reserve"</button>
       <button class="primary" disabled={estimate.batches.is_empty()} on.click={desk.send_to_saw()}>
         "Send to saw"
       </button>
