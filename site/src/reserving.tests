@@ -79,3 +79,17 @@ test "nothing is promised if the browser can't save it" {
     and tab.is_visible("Order 1001")
     and subtotal(tab) == "$11.38"
 }
+
+test "a row that's short of reserved wood says whose it is, and can be reserved as it is" {
+  tab = open_with_1001_reserved()
+  add_row(tab, "A", "1", "oak", "28")
+  add_row(tab, "A", "8", "oak", "8 ft")
+  note = "A 1 of 8 unavailable: 1x10 Oak at 8 ft. There aren’t enough boards in stock. Wood that would hold it is reserved for order 1001."
+  expect subtotal(tab) == "$406.00" and tab.texts(css(".omissions li")) == [note]
+
+  reserve(tab)
+  expect tab.texts(css(".paper .omissions li")) == [note]
+  tab.click("Close")
+  add_row(tab, "A", "1", "oak", "28")
+  expect tab.has_text(css(".omissions li"), "is reserved for orders 1001 and 1002.")
+}

@@ -28,7 +28,7 @@ pub live free_yard = free_part(@yard, @reserved)
 
 live requests = @order.requests(@free_yard)
 live plan = plan_for(@requests, @free_yard)
-pub live estimate = Estimate(@order, @plan, @free_yard)
+pub live estimate = Estimate(@order, @plan, @free_yard, @reserved)
 
 pub fn change_order(make_change: pure fn(edit Order)) {
   before = @store.change(shop => {

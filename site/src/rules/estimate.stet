@@ -5,6 +5,7 @@ import ./order { Order, Request, have_distinct_marks, mark_of }
 import ./plan { Board, Layout, Piece, Plan, Source, Supply }
 import ./quote { Quote }
 import ./rack { Leftover }
+import ./reservation { Reservation, orders_with }
 import ./saw { Saw, Stretch }
 import ./search
 import ./yard { Yard }
@@ -16,8 +17,14 @@ pub data Batch is Json { board: Board, count: Int }
 pub type Reason = not_stocked | unclear | too_long(longest_board: Length) | ran_out
 pub Reason is Json
 
-// The pieces of a row that are unavailable.
-pub data Shortage is Json { request: Request, count: Int, reason: Reason }
+// The pieces of a row that are unavailable. `reserved_for` has the orders whose wood could hold
+// one.
+pub data Shortage is Json {
+  request: Request,
+  count: Int,
+  reason: Reason,
+  reserved_for: List<Int> = [],
+}
 
 // This is complete in itself, so that a sale can be printed again after the yard has changed.
 pub data Estimate is Json {
@@ -105,7 +112,13 @@ fn pieces_of(requests: [Request]) -> List<Piece> {
   pieces
 }
 
-pub fn Estimate.new(order: Order, plan: Plan, yard: Yard) -> Estimate {
+// The `yard` has just the wood that's free. What's `reserved` only helps to explain a shortage.
+pub fn Estimate.new(
+  order: Order,
+  plan: Plan,
+  yard: Yard,
+  reserved: [Reservation] = [],
+) -> Estimate {
   // The plan is worked out apart so that the page can keep it, but it has to be this order's, in
   // this yard.
   proved require every piece: Piece {
@@ -177,7 +190,7 @@ pub fn Estimate.new(order: Order, plan: Plan, yard: Yard) -> Estimate {
     requests,
     unfinished: order.unfinished(yard),
     batches: batches_of(plan.boards),
-    shortages: shortages_in(requests, plan, yard),
+    shortages: shortages_in(requests, plan, yard, reserved),
     quote: Quote(plan.boards, settings.cutting_fee, settings.tax_rate),
     saw: plan.saw,
     shortest_leftover: settings.shortest_leftover,
@@ -213,7 +226,12 @@ fn batches_of(boards: [Board]) -> List<Batch> {
   batches
 }
 
-fn shortages_in(requests: [Request], plan: Plan, yard: Yard) -> List<Shortage> {
+fn shortages_in(
+  requests: [Request],
+  plan: Plan,
+  yard: Yard,
+  reserved: [Reservation],
+) -> List<Shortage> {
   proved require have_distinct_marks(requests)
   claim every request in requests {
     count = plan.unavailable.count_of(request.piece())
@@ -235,15 +253,29 @@ fn shortages_in(requests: [Request], plan: Plan, yard: Yard) -> List<Shortage> {
   for request in requests {
     count = plan.unavailable.count(piece => piece == request.piece())
     if count > 0 {
-      shortages.push(Shortage { request, count, reason: reason_for(request, yard) })
+      piece = request.piece()
+      reserved_for = orders_with(reserved, supply => supply.holds(piece, yard.settings.saw))
+      shortages.push(Shortage {
+        request,
+        count,
+        reason: reason_for(request, yard, reserved),
+        reserved_for,
+      })
     }
   }
 
   shortages
 }
 
-fn reason_for(request: Request, yard: Yard) -> Reason {
-  supplies = yard.supplies(request.lumber)
+fn reason_for(request: Request, yard: Yard, reserved: [Reservation]) -> Reason {
+  // The yard still stocks a leftover that's reserved.
+  var supplies = yard.supplies(request.lumber)
+  for reservation in reserved {
+    for line in reservation.estimate.quote.lines {
+      if line.supply.lumber == request.lumber { supplies.push(line.supply) }
+    }
+  }
+
   longest = supplies.map(supply => supply.length).max() else return :not_stocked
   if supplies.any(supply => supply.holds(request.piece(), yard.settings.saw)) { return :ran_out }
   :too_long(longest)

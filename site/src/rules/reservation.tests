@@ -1,5 +1,5 @@
 import json
-import ./length { foot }
+import ./length { foot, inch }
 import ./sample
 import ./shop { Shop, Unfinished, WoodReserved }
 import ./yard { OutOfDate }
@@ -85,4 +85,27 @@ test "saved text that promises more wood than there is doesn't load" {
   saved = json.encode(shop_with_1001())
   expect json.try_decode<Shop>(saved.replace(`"on_hand":9`, `"on_hand":2`)) is not none
   expect json.try_decode<Shop>(saved.replace(`"on_hand":9`, `"on_hand":1`)) is none
+}
+
+test "a short row names just the orders whose wood could hold its piece" {
+  var shop = Shop(sample.yard(), Order(1001))
+  for row in [("1", "28"), ("4", "90"), ("5", "90")] { _ = reserve_oak(edit shop, [row]) }
+  type_oak(edit shop, [("1", "28"), ("1", "28 1/2"), ("1", "9 ft")])
+  shop.order.enter(4, :length, "20")
+  shop.order.enter(4, :lumber, "teak")
+  expect shop.estimate().shortages.map(it => (it.reason, it.reserved_for)) == [
+    (:ran_out, [1001, 1002, 1003]),
+    (:ran_out, [1002, 1003]),
+    (:too_long(8 * foot), []),
+    (:not_stocked, []),
+  ]
+}
+
+test "a type whose only wood is a reserved leftover is still stocked" {
+  var shop = Shop(sample.yard(), Order(1001))
+  shop.change_yard(it => it.remove_stack(oak, 8 * foot))
+  _ = reserve_oak(edit shop, [("1", "28")])
+  type_oak(edit shop, [("1", "28"), ("1", "30")])
+  expect shop.estimate().shortages.map(it => (it.reason, it.reserved_for))
+    == [(:ran_out, [1001]), (:too_long(29 * inch), [])]
 }

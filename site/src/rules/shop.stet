@@ -72,7 +72,7 @@ pub fn Shop.estimate(self) -> Estimate {
   }
 
   free = free_part(@yard, @reserved)
-  Estimate(@order, plan_for(@order.requests(free), free), free)
+  Estimate(@order, plan_for(@order.requests(free), free), free, @reserved)
 }
 
 // An order can be sold or reserved if it's finished, and still works out as the clerk saw it.

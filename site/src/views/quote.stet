@@ -5,7 +5,7 @@ import extra/data_table
 import ../rules/estimate { Estimate, Reason }
 import ../rules/length { in_feet }
 import ../rules/quote { Line, Quote }
-import ./parts { Mark, dollars, every_row }
+import ./parts { Mark, dollars, every_row, name_orders }
 
 data Charge is fields.Fields { item: Text, count: Text, each: Text, amount: Text }
 
@@ -71,6 +71,9 @@ pub view Omissions(estimate: Estimate) {
           <span>
             <b>"{shortage.count} of {request.quantity} unavailable:"</b>
             " {request.lumber} at {in_feet(request.length)}. {explain(shortage.reason)}"
+            if not shortage.reserved_for.is_empty() {
+              " Wood that would hold it is reserved for {name_orders(shortage.reserved_for)}."
+            }
           </span>
         </li>
       }
