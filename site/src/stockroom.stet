@@ -4,7 +4,9 @@ import widgets/dialog
 import widgets/toasts
 import ./rules/length { Length, foot, in_feet }
 import ./rules/money { Price }
+import ./rules/plan { Supply }
 import ./rules/rack { Leftover }
+import ./rules/reservation { orders_with }
 import ./rules/tape
 import ./rules/yard { Lumber, Stack, Yard }
 import ./state
@@ -19,6 +21,13 @@ const shortest_bare_leftover = 2 * foot
 
 pub fn change_yard(make_change: pure fn(edit Yard)) {
   state.change_yard(make_change) catch reserved { refuse(reserved.orders) }
+}
+
+// The clerk isn't asked about removing wood that has to stay.
+fn may_remove(is_removed: pure fn(Supply) -> Bool) -> Bool {
+  orders = orders_with(state.reserved, is_removed)
+  if not orders.is_empty() { refuse(orders) }
+  orders.is_empty()
 }
 
 fn refuse(orders: [Int]) {
@@ -42,6 +51,7 @@ pub fn add_lumber(typed: Str) {
 pub action remove_lumber(name: Text) {
   skip if running
 
+  if not may_remove(supply => supply.lumber == name) { return }
   detail = "Its boards, prices and leftovers all go with it."
   if await dialog.confirm(
     "Remove {name}?",
@@ -82,6 +92,7 @@ pub fn set_on_hand(name: Str, length: Length, on_hand: Size) {
 pub action remove_stack(name: Text, length: Length) {
   skip if running
 
+  if not may_remove(supply => supply.source() == :stack(name, length)) { return }
   title = "Remove the {in_feet(length)} boards of {name}?"
   detail = "Their price and count go with them."
   if await dialog.confirm(title, detail: detail, accept: "Remove", is_destructive: true) {
@@ -97,6 +108,7 @@ pub fn add_leftover(name: Str, typed: Str) {
 pub action scrap_leftover(tag: Int) {
   skip if running
 
+  if not may_remove(supply => supply.source() == :leftover(tag)) { return }
   if await dialog.confirm("Take leftover #{tag} off the rack?", accept: "Take it off") {
     change_yard(yard => _ = yard.rack.remove(tag))
   }

@@ -9,6 +9,7 @@
 .stock h2 { flex: 1; white-space: normal; overflow-wrap: anywhere }
 .stock .ledger td { padding-block: 0.2rem }
 .stock .ledger input, .rate input { width: 5.5rem; min-width: 0; text-align: right }
+.promised { display: block; font-weight: 700 }
 .new-lumber { align-self: start; border-style: dashed; background: none; box-shadow: none }
 
 .adder { display: flex; flex-flow: row wrap; gap: 0.4rem }

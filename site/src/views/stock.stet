@@ -4,10 +4,11 @@ import icons { Icon }
 import extra/data_table
 import ../rules/length { Length, in_feet }
 import ../rules/money { Price }
+import ../rules/reservation { count_reserved, orders_with }
 import ../rules/yard { Lumber }
 import ../state
 import ../stockroom
-import ./parts { column, dollars, every_row }
+import ./parts { column, dollars, every_row, name_orders }
 
 pub view Stock() {
   <div class="stock">
@@ -66,12 +67,16 @@ view Stacks(name: Str, lumber: Lumber) {
           value={row.price}
           on.change={stockroom.set_price(name, row.length, value)}
         />
-        "on_hand" => <input
-          aria-label="On hand of {board}"
-          inputmode="numeric"
-          value={row.on_hand}
-          on.change={stockroom.set_on_hand(name, row.length, value)}
-        />
+        "on_hand" => {
+          <input
+            aria-label="On hand of {board}"
+            inputmode="numeric"
+            value={row.on_hand}
+            on.change={stockroom.set_on_hand(name, row.length, value)}
+          />
+          reserved = count_reserved(:stack(name, row.length), state.reserved)
+          if reserved > 0 { <small class="promised">"{reserved} reserved"</small> }
+        }
         else => <button
           class="icon ghost small"
           aria-label="Remove {board}"
@@ -152,6 +157,10 @@ view Leftovers(name: Str, lumber: Lumber) {
       <li>
         <b>"#{tag}"</b>
         " {in_feet(leftover.length)}, {dollars(lumber.leftover_price(leftover.length))}"
+        orders = orders_with(state.reserved, supply => supply.origin == :leftover(tag))
+        if not orders.is_empty() {
+          " " <small class="promised">"reserved for {name_orders(orders)}"</small>
+        }
         <button
           class="icon ghost small"
           aria-label="Remove leftover #{tag}"

@@ -1,5 +1,7 @@
-import test_tabs { BrowserTab, css, role }
-import ../helpers { add_row, enter, open_empty, readings, send_to_saw, total }
+import test_tabs { BrowserTab, css, open_tab, role }
+import ../helpers {
+  add_row, enter, open_empty, open_with_1001_reserved, readings, reserve, send_to_saw, total,
+}
 
 with test_tabs
 
@@ -135,4 +137,64 @@ test "one stray click doesn't lose a stack" {
   tab.reload()
   tab.click("Stock")
   expect tab.count(css(".stock tbody tr")) == 14
+}
+
+const oak_count = "On hand of 1x10 Oak 8 ft"
+const refusal = "That would take wood that’s reserved for order 1001, so nothing was changed."
+
+test "reserved wood is still on hand, and shows as reserved, also after a reload" {
+  tab = open_with_1001_reserved()
+  if each(false, true) { tab.reload() }
+  tab.click("Stock")
+  expect tab.value(oak_count) == "9"
+  expect tab.texts(css(".promised")) == ["2 reserved", "reserved for order 1001"]
+  expect tab.texts(css("[aria-label='1x10 Oak'] .rack li"))
+    == ["#5 2 ft 5 in, $10.88 reserved for order 1001"]
+
+  tab.click("Counter")
+  add_row(tab, "A", "8", "oak", "8 ft")
+  reserve(tab)
+  tab.click("Close")
+  tab.click("Stock")
+  expect tab.value(oak_count) == "9" and tab.is_visible("9 reserved")
+}
+
+test "a count can go down to what's reserved, and no further" {
+  tab = open_with_1001_reserved()
+  tab.click("Stock")
+  enter(tab, oak_count, "1")
+  expect tab.value(oak_count) == "9" and tab.is_visible(refusal)
+  enter(tab, oak_count, "2")
+  tab.reload()
+  tab.click("Stock")
+  expect tab.value(oak_count) == "2"
+}
+
+test "a leftover, stack or type with reserved wood isn't removed" {
+  set_time_limit(2m)
+  tab = open_with_1001_reserved()
+  saved = tab.stored(:unsent, "shop")
+  tab.click("Stock")
+  tab.click(each("Remove leftover #5", "Remove 1x10 Oak 8 ft", "Remove 1x10 Oak"))
+  expect tab.is_visible(refusal) and not tab.is_visible("Cancel")
+  expect tab.stored(:unsent, "shop") == saved
+}
+
+test "nor is wood that another tab reserves while the clerk is asked" {
+  set_time_limit(2m)
+  first = open_empty()
+  add_row(first, "A", "2", "oak", "70")
+  add_row(first, "B", "1", "oak", "28")
+  second = open_tab("/")
+  second.click("Stock")
+  (button, yes) = each(
+    ("Remove leftover #5", "Take it off"),
+    ("Remove 1x10 Oak 8 ft", "Remove"),
+    ("Remove 1x10 Oak", "Remove"),
+  )
+  second.click(button)
+  reserve(first)
+  saved = first.stored(:unsent, "shop")
+  second.click(role(:button, yes))
+  expect second.is_visible(refusal) and first.stored(:unsent, "shop") == saved
 }
