@@ -19,9 +19,11 @@ import ./views/stock { Stock }
 // Nothing on the page shortens a row until the clerk has answered the question about it with a yes.
 claim before Order.approve(_, _, _, _, _) { dialog.confirm returned true }
 
-// Nor does anything sell an order, which can't be undone, or promise its wood.
+// Nor does anything sell an order, which can't be undone, or make or withdraw a promise.
 claim before Shop.sell(_, _, _) { dialog.confirm returned true }
+claim before Shop.sell_reserved(_, _, _) { dialog.confirm returned true }
 claim before Shop.reserve(_, _, _, _) { dialog.confirm returned true }
+claim before Shop.reopen(_, _) { dialog.confirm returned true }
 
 // Undo doesn't cover the stock or the orders on hold, so these remove nothing without a yes either.
 claim before Yard.remove_lumber(_, _) { dialog.confirm returned true }

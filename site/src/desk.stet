@@ -1,9 +1,12 @@
 // What the clerk does with a whole order, and which screen and paperwork are open.
+import locale
 import widgets/dialog
 import widgets/toasts
 import ./rules/estimate { Estimate }
+import ./rules/length { in_feet }
+import ./rules/plan { Board }
 import ./rules/reservation { Reservation }
-import ./rules/shop { Sale }
+import ./rules/shop { Sale, TooTight }
 import ./state { NotSaved }
 import ./typing
 import ./views/parts { dollars }
@@ -65,11 +68,10 @@ pub action send_to_saw() {
   skip if running
 
   seen = finished_order() else return
-  title = "Send order {seen.number} to the saw?"
-  if not await dialog.confirm(title, detail: summary(seen), accept: "Send it") { return }
+  if not await ask_to_send(seen) { return }
   show_sale(state.sell(seen)) catch refusal {
     refuse(match refusal {
-      NotSaved(_) => "This browser couldn’t save the sale, so nothing was sent."
+      NotSaved(_) => sale_not_saved
       else => "The order or the stock has just changed, so nothing was sent. Check it again."
     })
   }
@@ -97,6 +99,65 @@ pub action reserve() {
   }
 }
 
+pub action send_reserved(seen: Reservation) {
+  skip if running
+
+  if not await ask_to_send(seen.estimate) { return }
+  number = seen.order.number
+  show_sale(state.sell_reserved(seen)) catch refusal {
+    refuse(match refusal {
+      NotSaved(_) => sale_not_saved
+      TooTight(tight) =>
+        "Order {number} wasn’t sent, and stays reserved. {explain_tight(tight.boards)}"
+      else => "{no_longer_reserved(number)}, so nothing was sent."
+    })
+  }
+}
+
+pub action reopen(seen: Reservation) {
+  skip if running
+
+  number = seen.order.number
+  detail = "Its wood is freed, and it comes to the counter to be priced afresh."
+  if not await dialog.confirm("Reopen order {number}?", detail: detail, accept: "Reopen it") {
+    return
+  }
+
+  state.reopen(seen) catch refusal {
+    return refuse(match refusal {
+      NotSaved(_) => "This browser couldn’t save that, so order {number} stays reserved."
+      else => "{no_longer_reserved(number)}, so nothing was changed."
+    })
+  }
+
+  show(:counter)
+}
+
+const sale_not_saved = "This browser couldn’t save the sale, so nothing was sent."
+
+fn no_longer_reserved(number: Int) -> Text {
+  "Order {number} has just been sold or reopened, or has expired"
+}
+
+// A large order could have more than a toast has room for.
+const max_boards_named = 6
+
+fn explain_tight(boards: [Board]) -> Text {
+  named = boards[..min(boards.size, max_boards_named)].map(board => {
+    supply = board.supply
+    wood = match supply.origin {
+      :stock(_) => "the {in_feet(supply.length)} {supply.lumber}"
+      :leftover(tag) => "leftover #{tag}"
+    }
+
+    "{wood} no longer holds {locale.list(board.runs().map(run => run.0.mark))}"
+  })
+
+  others = (boards.size - named.size).with_noun("more layout doesn’t", "more layouts don’t")
+  rest = if boards.size > named.size { "; and {others} fit" } else { "" }
+  "With today’s blade and trim, {named.join("; ")}{rest}."
+}
+
 // The order at the counter as the clerk sees it. If a row is unfinished, the clerk is told instead.
 fn finished_order() -> Estimate? {
   typing.finish()
@@ -107,9 +168,13 @@ fn finished_order() -> Estimate? {
 
 fn refuse(why: Str) { toasts.show(why, kind: :error, duration: 0s) }
 
-fn summary(estimate: Estimate) -> Text {
+fn ask_to_send(estimate: Estimate) -> Bool {
   total = dollars(estimate.quote.total())
-  "This takes {boards_of(estimate)} out of stock, for {total}. It can’t be undone.{left_out(estimate)}"
+  await dialog.confirm(
+    "Send order {estimate.number} to the saw?",
+    detail: "This takes {boards_of(estimate)} out of stock, for {total}. It can’t be undone.{left_out(estimate)}",
+    accept: "Send it",
+  )
 }
 
 fn boards_of(estimate: Estimate) -> Text { estimate.board_count().with_noun("board", "boards") }

@@ -56,3 +56,15 @@ pub fn set_fields(tab: BrowserTab, screen: Str, entries: [(Str, Str)]) {
   tab.click(screen)
   for (label, text) in entries { enter(tab, label, text) }
 }
+
+pub fn send_reserved(tab: BrowserTab, number: Int) {
+  tab.click("Orders")
+  tab.click("Send to saw {number}")
+  tab.click("Send it")
+}
+
+pub fn reserved_orders(tab: BrowserTab) -> List<Text> {
+  tab.click("Orders")
+  tab.texts(css(".reserved tbody tr", showing: "Reopen"))
+    .map(it => it.replace(" Quote Reopen Send to saw", ""))
+}

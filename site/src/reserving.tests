@@ -1,6 +1,7 @@
-import test_tabs { css, open_blank_tab, open_tab, wait }
+import test_tabs { BrowserTab, css, open_blank_tab, open_tab, wait }
 import ./helpers {
-  add_row, enter, open_empty, open_with_1001_reserved, reserve, set_fields, subtotal, total,
+  readings, reserved_orders, send_reserved, add_row, enter, open_empty, open_with_1001_reserved,
+  reserve, set_fields, subtotal, total,
 }
 
 with test_tabs
@@ -92,4 +93,157 @@ test "a row that's short of reserved wood says whose it is, and can be reserved 
   tab.click("Close")
   add_row(tab, "A", "1", "oak", "28")
   expect tab.has_text(css(".omissions li"), "is reserved for orders 1001 and 1002.")
+}
+
+const oak_price = "Price of 1x10 Oak 8 ft"
+
+fn oak_in_stock(tab: BrowserTab) -> (Text, List<Text>) {
+  tab.click("Stock")
+  (tab.value("On hand of 1x10 Oak 8 ft"), tab.texts(css("[aria-label='1x10 Oak'] .rack li")))
+}
+
+fn total_on_papers(tab: BrowserTab) -> Text {
+  tab.click("Quote")
+  tab.texts(css(".paper .totals dd"))[2]
+}
+
+test "reserved orders are listed soonest first, and a quote is reprinted as it was" {
+  tab = open_empty()
+  enter(tab, "Customer", "Ada")
+  add_row(tab, "A", "1", "oak", "28")
+  reserve(tab)
+  printed = tab.texts(css(".paper"))
+  tab.click("Close")
+  set_fields(tab, "Settings", [
+    ("Days to reserve for", "1"),
+    ("Name of the yard", "Oak & Ash"),
+    ("Sales tax, %", "0"),
+  ])
+  tab.click("Counter")
+  add_row(tab, "A", "1", "oak", "8 ft")
+  reserve(tab)
+  wait(1h)
+  tab.reload()
+  expect reserved_orders(tab) == ["1002 $58.00 Mar 2, 2027", "1001 Ada $12.21 Mar 8, 2027"]
+  tab.click("Quote for 1001")
+  expect printed.size == 1 and tab.texts(css(".paper")) == printed
+}
+
+test "a reserved order is sold at its own price, and the order at the counter stays there" {
+  tab = open_with_1001_reserved()
+  set_fields(tab, "Stock", [(oak_price, "70")])
+  set_fields(tab, "Settings", [("Fee for each piece cut, $", "1"), ("Sales tax, %", "8")])
+  tab.click("Counter")
+  add_row(tab, "A", "1", "oak", "30")
+  send_reserved(tab, 1001)
+  expect tab.texts(css(".job h3"))
+    == ["1x10 Oak: 2 boards of 8 ft", "1x10 Oak: Leftover #5 2 ft 5 in"]
+  expect total_on_papers(tab) == "$137.69"
+  tab.click("Close")
+  expect reserved_orders(tab) == [] and tab.is_visible("Paperwork for 1001")
+  expect oak_in_stock(tab) == ("7", ["#6 2 ft 1 1/2 in, $9.56", "#7 2 ft 1 1/2 in, $9.56"])
+  expect tab.count(css(".promised")) == 0
+  tab.click("Counter")
+  expect tab.is_visible("Order 1002") and readings(tab) == ["2 ft 6 in 30 in"]
+  expect not tab.is_disabled("Undo")
+}
+
+const answers: List<(Text, Text)> = [("Send to saw 1001", "Send it"), ("Reopen 1001", "Reopen it")]
+
+test "a yes is refused once another tab has sold or reopened the order" {
+  set_time_limit(2m)
+  tabs = [open_with_1001_reserved(), open_tab("/")]
+  (early, late) = (answers[each(0, 1)], answers[each(0, 1)])
+  for tab in tabs { tab.click("Orders") }
+  tabs[0].click(early.0)
+  tabs[1].click(late.0)
+  tabs[0].click(early.1)
+  saved = tabs[0].stored(:unsent, "shop")
+  tabs[1].click(late.1)
+  expect tabs[1].has_text(css(".toast"), "Order 1001 has just been sold or reopened")
+  expect tabs[1].count(css(".paper")) == 0 and tabs[1].stored(:unsent, "shop") == saved
+}
+
+test "a yes that the browser can't save leaves the order reserved" {
+  tab = open_with_1001_reserved()
+  (button, yes) = answers[each(0, 1)]
+  tab.click("Orders")
+  tab.click(button)
+  tab.set_storage_full(true)
+  tab.click(yes)
+  expect tab.has_text(css(".toast"), "This browser couldn’t save") and tab.count(css(".paper")) == 0
+  expect reserved_orders(tab) == ["1001 $137.69 Mar 8, 2027"] and oak_in_stock(tab).0 == "9"
+}
+
+test "the ticket follows today's trim, and the sale is refused if a board no longer holds its pieces" {
+  tab = open_with_1001_reserved()
+  set_fields(tab, "Settings", [("End trim", "1/2")])
+  send_reserved(tab, 1001)
+  expect tab.is_visible(
+    "Order 1001 wasn’t sent, and stays reserved. With today’s blade and trim, leftover #5 no longer holds B."
+  )
+  expect reserved_orders(tab) == ["1001 $137.69 Mar 8, 2027"]
+
+  set_fields(tab, "Settings", [("End trim", "3/8")])
+  send_reserved(tab, 1001)
+  expect tab.texts(css(".steps li"))[0] == "Trim 3/8 in off the end"
+  expect total_on_papers(tab) == "$137.69"
+  tab.click("Close")
+  expect oak_in_stock(tab) == ("7", ["#6 2 ft 1 3/8 in, $9.52", "#7 2 ft 1 3/8 in, $9.52"])
+}
+
+test "a refusal names a few of the boards that are too tight, and counts the rest" {
+  tab = open_empty()
+  var rows = ""
+  for _ in 0..8 { rows += "1\toak\t95\n" }
+  tab.paste("Quantity A", rows)
+  reserve(tab)
+  tab.click("Close")
+  set_fields(tab, "Settings", [("End trim", "1/2")])
+  send_reserved(tab, 1001)
+  expect tab.screen().contains("the 8 ft 1x10 Oak no longer holds F; and 2 more layouts don’t fit.")
+}
+
+test "a reopened order keeps its approval and is priced afresh, and the other goes on hold" {
+  tab = open_empty()
+  add_row(tab, "A", "2", "oak", "4 ft")
+  wait(1s)
+  tab.click("Shorten A")
+  tab.click("Customer approves")
+  reserve(tab)
+  expect tab.texts(css(".paper .totals dd"))[0] == "$59.00"
+  tab.click("Close")
+  set_fields(tab, "Stock", [(oak_price, "70")])
+  tab.click("Counter")
+  add_row(tab, "A", "1", "pine", "30")
+  tab.click("Orders")
+  tab.click("Reopen 1001")
+  tab.click("Reopen it")
+  expect tab.is_visible("Order 1001") and subtotal(tab) == "$71.00" and tab.is_disabled("Undo")
+  expect readings(tab) == ["3 ft 11 9/16 in 47 9/16 in 7/16 in off, approved. Restore"]
+  expect reserved_orders(tab) == []
+    and tab.texts(css(".held tbody tr")) == ["1002 1 Discard Resume"]
+  expect oak_in_stock(tab).0 == "9" and tab.count(css(".promised")) == 0
+}
+
+test "an unfinished row holds a reservation back, and an unavailable piece stays left out" {
+  tab = open_empty()
+  tab.paste("Quantity A", "2\toak\t70\n1\toak\t90\n1\toak\t10 ft\n1\toak")
+  tab.click("Reserve")
+  expect tab.is_visible("Finish or remove row D first.") and not tab.is_visible("Reserve it")
+  tab.click("Remove row D")
+  reserve(tab)
+  left_out = tab.texts(css(".paper .omissions li"))
+  expect left_out.size == 1 and left_out[0].starts_with("C 1 of 1 unavailable")
+  expect tab.texts(css(".paper .totals dd"))[2] == "$188.22"
+  tab.click("Close")
+
+  tab.click("Stock")
+  tab.type("New length of 1x10 Oak", "12 ft")
+  tab.type("New price of 1x10 Oak", "90")
+  enter(tab, "New count of 1x10 Oak", "5")
+  expect tab.value("On hand of 1x10 Oak 12 ft") == "5"
+  send_reserved(tab, 1001)
+  expect tab.texts(css(".pull-list tbody tr")) == ["1x10 Oak 3 boards of 8 ft"]
+  expect tab.texts(css(".paper .omissions li")) == left_out and total_on_papers(tab) == "$188.22"
 }

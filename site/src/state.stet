@@ -89,6 +89,17 @@ pub fn reserve(seen: Estimate) -> Reservation {
   reservation
 }
 
+// The order at the counter stays, and so does its Undo.
+pub fn sell_reserved(seen: Reservation) -> Sale {
+  now = Clock.now()
+  commit(shop => shop.sell_reserved(seen, now))
+}
+
+pub fn reopen(seen: Reservation) {
+  commit(shop => shop.reopen(seen))
+  @history.clear()
+}
+
 pub data NotSaved {}
 
 // A reload would undo a sale or a promise that wasn't saved, and its wood could go twice. So such a

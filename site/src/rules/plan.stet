@@ -64,6 +64,8 @@ pub spec fn Board.is_sound(self, saw: Saw) -> Bool {
 
 pub fn Board.used(self) -> Int { @pieces.sum(piece => piece.length) }
 
+pub fn Board.fits(self, saw: Saw) -> Bool { saw.fits(@supply.length, @used(), @pieces.size) }
+
 pub fn Board.is_sold_whole(self) -> Bool { @pieces.size == 1 and @used() == @supply.length }
 
 // Like pieces that follow each other are one step at the saw, since the stop is only set once.

@@ -1,7 +1,8 @@
 import json
 import ./length { foot, inch }
+import ./plan { Board }
 import ./sample
-import ./shop { Shop, Unfinished, WoodReserved }
+import ./shop { NotReserved, Shop, TooTight, Unfinished, WoodReserved }
 import ./yard { OutOfDate }
 
 const oak = "1x10 Oak"
@@ -67,13 +68,15 @@ test "the stock can't lose reserved wood, and the refusal has just the orders th
   var shop = shop_with_1001()
   _ = reserve_oak(edit shop, [("1", "90")])
   before = copy shop
-  (one, both) = (WoodReserved { orders: [1001] }, WoodReserved { orders: [1001, 1002] })
   expect shop.change_yard(
     it => it.change_stack(oak, 8 * foot, stack => stack.on_hand = 2)
-  ) fails both
-  expect shop.change_yard(it => it.remove_stack(oak, 8 * foot)) fails both
-  expect shop.change_yard(it => it.remove_lumber(oak)) fails both
-  expect shop.change_yard(it => _ = it.rack.remove(5)) fails one
+  ) fails WoodReserved { orders: [1001, 1002] }
+  expect shop.change_yard(it => it.remove_stack(oak, 8 * foot)) fails WoodReserved {
+    orders: [1001, 1002],
+  }
+
+  expect shop.change_yard(it => it.remove_lumber(oak)) fails WoodReserved { orders: [1001, 1002] }
+  expect shop.change_yard(it => _ = it.rack.remove(5)) fails WoodReserved { orders: [1001] }
   expect shop == before
 
   shop.change_yard(it => it.change_stack(oak, 8 * foot, stack => stack.on_hand = 3))
@@ -108,4 +111,43 @@ test "a type whose only wood is a reserved leftover is still stocked" {
   type_oak(edit shop, [("1", "28"), ("1", "30")])
   expect shop.estimate().shortages.map(it => (it.reason, it.reserved_for))
     == [(:ran_out, [1001]), (:too_long(29 * inch), [])]
+}
+
+test "a reserved order is sold once, at its own amounts, and with today's shortest leftover" {
+  var shop = shop_with_1001()
+  seen = copy shop.reserved[0]
+  shop.change_yard(yard => {
+    yard.change_stack(oak, 8 * foot, stack => (stack.price, stack.on_hand) = (70.00, 2))
+    yard.settings.shortest_leftover = 26 * inch
+  })
+
+  sale = shop.sell_reserved(seen, noon)
+  expect sale.estimate.quote.total() == 137.69 and sale.estimate.batches == seen.estimate.batches
+  expect shop.yard.on_hand(oak_stack) == 0
+    and shop.yard.rack.leftovers.keys().sorted() == [1, 2, 3, 4]
+  before = copy shop
+  expect shop.sell_reserved(seen, noon) fails NotReserved {}
+  expect shop.reopen(seen) fails NotReserved {}
+  expect shop == before
+}
+
+test "a wider blade stops the sale of just the boards that it no longer fits" {
+  var shop = shop_with_1001()
+  seen = copy shop.reserved[0]
+  shop.change_yard(yard => yard.settings.saw.blade = 17)
+  before = copy shop
+  expect shop.sell_reserved(seen, noon) fails TooTight {
+    boards: [Board { supply: Supply { origin: :leftover(5), .. }, .. }],
+  }
+
+  expect shop == before
+}
+
+test "an order that's reopened and reserved again isn't the one that the clerk was asked about" {
+  var shop = shop_with_1001()
+  seen = copy shop.reserved[0]
+  shop.reopen(seen)
+  expect shop.order == seen.order and shop.held == [] and shop.reserved == []
+  _ = shop.reserve(shop.estimate(), noon + 1m, march(1))
+  expect shop.sell_reserved(seen, noon + 2m) fails NotReserved {}
 }

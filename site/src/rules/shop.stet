@@ -5,7 +5,7 @@ import time { Date }
 import ./estimate { Estimate, boards_from, drawn, listed, plan_for, wanted }
 import ./length { Length }
 import ./order { Order }
-import ./plan { Piece, Source }
+import ./plan { Board, Piece, Source }
 import ./rack { Leftover }
 import ./reservation { Reservation, boards_reserved, count_reserved, free_part, orders_with }
 import ./yard { OutOfDate, Yard }
@@ -151,6 +151,74 @@ pub fn Shop.reserve(edit self, seen: Estimate, now: Moment, today: Date) -> Rese
   @order = Order(@next_number)
   @next_number += 1
   reservation
+}
+
+// The order has been sold or reopened, or has expired, since the clerk saw it.
+pub data NotReserved {}
+
+// These reserved boards don't hold their pieces with the yard's blade and trim as they are now.
+pub data TooTight { boards: List<Board> }
+
+// Sells a reserved order as it was promised, to be cut as the yard cuts now.
+pub fn Shop.sell_reserved(edit self, seen: Reservation, now: Moment) -> Sale {
+  spec yard = old @yard
+  spec saw = yard.settings.saw
+
+  // Prices and stock can't stand in its way, and a refusal changes nothing.
+  spec fits = every batch in seen.estimate.batches { batch.board.fits(saw) }
+  claim succeeds == ((old @reserved).has(seen) and fits)
+  claim if fails { identical(self, old self) }
+
+  // The pieces, the boards and the amounts are those that were reserved,
+  claim if succeeds {
+    result.estimate
+      == Estimate { ..seen.estimate, saw, shortest_leftover: yard.settings.shortest_leftover }
+  }
+
+  // and the stock changes as it does in any sale.
+  claim if succeeds { result.has_taken_its_boards(yard, @yard) }
+  claim if succeeds { result.has_racked_its_offcuts(yard, @yard) }
+  claim every tag: Int {
+    if yard.rack.is_spent(tag) { @yard.rack.is_spent(tag) }
+  }
+
+  // The sale uses the reservation up, so that it can't be sold again, and no other order changes.
+  claim if succeeds { @sales.first() == result and @has_released(seen, old self) }
+  claim @order == old @order and @held == old @held
+
+  at = @reserved.find(seen) else fail NotReserved {}
+  settings = copy @yard.settings
+  boards = seen.estimate.batches.map(batch => batch.board).filter(it => not it.fits(settings.saw))
+  if not boards.is_empty() { fail TooTight { boards } }
+
+  _ = @reserved.remove(at)
+  @cut(
+    Estimate { ..seen.estimate, saw: settings.saw, shortest_leftover: settings.shortest_leftover },
+    now,
+  )
+}
+
+// Frees a reserved order's wood, and brings the order back to the counter.
+pub fn Shop.reopen(edit self, seen: Reservation) {
+  claim succeeds == (old @reserved).has(seen)
+  claim if fails {
+    identical(self, old self)
+  } else {
+    @order == seen.order and @has_released(seen, old self)
+  }
+
+  claim @has_same_orders_and_stock(old self)
+
+  at = @reserved.find(seen) else fail NotReserved {}
+  @bring_to_counter(@reserved.remove(at).order)
+}
+
+// Whether the shop has the reservations that it had `before`, less this one.
+pub spec fn Shop.has_released(self, released: Reservation, before: Shop) -> Bool {
+  every reservation: Reservation {
+    @reserved.count_of(reservation)
+      == before.reserved.count_of(reservation) - Int(reservation == released)
+  }
 }
 
 // Takes an estimate's boards out of stock, racks its offcuts, and keeps the sale.
@@ -317,8 +385,11 @@ pub fn Shop.resume(edit self, number: Int) {
   claim if (old @held).any(order => order.number == number) { @order.number == number }
 
   at = @held.find_where(order => order.number == number) else return
-  resumed = @held.remove(at)
-  set_aside = replace(edit @order, resumed)
+  @bring_to_counter(@held.remove(at))
+}
+
+fn Shop.bring_to_counter(edit self, take order: Order) {
+  set_aside = replace(edit @order, order)
   if not set_aside.is_blank() { @held.insert(0, set_aside) }
 }
 

@@ -1,15 +1,24 @@
-// Orders that are on hold, and those that have gone to the saw.
+// Orders that are reserved or on hold, and those that have gone to the saw.
 import fields
 import locale
+import time { Date }
 import extra/data_table { DataTable }
 import ../desk
 import ../rules/money { Usd }
+import ../rules/reservation { Reservation }
 import ../rules/shop { max_sales }
 import ../state
 import ./parts { dollars, every_row }
 
 pub view Orders() {
   <div class="stack orders">
+    <section class="sheet">
+      <h2>"Reserved"</h2>
+      <p class="hint">
+        "Each has its wood and its price through its last day, and then goes on hold. Reopen one to change or cancel it."
+      </p>
+      <Reserved/>
+    </section>
     <section class="sheet">
       <h2>"On hold"</h2>
       <p class="hint">
@@ -23,6 +32,71 @@ pub view Orders() {
       <Sold/>
     </section>
   </div>
+}
+
+data ReservedOrder is fields.Fields { number: Int, customer: Text, total: Usd, last_day: Date }
+
+const reserved_columns = [
+  data_table.column("number", "Order", sortable: false, width: 90),
+  data_table.column("customer", "Customer", sortable: false),
+  data_table.column("total", "Total", sortable: false),
+  data_table.column("last_day", "Last day", sortable: false),
+  data_table.actions_column("Actions", width: 290),
+]
+
+view Reserved() {
+  live rows = state.reserved
+    .map(it => ReservedOrder {
+      number: it.order.number,
+      customer: it.order.customer,
+      total: it.estimate.quote.total(),
+      last_day: it.last_day,
+    })
+    .sorted_by(row => (row.last_day.day_number(), row.number))
+  live table = data_table.table(@rows, row => "{row.number}", reserved_columns, every_row)
+
+  <data_table.Table
+    table={@table}
+    label="Reserved orders"
+    class="reserved"
+    empty="Reserve puts the order at the counter here."
+  >
+    view cell(row, name) {
+      match name {
+        "number" => "{row.number}"
+        "customer" => "{row.customer}"
+        "total" => "{dollars(row.total)}"
+        "last_day" => "{locale.date(row.last_day)}"
+        else => if state.reserved.first_where(it => it.order.number == row.number) is some(it) {
+          <ReservedActions reservation={it}/>
+        }
+      }
+    }
+  </data_table.Table>
+}
+
+view ReservedActions(reservation: Reservation) {
+  number = reservation.order.number
+
+  <button
+    class="ghost small"
+    aria-label="Quote for {number}"
+    on.click={desk.show_reservation(reservation)}
+  >
+    "Quote"
+  </button>
+  " "
+  <button class="ghost small" aria-label="Reopen {number}" on.click={desk.reopen(reservation)}>
+    "Reopen"
+  </button>
+  " "
+  <button
+    class="small"
+    aria-label="Send to saw {number}"
+    on.click={desk.send_reserved(reservation)}
+  >
+    "Send to saw"
+  </button>
 }
 
 data HeldOrder is fields.Fields { number: Int, customer: Text, pieces: Int }
