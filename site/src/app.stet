@@ -25,6 +25,10 @@ claim before Shop.sell_reserved(_, _, _) { dialog.confirm returned true }
 claim before Shop.reserve(_, _, _, _) { dialog.confirm returned true }
 claim before Shop.reopen(_, _) { dialog.confirm returned true }
 
+// A reservation is only sold or reopened once those that have ended have been put on hold.
+claim before Shop.sell_reserved(_, _, _) { Shop.expire called }
+claim before Shop.reopen(_, _) { Shop.expire called }
+
 // Undo doesn't cover the stock or the orders on hold, so these remove nothing without a yes either.
 claim before Yard.remove_lumber(_, _) { dialog.confirm returned true }
 claim before Yard.remove_stack(_, _, _) { dialog.confirm returned true }

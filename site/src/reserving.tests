@@ -247,3 +247,62 @@ test "an unfinished row holds a reservation back, and an unavailable piece stays
   expect tab.texts(css(".pull-list tbody tr")) == ["1x10 Oak 3 boards of 8 ft"]
   expect tab.texts(css(".paper .omissions li")) == left_out and total_on_papers(tab) == "$188.22"
 }
+
+// The tests' clock starts just after 9:00 AM on Mar 1.
+const until_the_last_minute = 7 * 24h + 14h + 59m
+
+fn held_orders(tab: BrowserTab) -> List<Text> { tab.texts(css(".held tbody tr")) }
+
+test "a reservation lasts through its last day, and a yes after midnight is refused" {
+  set_time_limit(2m)
+  tab = open_with_1001_reserved()
+  set_fields(tab, "Settings", [("Days to reserve for", "1")])
+  wait(until_the_last_minute)
+  expect reserved_orders(tab) == ["1001 $137.69 Mar 8, 2027"]
+  (button, yes) = answers[each(0, 1)]
+  tab.click(button)
+  saved = tab.stored(:unsent, "shop")
+  wait(1m)
+  tab.click(yes)
+  expect tab.screen().contains("or has expired, so nothing was") and tab.count(css(".paper")) == 0
+  expect tab.stored(:unsent, "shop") == saved
+  expect reserved_orders(tab) == []
+    and held_orders(tab) == ["1001 Reservation expired 3 Discard Resume"]
+  expect oak_in_stock(tab) == ("9", ["#5 2 ft 5 in, $10.88"]) and tab.count(css(".promised")) == 0
+  tab.click("Counter")
+  add_row(tab, "A", "1", "oak", "28")
+  expect tab.is_visible("Order 1002") and subtotal(tab) == "$11.38"
+}
+
+test "an open page frees the wood at its own midnight, with nobody touching it" {
+  // It's 6:00 PM on Mar 1 in Tokyo.
+  tab = open_blank_tab()
+  tab.set_time_zone("Asia/Tokyo")
+  tab.visit("/")
+  tab.click("New order")
+  set_fields(tab, "Settings", [("Days to reserve for", "1")])
+  tab.click("Counter")
+  add_row(tab, "A", "1", "oak", "28")
+  reserve(tab)
+  tab.click("Close")
+  add_row(tab, "A", "1", "oak", "28")
+  wait(29h + 59m)
+  expect subtotal(tab) == "$58.50"
+  wait(1m)
+  expect subtotal(tab) == "$11.38"
+}
+
+test "an order that expires with the page closed is marked until it's resumed" {
+  open_with_1001_reserved().close()
+  wait(until_the_last_minute + 1m)
+  tab = open_tab("/")
+  enter(tab, "Customer", "Bo")
+  tab.reload()
+  expect reserved_orders(tab) == []
+    and held_orders(tab) == ["1001 Reservation expired 3 Discard Resume"]
+  tab.click("Resume 1001")
+  expect total(tab) == "Total $137.69"
+  tab.click("New order")
+  tab.click("Orders")
+  expect held_orders(tab) == ["1001 3 Discard Resume", "1002 Bo 0 Discard Resume"]
+}

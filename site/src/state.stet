@@ -16,12 +16,45 @@ live store = storage.slot("shop", sample.shop(), area: :unsent, on.outside_chang
 // Undo covers only the order at the counter, so it can never put a sold leftover back.
 var history = undo.History<Order>.new(max_steps: 200)
 
+var today = day_of(Clock.now())
+
+// An expiry is only saved along with the next change. A page that saved as it opened could
+// overwrite what a crash had taken, before that came back.
+live shop = as_of(@store.value, @today)
+
+fn as_of(take shop: Shop, today: Date) -> Shop {
+  shop.expire(today)
+  shop
+}
+
+// Midnight is on a whole minute in every zone. One long sleep would miss a computer's own sleep.
+task watch_the_date {
+  run while not @store.value.reserved.is_empty()
+
+  loop {
+    now = Clock.now()
+    @today = day_of(now)
+    await sleep(1m - Duration.from_ms(now.ms().floor_mod(60_000)))
+  }
+}
+
+// Every change starts from the shop as it is at this moment, however late the task above is.
+fn change<R: Owned, E>(make_change: pure fn(edit Shop) -> R fails E) -> R {
+  day = day_of(Clock.now())
+  @today = day
+  @store.change(shop => {
+    shop.expire(day)
+    make_change(edit shop)
+  })
+}
+
 pub live is_unreadable = @store.is_unreadable
-pub live yard = @store.value.yard
-pub live order = @store.value.order
-pub live held = @store.value.held
-pub live sales = @store.value.sales
-pub live reserved = @store.value.reserved
+pub live yard = @shop.yard
+pub live order = @shop.order
+pub live held = @shop.held
+pub live sales = @shop.sales
+pub live reserved = @shop.reserved
+pub live expired = @shop.expired
 
 // Plans and offers are made from this.
 pub live free_yard = free_part(@yard, @reserved)
@@ -31,7 +64,7 @@ live plan = plan_for(@requests, @free_yard)
 pub live estimate = Estimate(@order, @plan, @free_yard, @reserved)
 
 pub fn change_order(make_change: pure fn(edit Order)) {
-  before = @store.change(shop => {
+  before = change(shop => {
     before = copy shop.order
     make_change(edit shop.order)
     before
@@ -54,24 +87,24 @@ pub fn step_forward() {
 }
 
 fn restore(version: Order) {
-  @store.change(shop => if shop.order.number == version.number { shop.order = copy version })
+  change(shop => if shop.order.number == version.number { shop.order = copy version })
 }
 
 pub fn change_yard(make_change: pure fn(edit Yard)) {
-  @store.change(shop => shop.change_yard(make_change))
+  change(shop => shop.change_yard(make_change))
 }
 
 pub fn start_order() {
-  @store.change(shop => shop.start_order())
+  change(shop => shop.start_order())
   @history.clear()
 }
 
 pub fn resume(number: Int) {
-  @store.change(shop => shop.resume(number))
+  change(shop => shop.resume(number))
   @history.clear()
 }
 
-pub fn discard(number: Int) { @store.change(shop => shop.discard(number)) }
+pub fn discard(number: Int) { change(shop => shop.discard(number)) }
 
 // The order may no longer work out as it was `seen`, as when another tab has sold a leftover.
 pub fn sell(seen: Estimate) -> Sale {
@@ -83,8 +116,8 @@ pub fn sell(seen: Estimate) -> Sale {
 
 pub fn reserve(seen: Estimate) -> Reservation {
   now = Clock.now()
-  today = day_of(now)
-  reservation = commit(shop => shop.reserve(seen, now, today))
+  day = day_of(now)
+  reservation = commit(shop => shop.reserve(seen, now, day))
   @history.clear()
   reservation
 }
@@ -105,7 +138,7 @@ pub data NotSaved {}
 // A reload would undo a sale or a promise that wasn't saved, and its wood could go twice. So such a
 // change is called off.
 fn commit<R: Owned, E>(make_change: pure fn(edit Shop) -> R fails E) -> R {
-  (before, outcome) = @store.change(shop => (copy shop, make_change(edit shop)))
+  (before, outcome) = change(shop => (copy shop, make_change(edit shop)))
   if @store.has_failed {
     @store.change(shop => shop = copy before)
     fail NotSaved {}

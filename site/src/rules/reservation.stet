@@ -17,6 +17,10 @@ pub data Reservation is Json {
   yard_name: Text,
 }
 
+pub fn Reservation.has_ended(self, today: Date) -> Bool {
+  today.day_number() > @last_day.day_number()
+}
+
 // How many boards of this stack or leftover are reserved, for all the orders together.
 pub spec fn boards_reserved(source: Source, reserved: [Reservation]) -> Int {
   reserved.sum(reservation => boards_from(source, reservation.estimate.batches))

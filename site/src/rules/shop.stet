@@ -28,6 +28,8 @@ pub type Shop {
   pub readonly held: List<Order> = [],
   pub sales: List<Sale> = [],
   pub readonly reserved: List<Reservation> = [],
+  // These orders are on hold because their reservations ended.
+  pub readonly expired: List<Int> = [],
 }
   // No wood is promised twice. A stack's reserved boards never exceed its count, and a reserved
   // leftover is on the rack and belongs to one order.
@@ -213,6 +215,22 @@ pub fn Shop.reopen(edit self, seen: Reservation) {
   @bring_to_counter(@reserved.remove(at).order)
 }
 
+// Puts each reserved order whose last day is over on hold, which frees its wood.
+pub fn Shop.expire(edit self, today: Date) {
+  claim @reserved == (old @reserved).filter(it => it.last_day.day_number() >= today.day_number())
+  claim every reservation in old @reserved {
+    @reserved.has(reservation)
+      or (@held.has(reservation.order) and @expired.has(reservation.order.number))
+  }
+
+  claim @has_same_orders_and_stock(old self) and @order == old @order
+
+  ended = @reserved.filter(it => it.has_ended(today)).map(it => it.order)
+  @reserved.retain(it => not it.has_ended(today))
+  @expired += ended.map(order => order.number)
+  @held = ended + @held
+}
+
 // Whether the shop has the reservations that it had `before`, less this one.
 pub spec fn Shop.has_released(self, released: Reservation, before: Shop) -> Bool {
   every reservation: Reservation {
@@ -386,6 +404,7 @@ pub fn Shop.resume(edit self, number: Int) {
 
   at = @held.find_where(order => order.number == number) else return
   @bring_to_counter(@held.remove(at))
+  @expired.retain(other => other != number)
 }
 
 fn Shop.bring_to_counter(edit self, take order: Order) {
@@ -393,4 +412,7 @@ fn Shop.bring_to_counter(edit self, take order: Order) {
   if not set_aside.is_blank() { @held.insert(0, set_aside) }
 }
 
-pub fn Shop.discard(edit self, number: Int) { @held.retain(order => order.number != number) }
+pub fn Shop.discard(edit self, number: Int) {
+  @held.retain(order => order.number != number)
+  @expired.retain(other => other != number)
+}

@@ -127,7 +127,12 @@ view Held() {
       number = row.number
       match name {
         "number" => "{number}"
-        "customer" => "{row.customer}"
+        "customer" => {
+          "{row.customer}"
+          if state.expired.has(number) {
+            " " <span class="badge warning">"Reservation expired"</span>
+          }
+        }
         "pieces" => "{row.pieces}"
         else => {
           <button class="ghost small" aria-label="Discard {number}" on.click={desk.discard(number)}>
