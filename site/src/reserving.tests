@@ -306,3 +306,42 @@ test "an order that expires with the page closed is marked until it's resumed" {
   tab.click("Orders")
   expect held_orders(tab) == ["1001 3 Discard Resume", "1002 Bo 0 Discard Resume"]
 }
+
+// This was saved by the page before it had reservations.
+const old_shop = `
+  {"yard":{"settings":{"name":"Millbrook Lumber","saw":{"blade":8,"trim":16},
+    "shortest_leftover":1536,"max_shortening":64,"cutting_fee":0.50,"tax_rate":7.250},
+    "lumber":{"1x10 Oak":{"leftover_rate":4.50,"stacks":[[6144,{"price":58.00,"on_hand":8}]]}},
+    "rack":{"leftovers":[[5,{"lumber":"1x10 Oak","length":1856}],
+      [6,{"lumber":"1x10 Oak","length":1632}]],"next_tag":7}},
+  "order":{"number":1003,"customer":"","takes_offcuts":false,"next_id":2,"rows":[
+    {"id":1,"quantity":"","lumber":"1x10 Oak","length":"28","note":"","answer":"not_asked"}]},
+  "next_number":1004,
+  "held":[{"number":1002,"customer":"Ada","takes_offcuts":false,"rows":[],"next_id":1}],
+  "sales":[{"estimate":{"number":1,"customer":"",
+    "requests":[{"mark":"A","quantity":1,"lumber":"1x10 Oak","length":4480,"asked":4480,"note":""},
+      {"mark":"B","quantity":1,"lumber":"1x10 Oak","length":6912,"asked":6912,"note":""}],
+    "unfinished":[],
+    "batches":[{"board":{
+      "supply":{"lumber":"1x10 Oak","length":6144,"price":58.00,"origin":{"stock":9}},
+      "pieces":[{"mark":"A","lumber":"1x10 Oak","length":4480}]},"count":1}],
+    "shortages":[{"count":1,"reason":{"too_long":6144},
+      "request":{"mark":"B","quantity":1,"lumber":"1x10 Oak","length":6912,"asked":6912,"note":""}}],
+    "quote":{"lines":[
+      {"supply":{"lumber":"1x10 Oak","length":6144,"price":58.00,"origin":{"stock":9}},"count":1}],
+      "cut_pieces":1,"cutting_fee":0.50,"tax_rate":7.250},
+    "saw":{"blade":8,"trim":16},"shortest_leftover":1536,"takes_offcuts":false},
+    "sold_at":"2027-01-15T08:00:00.000Z","first_tag":6,"yard_name":"Millbrook Lumber"}]}
+  `
+
+test "what was saved before there were reservations loads, and its order can be reserved" {
+  tab = open_tab("/")
+  tab.store(:unsent, "shop", old_shop)
+  tab.reload()
+  reserve(tab)
+  tab.click("Close")
+  expect reserved_orders(tab) == ["1003 $12.21 Mar 8, 2027"]
+  expect held_orders(tab) == ["1002 Ada 0 Discard Resume"]
+  tab.click("Paperwork for 1")
+  expect tab.texts(css(".pull-list tbody tr")) == ["1x10 Oak 1 board of 8 ft"]
+}

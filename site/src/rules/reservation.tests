@@ -1,6 +1,9 @@
 import json
+import random
 import ./length { foot, inch }
+import ./money { Usd }
 import ./plan { Board }
+import ./quote { Quote }
 import ./sample
 import ./shop { NotReserved, Shop, TooTight, Unfinished, WoodReserved }
 import ./yard { OutOfDate }
@@ -150,4 +153,130 @@ test "an order that's reopened and reserved again isn't the one that the clerk w
   expect shop.order == seen.order and shop.held == [] and shop.reserved == []
   _ = shop.reserve(shop.estimate(), noon + 1m, march(1))
   expect shop.sell_reserved(seen, noon + 2m) fails NotReserved {}
+}
+
+// A ledger that's kept by hand, from the ticket's words. It knows a board by its tag, or 0 for a
+// new one, and has each order that has been typed, by its number.
+data Ledger { boards: Int, orders: Map<Int, Entry> }
+data Entry { order: Order, standing: Standing }
+type Standing = open | reserved(Promise) | expired | sold
+data Promise { seen: Reservation, last_day: Int, wood: List<Int>, total: Usd }
+
+fn wood_in(quote: Quote) -> List<Int> {
+  quote.lines.flat_map(line => {
+    List.filled(line.count, if line.supply.origin is :leftover(tag) { tag } else { 0 })
+  })
+}
+
+fn Ledger.promises(self) -> List<Promise> {
+  @orders.filter_map((_, entry) => if entry.standing is :reserved(it) { it } else { none })
+}
+
+fn Ledger.promised(self) -> List<Int> { @promises().flat_map(it => it.wood) }
+
+fn Ledger.numbers(self, is_such: fn(Standing) -> Bool) -> List<Int> {
+  @orders.filter((_, entry) => is_such(entry.standing)).keys().sorted()
+}
+
+fn Ledger.expect_same(self, shop: Shop) {
+  // Each order that isn't sold is in just one place, as it was typed.
+  orders =
+    [shop.order].filter(it => not it.is_blank()) + shop.held + shop.reserved.map(it => it.order)
+  expect orders.map(it => it.number).sorted() == @numbers(it => it is not :sold)
+  expect orders.all(order => order == @orders[order.number].order)
+  expect shop.reserved.map(it => it.order.number).sorted() == @numbers(it => it is :reserved(_))
+  expect shop.expired.sorted() == @numbers(it => it is :expired)
+  expect shop.sales.map(it => it.estimate.number).sorted() == @numbers(it => it is :sold)
+
+  // The yard has all that's promised, and the counter's plan besides.
+  wood = @promised() + wood_in(shop.estimate().quote)
+  expect shop.yard.lumber[oak].stacks[8 * foot].on_hand == @boards
+  expect wood.count(tag => tag == 0) <= @boards
+  for tag in wood.filter(it => it != 0) {
+    expect shop.yard.rack.leftovers.has(tag) and wood.count(it => it == tag) == 1
+  }
+}
+
+test "through a month's trade, the shop agrees with a ledger" (seed: u32) {
+  var rng = random.new(seed)
+  var shop = Shop(sample.yard(), Order(1001))
+  var ledger = Ledger { boards: 9, orders: Map() }, day = 1, days = 7
+  var questions = List<Promise>()
+  for step in 0..60 {
+    now = noon + 1m * step
+    number = shop.order.number
+    match rng.below(10) {
+      0..=2 => {
+        type_oak(edit shop, [("{1 + rng.below(2)}", "{[20, 28, 40, 60, 96][rng.below(5)]}")])
+        ledger.orders[number] = Entry { order: shop.order, standing: :open }
+      }
+      3 | 4 if not shop.order.is_blank() => {
+        quote = shop.estimate().quote
+        if rng.below(4) == 0 {
+          _ = shop.sell(shop.estimate(), now)
+          ledger.orders[number].standing = :sold
+          ledger.boards -= wood_in(quote).count(tag => tag == 0)
+        } else {
+          seen = shop.reserve(shop.estimate(), now, march(day))
+          promise = Promise {
+            seen,
+            last_day: day + days,
+            wood: wood_in(quote),
+            total: quote.total(),
+          }
+
+          ledger.orders[number].standing = :reserved(promise)
+          questions.push(promise)
+        }
+      }
+      // The clerk may answer a question that was asked long ago.
+      5 | 6 if not questions.is_empty() => {
+        promise = questions[questions.size - 1 - rng.below(min(3, questions.size))]
+        edit entry = ledger.orders[promise.seen.order.number]
+        before = copy shop
+        if entry.standing != :reserved(promise) {
+          expect shop.sell_reserved(promise.seen, now) fails NotReserved {}
+          expect shop.reopen(promise.seen) fails NotReserved {}
+          expect shop == before
+        } else if rng.below(2) == 0 {
+          quote = shop.sell_reserved(promise.seen, now).estimate.quote
+          expect wood_in(quote) == promise.wood and quote.total() == promise.total
+          entry.standing = :sold
+          ledger.boards -= promise.wood.count(tag => tag == 0)
+        } else {
+          shop.reopen(promise.seen)
+          expect shop.order == entry.order
+          entry.standing = :open
+        }
+      }
+      7 => {
+        day = min(day + rng.below(4), 31)
+        shop.expire(march(day))
+        for _, edit entry in ledger.orders {
+          if entry.standing is :reserved(promise) and promise.last_day < day {
+            entry.standing = :expired
+          }
+        }
+      }
+      8 if shop.held.last()?.number is some(oldest) => {
+        shop.resume(oldest)
+        ledger.orders[oldest].standing = :open
+      }
+      else => {
+        (count, price, new_days) = (rng.below(12), Usd.units(100 * rng.below(90)), 1 + rng.below(4))
+        shop.change_yard(yard => {
+          yard.change_stack(oak, 8 * foot, stack => (stack.on_hand, stack.price) = (count, price))
+          yard.settings.days_to_reserve = new_days
+        }) catch _ {}
+
+        if count >= ledger.promised().count(tag => tag == 0) {
+          (ledger.boards, days) = (count, new_days)
+        }
+      }
+    }
+
+    ledger.expect_same(shop)
+  }
+
+  expect json.decode<Shop>(json.encode(shop)) == shop
 }
