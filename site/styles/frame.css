@@ -114,6 +114,7 @@ html, body {
 .history { display: flex }
 .allowances { flex: 1; font-size: 0.85em; text-align: right }
 .hint { color: var(--muted-foreground); font-size: 0.85em }
+.held td .badge { margin-inline: 0 }
 .hint code { white-space: nowrap }
 
 .nothing-yet {

@@ -41,6 +41,8 @@
 
 @media (width < 40rem) {
   .total-bar { justify-content: space-between; gap: 0.25rem 0.5rem; padding-inline: 0.6rem }
+  .total-bar .row { gap: 0.3rem }
+  .total-bar button { padding-inline: 0.5rem; font-size: 0.9em }
   .grand-total { font-size: 1.25rem }
   .grand-total small, .to-offers, .total-bar svg { display: none }
   .tally { flex-basis: 100%; order: 1; font-size: 0.85em }
