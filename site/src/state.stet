@@ -20,12 +20,7 @@ var today = day_of(Clock.now())
 
 // An expiry is only saved along with the next change. A page that saved as it opened could
 // overwrite what a crash had taken, before that came back.
-live shop = as_of(@store.value, @today)
-
-fn as_of(take shop: Shop, today: Date) -> Shop {
-  shop.expire(today)
-  shop
-}
+live shop = @store.value.as_of(@today)
 
 // Midnight is on a whole minute in every zone. One long sleep would miss a computer's own sleep.
 task watch_the_date {
@@ -57,7 +52,10 @@ pub live reserved = @shop.reserved
 pub live expired = @shop.expired
 
 // Plans and offers are made from this.
-pub live free_yard = free_part(@yard, @reserved)
+pub live free_yard = known_free_part(@yard, @reserved) else panic("it's never none")
+
+// Through an optional, the prover sees that `plan` and `estimate` read the same free yard.
+fn known_free_part(yard: Yard, reserved: [Reservation]) -> Yard? { free_part(yard, reserved) }
 
 live requests = @order.requests(@free_yard)
 live plan = plan_for(@requests, @free_yard)

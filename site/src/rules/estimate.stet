@@ -146,6 +146,8 @@ pub fn Estimate.new(
       and shortage.count == listed(shortage.request.piece(), result.shortages)
   }
 
+  claim every shortage in result.shortages { shortage.names_the_orders(reserved, result.saw) }
+
   // The charges are for the plan's boards, at the yard's prices, fee and tax.
   claim every batch in result.batches { yard.has_supply(batch.board.supply) }
   claim result.quote.is_for(plan.boards)
@@ -183,6 +185,12 @@ pub fn Estimate.new(
   // Each row that has anything in it is either planned or unfinished.
   claim result.requests.size + result.unfinished.size == order.rows.count(row => not row.is_blank())
 
+  prove every source: Source {
+    plan.boards.count(it => it.supply.source() == source) <= yard.on_hand(source)
+  } by {
+    is_within_stock(plan, yard, source)
+  }
+
   (settings, requests) = (yard.settings, order.requests(yard))
   Estimate {
     number: order.number,
@@ -195,6 +203,29 @@ pub fn Estimate.new(
     saw: plan.saw,
     shortest_leftover: settings.shortest_leftover,
     takes_offcuts: order.takes_offcuts,
+  }
+}
+
+// All of a plan's boards from one source are the same supply, and a plan never overdraws a supply.
+proof fn is_within_stock(plan: Plan, yard: Yard, source: Source) {
+  require plan.supplies.all(supply => yard.has_supply(supply))
+  claim plan.boards.count(it => it.supply.source() == source) <= yard.on_hand(source)
+
+  prove every board in plan.boards { yard.has_supply(board.supply) }
+
+  if plan.boards.first_where(it => it.supply.source() == source) is some(first) {
+    prove every board in plan.boards {
+      (board.supply.source() == source) == (board.supply == first.supply)
+    }
+
+    count_same(plan.boards, it => it.supply.source() == source, it => it.supply == first.supply)
+    if source is :leftover(tag) {
+      count_same(
+        plan.boards,
+        it => it.supply.source() == source,
+        it => it.supply.origin == :leftover(tag),
+      )
+    }
   }
 }
 
@@ -244,6 +275,7 @@ fn shortages_in(
       and shortage.count == plan.unavailable.count_of(shortage.request.piece())
   }
 
+  claim every shortage in result { shortage.names_the_orders(reserved, yard.settings.saw) }
   claim every piece: Piece {
     is_asked_for = any request in requests { request.piece() == piece }
     listed(piece, result) == if is_asked_for { plan.unavailable.count_of(piece) } else { 0 }
@@ -265,6 +297,18 @@ fn shortages_in(
   }
 
   shortages
+}
+
+// Whether it names just the orders that have reserved wood of its type which could hold its piece.
+pub spec fn Shortage.names_the_orders(self, reserved: [Reservation], saw: Saw) -> Bool {
+  every number: Int {
+    @reserved_for.has(number) == any reservation in reserved {
+      reservation.order.number == number and any batch in reservation.estimate.batches {
+        batch.board.supply.lumber == @request.lumber
+          and saw.fits(batch.board.supply.length, @request.length, 1)
+      }
+    }
+  }
 }
 
 fn reason_for(request: Request, yard: Yard, reserved: [Reservation]) -> Reason {

@@ -47,7 +47,7 @@ pub fn Rack.remove(edit self, tag: Int) -> Bool {
   @leftovers.swap_remove(tag) is not none
 }
 
-// A copy that has just some of the leftovers, to plan from.
-pub fn Rack.only(self, is_kept: pure fn(Int) -> Bool) -> Rack {
-  Rack { leftovers: @leftovers.filter((tag, _) => is_kept(tag)), next_tag: @next_tag }
+// A copy that leaves some of the leftovers out, to plan from.
+pub fn Rack.without(self, tags: Set<Int>) -> Rack {
+  Rack { leftovers: @leftovers.filter((tag, _) => not tags.has(tag)), next_tag: @next_tag }
 }

@@ -7,7 +7,9 @@ import ./length { Length }
 import ./order { Order }
 import ./plan { Board, Piece, Source }
 import ./rack { Leftover }
-import ./reservation { Reservation, boards_reserved, count_reserved, free_part, orders_with }
+import ./reservation {
+  Reservation, boards_reserved, count_reserved, free_part, is_reserved, orders_with,
+}
 import ./yard { OutOfDate, Yard }
 
 // A browser gives a site about 5 MB, so only the latest sales are kept.
@@ -68,12 +70,26 @@ pub fn Shop.change_yard(edit self, make_change: pure fn(edit Yard)) {
 
 // The order at the counter, worked out from the wood that isn't reserved.
 pub fn Shop.estimate(self) -> Estimate {
+  // The yard has all of its boards besides the reserved ones.
   claim every source: Source {
     boards_from(source, result.batches) + boards_reserved(source, @reserved)
       <= @yard.on_hand(source)
   }
 
+  claim every piece: Piece {
+    drawn(piece, result.batches) + listed(piece, result.shortages) == wanted(piece, result.requests)
+  }
+
   free = free_part(@yard, @reserved)
+  prove every source: Source { boards_reserved(source, @reserved) <= @yard.on_hand(source) }
+  prove every tag: Int {
+    is_reserved(tag, @reserved) or boards_reserved(:leftover(tag), @reserved) == 0
+  }
+
+  prove every source: Source {
+    free.on_hand(source) + boards_reserved(source, @reserved) <= @yard.on_hand(source)
+  }
+
   Estimate(@order, plan_for(@order.requests(free), free), free, @reserved)
 }
 
@@ -108,7 +124,7 @@ pub fn Shop.sell(edit self, seen: Estimate, now: Moment) -> Sale {
   claim if succeeds {
     every piece: Piece {
       drawn(piece, seen.batches) + listed(piece, seen.shortages)
-        == wanted(piece, order.requests(yard))
+        == wanted(piece, order.requests(free_part(yard, old @reserved)))
     }
   }
 
@@ -177,6 +193,13 @@ pub fn Shop.sell_reserved(edit self, seen: Reservation, now: Moment) -> Sale {
       == Estimate { ..seen.estimate, saw, shortest_leftover: yard.settings.shortest_leftover }
   }
 
+  // each board still has room for its pieces,
+  claim if succeeds {
+    every batch in seen.estimate.batches {
+      if batch.board.is_sound(seen.estimate.saw) { batch.board.is_sound(saw) }
+    }
+  }
+
   // and the stock changes as it does in any sale.
   claim if succeeds { result.has_taken_its_boards(yard, @yard) }
   claim if succeeds { result.has_racked_its_offcuts(yard, @yard) }
@@ -217,18 +240,37 @@ pub fn Shop.reopen(edit self, seen: Reservation) {
 
 // Puts each reserved order whose last day is over on hold, which frees its wood.
 pub fn Shop.expire(edit self, today: Date) {
-  claim @reserved == (old @reserved).filter(it => it.last_day.day_number() >= today.day_number())
-  claim every reservation in old @reserved {
-    @reserved.has(reservation)
-      or (@held.has(reservation.order) and @expired.has(reservation.order.number))
+  // A reservation lasts through its last day, and no longer.
+  claim every it: Reservation {
+    is_over = time.days_between(it.last_day, today) >= 1
+    @reserved.count_of(it) == if is_over { 0 } else { (old @reserved).count_of(it) }
   }
 
+  claim every it in old @reserved { @reserved.has(it) or @holds_as_expired(it.order) }
   claim @has_same_orders_and_stock(old self) and @order == old @order
 
-  ended = @reserved.filter(it => it.has_ended(today)).map(it => it.order)
-  @reserved.retain(it => not it.has_ended(today))
-  @expired += ended.map(order => order.number)
-  @held = ended + @held
+  while @reserved.find_where(it => it.has_ended(today)) is some(at) {
+    invariant every it: Reservation {
+      it.has_ended(today) or @reserved.count_of(it) == (old @reserved).count_of(it)
+    }
+
+    invariant every it in old @reserved { @reserved.has(it) or @holds_as_expired(it.order) }
+    invariant @has_same_orders_and_stock(old self) and @order == old @order
+
+    order = @reserved.remove(at).order
+    @expired.push(order.number)
+    @held.insert(0, order)
+  }
+}
+
+pub fn Shop.as_of(self, today: Date) -> Shop {
+  var shop = copy self
+  shop.expire(today)
+  shop
+}
+
+pub spec fn Shop.holds_as_expired(self, order: Order) -> Bool {
+  @held.has(order) and @expired.has(order.number)
 }
 
 // Whether the shop has the reservations that it had `before`, less this one.
