@@ -217,15 +217,6 @@ proof fn is_within_stock(plan: Plan, yard: Yard, source: Source) {
     prove every board in plan.boards {
       (board.supply.source() == source) == (board.supply == first.supply)
     }
-
-    count_same(plan.boards, it => it.supply.source() == source, it => it.supply == first.supply)
-    if source is :leftover(tag) {
-      count_same(
-        plan.boards,
-        it => it.supply.source() == source,
-        it => it.supply.origin == :leftover(tag),
-      )
-    }
   }
 }
 

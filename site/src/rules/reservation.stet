@@ -85,8 +85,6 @@ fn reserved_tags(reserved: [Reservation]) -> Set<Int> {
 
   var tags = Set<Int>()
   for at, reservation in reserved {
-    invariant every tag: Int { tags.has(tag) == is_reserved(tag, reserved[..at]) }
-
     for done, batch in reservation.estimate.batches {
       invariant every tag: Int {
         tags.has(tag)
@@ -118,7 +116,6 @@ fn free_boards(whole: Lumber, name: Text, reserved: [Reservation]) -> Lumber {
 
   var free = copy whole
   for length, stack in whole.stacks {
-    invariant free.leftover_rate == whole.leftover_rate
     invariant every other: Length { free.stacks.has(other) == whole.stacks.has(other) }
     invariant every done, all in whole.stacks {
       _rest.has(done)
