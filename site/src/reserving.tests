@@ -164,6 +164,16 @@ test "a yes is refused once another tab has sold or reopened the order" {
   expect tabs[1].count(css(".paper")) == 0 and tabs[1].stored(:unsent, "shop") == saved
 }
 
+test "a yes still counts after another tab has changed something else" {
+  first = open_with_1001_reserved()
+  first.click("Orders")
+  first.click("Send to saw 1001")
+  set_fields(open_tab("/"), "Settings", [("End trim", "3/8"), ("Sales tax, %", "8")])
+  first.click("Send it")
+  expect first.texts(css(".steps li"))[0] == "Trim 3/8 in off the end"
+  expect total_on_papers(first) == "$137.69"
+}
+
 test "a yes that the browser can't save leaves the order reserved" {
   tab = open_with_1001_reserved()
   (button, yes) = answers[each(0, 1)]

@@ -133,6 +133,8 @@ pub fn Shop.sell(edit self, seen: Estimate, now: Moment) -> Sale {
     @sales.first() == result and @order.is_blank() and @held == old @held
   }
 
+  claim @reserved == old @reserved
+
   @check(seen)
   sale = @cut(seen, now)
   @order = Order(@next_number)
