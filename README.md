@@ -38,19 +38,22 @@ The first visit has a sample yard and order. Put your own in **Stock** and **Set
 |-|-|-|
 | Lengths are exact. | A length is a whole number of 64ths of an inch. Once its digits and units have been read, turning it into 64ths either is exact or is refused. | Reading the digits and units, and writing lengths out. |
 | Pieces and cuts never exceed their board. | Every board in a plan has room for its pieces, cuts and trims at the yard's settings, and is of the pieces' type. The stretches that it's drawn from add up to its length, and the saw ticket's steps cut each of its pieces once. | Their widths on the screen, and the ticket's words. |
-| Every piece appears once, or is listed as unavailable. | At the counter and in a sale, a finished row's pieces on boards and its unavailable ones add up to its quantity, and there are no other pieces. A row is listed as short just once, and only if it is. A piece is unavailable only if it fits on none of the plan's boards, and on no spare one in the yard. A row with anything in it is either planned or listed as unfinished, and no two rows share a mark. | Splitting a paste into rows, reading a quantity, the reason given for a shortage, and what the page shows. |
-| An order is never sold while a row's type is still to be chosen. | Such a row is listed as unfinished, and never as unavailable. A sale is refused just when a row is unfinished or the order no longer works out as the clerk saw it, and then nothing changes. The page sells only after a yes in a dialog. | Finding the types that a text could mean, and calling off a sale that the browser couldn't save. |
+| Every piece appears once, or is listed as unavailable. | At the counter and in a sale, a finished row's pieces on boards and its unavailable ones add up to its quantity, and there are no other pieces. A row is listed as short just once, and only if it is. A piece is unavailable only if it fits on none of the plan's boards, and on no spare one in the yard that isn't reserved. A row with anything in it is either planned or listed as unfinished, and no two rows share a mark. | Splitting a paste into rows, reading a quantity, the reason given for a shortage, and what the page shows. |
+| An order is never sold while a row's type is still to be chosen. | Such a row is listed as unfinished, and never as unavailable. A sale or a reservation at the counter is refused just when a row is unfinished or the order no longer works out as the clerk saw it, and then nothing changes. The page sells, reserves and reopens only after a yes in a dialog. | Finding the types that a text could mean, and calling off a yes that the browser couldn't save. |
 | A leftover is never used twice. | No plan uses a leftover twice. A sale uses only leftovers that haven't been used, and marks them as used. Nothing that the rack can do brings a used tag back. | That this holds through saving, reloading and a second tab. |
-| The stock is what's in the yard. | A plan chooses from just the yard's stacks and leftovers, with their lengths, prices and counts, and uses no more of a stack than is on hand. A sale takes just its ticket's boards off the stacks and the rack. The rack gains just the long offcuts that the customer doesn't take, each with its type and length, under a new tag that the ticket gives for that board. Remove and Discard act only after a yes in a dialog. | The rest of the Stock screen, and printing the tags. |
-| The quote is for what's cut. | Its lines are just the plan's boards, at the yard's prices. The yard's fee is charged for each piece that doesn't take a board whole. The tax and a leftover's price are to the nearest cent, and the total is the sum of these. | Writing the amounts out. |
+| The stock is what's in the yard. | A plan chooses from just the yard's stacks and leftovers, less what's reserved, with their lengths, prices and counts, and uses no more of a stack than is on hand. A sale takes just its ticket's boards off the stacks and the rack. The rack gains just the long offcuts that the customer doesn't take, each with its type and length, under a new tag that the ticket gives for that board. Remove and Discard act only after a yes in a dialog. | The rest of the Stock screen, and printing the tags. |
+| The quote is for what's cut. | Its lines are just the plan's boards, at the yard's prices when it's sold or reserved. The yard's fee is charged for each piece that doesn't take a board whole. The tax and a leftover's price are to the nearest cent, and the total is the sum of these. | Writing the amounts out, and the pull list, which is made from those lines. |
 | No length changes without approval. | A row is planned at the length that its text was read as, unless it holds an approval. Typing never gives it one and changes no other row. A new quantity, board or length removes it, and so does Restore. An order on hold stays as it was. The page approves a row only after a yes in a dialog, and only if it's the same order, with the row as it was when the question was asked. An offered or approved length is shorter than the one asked for, by at most the yard's limit at that time, and a twentieth. | The dialog's words, that the page passes the right order, row and limit, and Undo and Redo, which bring back a row along with any approval that it had. |
 | Nobody is asked to shorten a row for nothing. | An offer's own plan has a board that wouldn't hold its pieces at the lengths that they have now. | That approving the offer takes just its amount off the quote. |
+| No wood is promised twice. | Whatever is done to the shop, every reserved leftover is on the rack and belongs to one order, and a stack's reserved boards never exceed its count. An order that's sold or reserved at the counter uses none of them. A short row has the numbers of just the orders whose reserved wood could hold its piece. | That the plan and the offers on the screen leave that wood out, that Stock refuses nothing else, and what Stock and the notes say. |
+| A reserved order is sold at most once, as it was reserved. | It has the plan and the quote that the clerk saw. Its sale has the same pieces, boards and amounts, with the present blade, trim and shortest leftover, changes the stock as any sale does, and uses the reservation up. That's refused just when the reservation is gone or a board no longer holds its pieces, and then nothing changes. | That no two orders get one number, all of this across tabs and reloads, and the refusals' words. |
+| Reserving, reopening and expiry lose nothing. | Each leaves every order that isn't blank just as it was, as many times as it was there, and leaves the stock and the sales alone. The last day is the set number of days after today. On any later day, and no earlier one, expiry frees the wood and puts the order on hold, marked. The page runs expiry before it sells or reopens a reserved order. | Reading the browser's date, noticing midnight, and clearing the mark. |
 
 The proofs are about calls that return. They don't rule out a panic, and apart from placing the
 pieces, they don't show that a call ends. Where they ask for a yes, it's only tested that the
 question was the right one. What's read from the browser's storage is checked at run time, for its
-numbers' ranges and the rack's tags. Otherwise it's trusted, so an approval or a past sale that's edited
-there by hand is taken as it is.
+numbers' ranges, the rack's tags and wood that's promised twice. Otherwise it's trusted, so an approval,
+a reserved price or a past sale that's edited there by hand is taken as it is.
 
 The search for the cheapest plan isn't proved. It only proposes layouts, and `rules/plan.stet` takes
 as much of them as is valid. With up to five pieces of a type it searches to the end, and its quote
@@ -96,6 +99,10 @@ may still include a saving that the pieces would have made in full, if they were
   hand.
 - A yes to Send to saw or Reopen is refused if the order has since been sold, has expired or has been
   reopened, even if it was then reserved again. So is one that the browser can't save.
+- A reserved quote is reprinted as it was, with its date, the yard's name, and any orders that its
+  notes named. A refused sale names up to six layouts that no longer fit, and counts the rest.
+- An expiry shows at midnight, and is saved with the next change of any kind. Until then, setting the
+  computer's date back brings the reservation back, with its wood.
 
 ## Where the brief was silent
 
@@ -132,7 +139,7 @@ may still include a saving that the pieces would have made in full, if they were
 - Printing a quote reserves nothing, and only a sale has a saw ticket. An order can be sold without its
   unavailable pieces, but not while a row is unfinished, and not if the browser can't save the sale.
 - Sales can't be deleted, and a full storage blocks a sale. 100 sales of 130 rows take 3.5 of a
-  browser's 5 MB or so.
+  browser's 5 MB or so, and a reserved order takes more room than a sale.
 - What's being typed in the order is saved when its field is left, or the page is hidden or closed.
 - Tabs of one browser share the order at the counter. A browser has no lock on its storage, so if two
   tabs saved within a few milliseconds of each other, one change could be lost.
@@ -140,7 +147,8 @@ may still include a saving that the pieces would have made in full, if they were
 ## The code
 
 - `site/src/rules/` has the rules and their claims, with no vars or views. Start at `plan.stet`.
-  `search.stet` proposes its layouts, with `mix.stet` for larger orders.
+  `search.stet` proposes its layouts, with `mix.stet` for larger orders. `shop.stet` sells and
+  reserves, and `reservation.stet` works out which wood is free.
 - `site/src/state.stet` keeps what's saved. The files beside it are what the clerk can do.
 - `site/src/views/` and `site/styles/` draw it.
 
