@@ -22,6 +22,8 @@ The first visit has a sample yard and order. Put your own in **Stock** and **Set
 - A length can be `3 ft 7 5/8`, `3' 7.5"` or `43 5/8`. A bare number is inches. In **Stock**, one
   that's under 48 for a stack, or under 24 for a leftover, is questioned, and nothing is added.
   **Settings** never questions one.
+- To correct a leftover's length, type over it in **Stock**. Enter or leaving the field takes it, and
+  Escape leaves it as it was.
 - **Shorten…** on an offer asks for the customer's approval, and **Restore** takes it back.
 - **Send to saw** takes the boards out of stock, tags the long offcuts as new leftovers, and opens
   the saw ticket. It can't be undone.
@@ -103,6 +105,19 @@ may still include a saving that the pieces would have made in full, if they were
   notes named. A refused sale names up to six layouts that no longer fit, and counts the rest.
 - An expiry shows at midnight, and is saved with the next change of any kind. Until then, setting the
   computer's date back brings the reservation back, with its wood.
+
+## Correcting a leftover
+
+- A correction changes only that leftover's length, up or down, and its price, which follows at the
+  type's rate. No tag is made or lost, and the rest of the stock stays as it was.
+- The length is read as a new leftover's is, and is never rounded. A refused entry changes nothing, and
+  a notice says why. An empty one just puts the length back.
+- A leftover that's now under the shortest leftover stays on the rack.
+- The counter's plan, quote and offers follow at once, in every tab. Past sales keep their papers.
+- A reserved leftover's length can't be changed, and the refusal names its order. Reopen that order,
+  correct the length, and reserve it again. The ticket doesn't mention this, but a reserved order is sold
+  for just the boards that were reserved. A shorter leftover might not hold its pieces, and any other
+  length would make its pull list and its offcut wrong.
 
 ## Where the brief was silent
 
