@@ -47,6 +47,26 @@ pub fn Rack.remove(edit self, tag: Int) -> Bool {
   @leftovers.swap_remove(tag) is not none
 }
 
+// Another tab may have sold or removed the leftover, and then there's nothing to correct.
+pub fn Rack.correct(edit self, tag: Int, length: Length) {
+  claim @is_corrected(old self, tag, length)
+  claim every other: Int { @is_spent(other) == (old self).is_spent(other) }
+
+  if edit @leftovers.get(tag) is some(leftover) { leftover.length = length }
+}
+
+// Whether the rack is as it was `before`, except that this leftover has just this length.
+pub spec fn Rack.is_corrected(self, before: Rack, tag: Int, length: Length) -> Bool {
+  @next_tag == before.next_tag and every other: Int {
+    match (before.leftovers.get(other), @leftovers.get(other)) {
+      (some(was), some(now)) => now.lumber == was.lumber
+        and now.length == if other == tag { length } else { was.length }
+      (none, none) => true
+      else => false
+    }
+  }
+}
+
 // A copy that leaves some of the leftovers out, to plan from.
 pub fn Rack.without(self, tags: Set<Int>) -> Rack {
   Rack { leftovers: @leftovers.filter((tag, _) => not tags.has(tag)), next_tag: @next_tag }

@@ -93,6 +93,20 @@ test "saved text that promises more wood than there is doesn't load" {
   expect json.try_decode<Shop>(saved.replace(`"on_hand":9`, `"on_hand":1`)) is none
 }
 
+test "a reserved leftover can't be made shorter or longer until its order is reopened" {
+  var shop = shop_with_1001()
+  _ = reserve_oak(edit shop, [("1", "90")])
+  before = copy shop
+  length = Length(each(27 * inch, 29 * inch - 1, 29 * inch + 1, 5 * foot))
+  expect shop.correct_leftover(5, length) fails WoodReserved { orders: [1001] }
+  shop.correct_leftover(5, 29 * inch)
+  expect shop == before
+
+  shop.reopen(before.reserved[0])
+  shop.correct_leftover(5, length)
+  expect shop.yard.rack.leftovers[5].length == length
+}
+
 test "a short row names just the orders whose wood could hold its piece" {
   var shop = Shop(sample.yard(), Order(1001))
   for row in [("1", "28"), ("4", "90"), ("5", "90")] { _ = reserve_oak(edit shop, [row]) }
@@ -195,6 +209,15 @@ fn Ledger.expect_same(self, shop: Shop) {
   for tag in wood.filter(it => it != 0) {
     expect shop.yard.rack.leftovers.has(tag) and wood.count(it => it == tag) == 1
   }
+
+  // A leftover is quoted at the length that it has on the rack.
+  for quote in @promises().map(it => it.seen.estimate.quote) + [shop.estimate().quote] {
+    for line in quote.lines {
+      if line.supply.origin is :leftover(tag) {
+        expect shop.yard.rack.leftovers[tag].length == line.supply.length
+      }
+    }
+  }
 }
 
 test "through a month's trade, the shop agrees with a ledger" (seed: u32) {
@@ -273,6 +296,15 @@ test "through a month's trade, the shop agrees with a ledger" (seed: u32) {
           (ledger.boards, days) = (count, new_days)
         }
       }
+    }
+
+    // Now and then a leftover is measured again, which may be one that has gone.
+    if rng.below(4) == 0 {
+      (tag, length) = (5 + rng.below(5), Length(foot + rng.below(4 * foot)))
+      var leftovers = copy shop.yard.rack.leftovers
+      if leftovers.has(tag) and not ledger.promised().has(tag) { leftovers[tag].length = length }
+      shop.correct_leftover(tag, length) catch _ {}
+      expect shop.yard.rack.leftovers == leftovers
     }
 
     ledger.expect_same(shop)

@@ -21,6 +21,25 @@ test "a sale takes its boards, and racks its long offcuts under the tags on its 
   expect shop.order == Order(1002)
 }
 
+test "a correction changes one leftover's length and price, and nothing else" {
+  var shop = sample.shop()
+  saved = json.encode(shop)
+  shop.correct_leftover(5, 27 * inch + 32)
+  expect json.encode(shop) == saved.replace(`"length":1856`, `"length":1760`)
+
+  // 27 1/2 inches at $4.50 a foot is $10.3125.
+  expect shop.yard.supplies("1x10 Oak").map(it => (it.origin, it.length, it.price.units))
+    == [(:stock(9), 96 * inch, 5800), (:leftover(5), 27 * inch + 32, 1031)]
+}
+
+test "correcting a leftover that has gone, or never was, doesn't put one on the rack" {
+  var shop = sample.shop()
+  shop.change_yard(yard => _ = yard.rack.remove(5))
+  before = copy shop
+  shop.correct_leftover(each(0, 5, 6), 30 * inch)
+  expect shop == before
+}
+
 test "nothing is sold if the order or the yard has changed since it was shown" {
   var shop = sample.shop()
   seen = shop.estimate()
