@@ -49,6 +49,15 @@ pub fn open_with_1001_reserved() -> BrowserTab {
   tab
 }
 
+// One type's leftovers as Stock lists them. A length is in a field, so it isn't in the row's text.
+pub fn rack_of(tab: BrowserTab, lumber: Str) -> List<Text> {
+  tab.texts(css("[aria-label='{lumber}'] .rack li")).map(row => {
+    (tag, rest) = row.cut(' ')
+    length = tab.value("Length of leftover {tag}")
+    "{tag} {length}, {rest else panic("a leftover has no price")}"
+  })
+}
+
 pub fn subtotal(tab: BrowserTab) -> Text { tab.texts(css(".sheet .totals dd"))[0] }
 
 // Changes fields on one screen, and stays there.

@@ -1,7 +1,7 @@
 import test_tabs { BrowserTab, css, open_blank_tab, open_tab, wait }
 import ./helpers {
   readings, reserved_orders, send_reserved, add_row, enter, open_empty, open_with_1001_reserved,
-  reserve, set_fields, subtotal, total,
+  rack_of, reserve, set_fields, subtotal, total,
 }
 
 with test_tabs
@@ -99,7 +99,7 @@ const oak_price = "Price of 1x10 Oak 8 ft"
 
 fn oak_in_stock(tab: BrowserTab) -> (Text, List<Text>) {
   tab.click("Stock")
-  (tab.value("On hand of 1x10 Oak 8 ft"), tab.texts(css("[aria-label='1x10 Oak'] .rack li")))
+  (tab.value("On hand of 1x10 Oak 8 ft"), rack_of(tab, "1x10 Oak"))
 }
 
 fn total_on_papers(tab: BrowserTab) -> Text {

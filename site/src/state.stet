@@ -4,6 +4,7 @@ import storage
 import time { Date }
 import extra/undo
 import ./rules/estimate { Estimate, plan_for }
+import ./rules/length { Length }
 import ./rules/order { Order }
 import ./rules/reservation { Reservation, free_part }
 import ./rules/sample
@@ -90,6 +91,10 @@ fn restore(version: Order) {
 
 pub fn change_yard(make_change: pure fn(edit Yard)) {
   change(shop => shop.change_yard(make_change))
+}
+
+pub fn correct_leftover(tag: Int, length: Length) {
+  change(shop => shop.correct_leftover(tag, length))
 }
 
 pub fn start_order() {

@@ -105,6 +105,14 @@ pub fn add_leftover(name: Str, typed: Str) {
   change_yard(yard => _ = yard.rack.add(leftover))
 }
 
+pub fn correct_leftover(tag: Int, typed: Str) {
+  if unicode.trim(typed).is_empty() { return }
+  length = board_length(typed, shortest_bare_leftover)
+  state.correct_leftover(tag, length) catch reserved {
+    fail Mistake { advice: "It’s reserved for {name_orders(reserved.orders)}. Reopen that first." }
+  }
+}
+
 pub action scrap_leftover(tag: Int) {
   skip if running
 

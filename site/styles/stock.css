@@ -39,6 +39,33 @@
 
 .rack button { color: inherit }
 
+/* A length reads as part of its tag, and is as wide as its text. The dashes say that it can be typed over. */
+.rack input {
+  flex: none;
+  field-sizing: content;
+  width: auto;
+  min-width: 2em;
+  max-width: 12em;
+  height: auto;
+  min-height: 0;
+  align-self: stretch;
+  padding: 0 0.1rem;
+  border: 0;
+  border-radius: 0;
+  background: none;
+  box-shadow: none;
+  color: inherit;
+  text-decoration: underline dashed #7a5a2b;
+  text-underline-offset: 0.3em;
+}
+
+.rack input:focus { outline: 2px solid #1f5c45; outline-offset: 0; background: #fffaf0; text-decoration: none }
+
+/* A phone may zoom in on a field whose text is smaller than this. */
+@media (pointer: coarse) {
+  .rack input:focus { font-size: 16px }
+}
+
 .settings {
   display: grid;
   grid-template-columns: repeat(auto-fit, minmax(min(100%, 20rem), 1fr));

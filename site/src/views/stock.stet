@@ -1,7 +1,9 @@
 // The yard's stock: for each type of lumber, its stacks of new boards and its leftovers.
+import browser
 import fields
 import icons { Icon }
 import extra/data_table
+import widgets/toasts
 import ../rules/length { Length, in_feet }
 import ../rules/money { Price }
 import ../rules/reservation { count_reserved, orders_with }
@@ -156,7 +158,8 @@ view Leftovers(name: Str, lumber: Lumber) {
       if leftover.lumber != name { continue }
       <li>
         <b>"#{tag}"</b>
-        " {in_feet(leftover.length)}, {dollars(lumber.leftover_price(leftover.length))}"
+        <LeftoverLength tag={tag} length={leftover.length}/>
+        " {dollars(lumber.leftover_price(leftover.length))}"
         orders = orders_with(state.reserved, supply => supply.origin == :leftover(tag))
         if not orders.is_empty() {
           " " <small class="promised">"reserved for {name_orders(orders)}"</small>
@@ -180,6 +183,48 @@ view Leftovers(name: Str, lumber: Lumber) {
     <button aria-label="Add a leftover of {name}">"Add"</button>
     <Advice text={@advice}/>
   </form>
+}
+
+view LeftoverLength(tag: Int, length: Length) {
+  // This is none until something is typed, so a field that's only passed through saves nothing.
+  var draft: Text? = none
+
+  live text = @draft else in_feet(length)
+
+  // A toast is still seen if the clerk left the field for another screen.
+  fn finish() {
+    typed = replace(edit @draft, none) else return
+    stockroom.correct_leftover(tag, typed) catch mistake {
+      toasts.show("Leftover #{tag} wasn’t changed. {mistake.advice}", kind: :warning)
+    }
+  }
+
+  <input
+    aria-label="Length of leftover #{tag}"
+    autocomplete="off"
+    spellcheck="false"
+    size={max(@text.size, 1)}
+    value={@text}
+    on.input={@draft = value}
+    on.focus={field_of(event.handle)?.select()}
+    on.blur={finish()}
+    on.keydown={
+      match event.key {
+        "Enter" => finish()
+        "Escape" => @draft = none
+        else => return
+      }
+
+      // Another try then replaces the length that has come back, and isn't added to it.
+      field = field_of(event.handle)
+      await next_draw()
+      field?.select()
+    }
+  />
+}
+
+fn field_of(event: EventHandle) -> HTMLInputElement? {
+  browser.event_of(event)?.target?.as<HTMLInputElement>()
 }
 
 view NewLumber() {

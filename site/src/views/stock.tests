@@ -1,6 +1,7 @@
 import test_tabs { BrowserTab, css, open_tab, role }
 import ../helpers {
-  add_row, enter, open_empty, open_with_1001_reserved, readings, reserve, send_to_saw, total,
+  add_row, enter, open_empty, open_with_1001_reserved, rack_of, readings, reserve, send_to_saw,
+  total,
 }
 
 with test_tabs
@@ -15,8 +16,7 @@ test "a sale shows in the stacks and on the rack" {
   expect tab.value("On hand of 1x10 Oak 8 ft") == "7"
 
   // 25 1/2 inches at $4.50 a foot is $9.5625.
-  expect tab.texts(css("[aria-label='1x10 Oak'] .rack li"))
-    == ["#6 2 ft 1 1/2 in, $9.56", "#7 2 ft 1 1/2 in, $9.56"]
+  expect rack_of(tab, "1x10 Oak") == ["#6 2 ft 1 1/2 in, $9.56", "#7 2 ft 1 1/2 in, $9.56"]
 }
 
 test "a new price, count or rate changes the quote" {
@@ -94,7 +94,7 @@ test "a leftover of 8 1/2 is questioned, and is added once it has a unit" {
   expect tab.count(rack) == 0
 
   for length in ["8 1/2 in", "24"] { enter(tab, "New leftover of 1x4 Pine", length) }
-  expect tab.texts(rack) == ["#6 8 1/2 in, $0.39", "#7 2 ft, $1.10"]
+  expect rack_of(tab, "1x4 Pine") == ["#6 8 1/2 in, $0.39", "#7 2 ft, $1.10"]
 }
 
 test "any short length is questioned if it has no unit, however it's written, and only then" {
@@ -148,8 +148,7 @@ test "reserved wood is still on hand, and shows as reserved, also after a reload
   tab.click("Stock")
   expect tab.value(oak_count) == "9"
   expect tab.texts(css(".promised")) == ["2 reserved", "reserved for order 1001"]
-  expect tab.texts(css("[aria-label='1x10 Oak'] .rack li"))
-    == ["#5 2 ft 5 in, $10.88 reserved for order 1001"]
+  expect rack_of(tab, "1x10 Oak") == ["#5 2 ft 5 in, $10.88 reserved for order 1001"]
 
   tab.click("Counter")
   add_row(tab, "A", "8", "oak", "8 ft")
