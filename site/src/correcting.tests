@@ -1,5 +1,9 @@
-import test_tabs { BrowserTab, css, open_tab }
-import ./helpers { add_row, enter, open_empty, rack_of, send_to_saw, subtotal }
+import json
+import test_tabs { BrowserTab, css, open_blank_tab, open_tab, wait }
+import ./helpers {
+  add_row, enter, open_empty, open_with_1001_reserved, rack_of, reserve, send_to_saw, subtotal,
+}
+import ./rules/shop { Shop }
 
 with test_tabs
 
@@ -63,6 +67,7 @@ test "a leftover that's made longer is priced, pulled and cut at its new length"
 }
 
 test "a refused entry says why, and changes nothing" {
+  set_time_limit(2m)
   tab = open_empty()
   saved = tab.stored(:unsent, "shop")
   (typed, advice) = each(
@@ -118,4 +123,124 @@ test "a past sale keeps its papers when its offcut is corrected" {
   tab.click("Orders")
   tab.click("Paperwork for 1001")
   expect tab.is_visible("2 ft 1 1/2 in for the rack, tag #6") and tab.texts(css(".paper")) == ticket
+}
+
+test "each 64th that's typed is the one that's saved" {
+  set_time_limit(2m)
+  tab = open_empty()
+  tab.click("Stock")
+  for part in 1..64 {
+    enter(tab, field, "27 {part}/64")
+    shop = json.decode<Shop>(tab.stored(:unsent, "shop") else panic("nothing is saved"))
+    expect shop.yard.rack.leftovers[5].length == 27 * 64 + part
+  }
+}
+
+test "after a refusal, what's typed next replaces the length" {
+  tab = open_empty()
+  correct(tab, 5, "5")
+  for key in ["5", "f", "enter"] { tab.press(key) }
+  expect rack_of(tab, oak) == ["#5 5 ft, $22.50"]
+}
+
+test "the offers follow a correction in another tab" {
+  (counter, stock) = (open_empty(), open_tab("/"))
+  add_row(counter, "A", "1", "oak", "28")
+  for (typed, offers) in [
+    ("28 1/2", ["Take 1/4 in off A, and cut it to 2 ft 3 3/4 in."]),
+    ("30", List<Text>()),
+  ] {
+    correct(stock, 5, typed)
+    wait(1s)
+    expect counter.texts(css(".offer p")) == offers
+  }
+}
+
+const reserved_refusal =
+  "Leftover #5 wasn’t changed. It’s reserved for order 1001. Reopen that first."
+
+test "a reserved leftover is corrected only once its order has been reopened" {
+  set_time_limit(2m)
+  tab = open_with_1001_reserved()
+  saved = tab.stored(:unsent, "shop")
+  (typed, row) = each(("27", "#5 2 ft 3 in, $10.13"), ("5 ft", "#5 5 ft, $22.50"))
+  correct(tab, 5, "29")
+  expect notices(tab) == []
+  correct(tab, 5, typed)
+  expect notices(tab) == [reserved_refusal] and tab.stored(:unsent, "shop") == saved
+  expect rack_of(tab, oak) == ["#5 2 ft 5 in, $10.88 reserved for order 1001"]
+
+  tab.click("Orders")
+  tab.click("Reopen 1001")
+  tab.click("Reopen it")
+  correct(tab, 5, typed)
+  expect rack_of(tab, oak) == [row]
+}
+
+test "a leftover whose reservation has ended can be corrected" {
+  open_with_1001_reserved().close()
+  wait(8 * 24h)
+  tab = open_tab("/")
+  correct(tab, 5, "27")
+  expect rack_of(tab, oak) == ["#5 2 ft 3 in, $10.13"]
+}
+
+test "a leftover that another tab sells or reserves while its length is typed isn't corrected" {
+  set_time_limit(2m)
+  (counter, stock) = (open_empty(), open_tab("/"))
+  add_row(counter, "A", "1", "oak", "28")
+  stock.click("Stock")
+  stock.type(field, "27")
+  is_sold = each(true, false)
+  if is_sold { send_to_saw(counter) } else { reserve(counter) }
+  saved = counter.stored(:unsent, "shop")
+  stock.press("enter")
+  expect stock.stored(:unsent, "shop") == saved
+  if is_sold {
+    expect rack_of(stock, oak) == []
+  } else {
+    expect notices(stock) == [reserved_refusal]
+  }
+}
+
+test "a yes is refused if another tab has since corrected the order's leftover" {
+  set_time_limit(2m)
+  (counter, stock) = (open_empty(), open_tab("/"))
+  add_row(counter, "A", "1", "oak", "28")
+  (button, yes) = each(("Send to saw", "Send it"), ("Reserve", "Reserve it"))
+  counter.click(button)
+  correct(stock, 5, "30")
+  saved = stock.stored(:unsent, "shop")
+  counter.click(yes)
+  expect counter.has_text(css(".toast"), "The order or the stock has just changed")
+  expect counter.stored(:unsent, "shop") == saved and subtotal(counter) == "$11.75"
+}
+
+test "a field that's only passed through doesn't undo another tab's correction" {
+  (first, second) = (open_empty(), open_tab("/"))
+  first.click("Stock")
+  first.focus(field)
+  correct(second, 5, "27")
+  first.press("tab")
+  expect [first, second].all(tab => rack_of(tab, oak) == ["#5 2 ft 3 in, $10.13"])
+}
+
+test "on a phone the rack is as compact as its text, and no length is cut off" {
+  set_time_limit(2m)
+  tab = open_blank_tab()
+  tab.add_touch_screen()
+  tab.resize(390, 800)
+  tab.visit("/")
+  tab.click("Stock")
+  expect tab.bounding_box("Length of leftover #1").y == tab.bounding_box("Length of leftover #2").y
+
+  // The sample order takes leftover #1.
+  correct(tab, 1, "3 ft 11 63/64")
+  correct(tab, 5, "99 ft 11 63/64")
+  tab.click("Counter")
+  reserve(tab)
+  tab.click("Close")
+  tab.click("Stock")
+  expect rack_of(tab, "2x4 Fir")[0] == "#1 3 ft 11 63/64 in, $1.40 reserved for order 1001"
+  expect not tab.overflows_horizontally(css("html, [role=tabpanel], .rack, .rack li, .rack input"))
 }
