@@ -44,6 +44,7 @@ The first visit has a sample yard and order. Put your own in **Stock** and **Set
 | An order is never sold while a row's type is still to be chosen. | Such a row is listed as unfinished, and never as unavailable. A sale or a reservation at the counter is refused just when a row is unfinished or the order no longer works out as the clerk saw it, and then nothing changes. The page sells, reserves and reopens only after a yes in a dialog. | Finding the types that a text could mean, and calling off a yes that the browser couldn't save. |
 | A leftover is never used twice. | No plan uses a leftover twice. A sale uses only leftovers that haven't been used, and marks them as used. Nothing that the rack can do brings a used tag back. | That this holds through saving, reloading and a second tab. |
 | The stock is what's in the yard. | A plan chooses from just the yard's stacks and leftovers, less what's reserved, with their lengths, prices and counts, and uses no more of a stack than is on hand. A sale takes just its ticket's boards off the stacks and the rack. The rack gains just the long offcuts that the customer doesn't take, each with its type and length, under a new tag that the ticket gives for that board. Remove and Discard act only after a yes in a dialog. | The rest of the Stock screen, and printing the tags. |
+| A correction changes only that leftover's length and price. | The leftover gets just the length that was read, and keeps its tag and type. No tag is made or lost, and nothing else in the shop changes, past sales included. A correction is refused just when it would change a reserved leftover's length, and then nothing changes. No other change in Stock or Settings alters a reserved leftover either. | Reading what's typed, that the page passes that length and the right tag, Enter, Escape and the refusals' words, the price that Stock shows, and all of this across tabs and reloads. |
 | The quote is for what's cut. | Its lines are just the plan's boards, at the yard's prices when it's sold or reserved. The yard's fee is charged for each piece that doesn't take a board whole. The tax and a leftover's price are to the nearest cent, and the total is the sum of these. | Writing the amounts out, and the pull list, which is made from those lines. |
 | No length changes without approval. | A row is planned at the length that its text was read as, unless it holds an approval. Typing never gives it one and changes no other row. A new quantity, board or length removes it, and so does Restore. An order on hold stays as it was. The page approves a row only after a yes in a dialog, and only if it's the same order, with the row as it was when the question was asked. An offered or approved length is shorter than the one asked for, by at most the yard's limit at that time, and a twentieth. | The dialog's words, that the page passes the right order, row and limit, and Undo and Redo, which bring back a row along with any approval that it had. |
 | Nobody is asked to shorten a row for nothing. | An offer's own plan has a board that wouldn't hold its pieces at the lengths that they have now. | That approving the offer takes just its amount off the quote. |
@@ -115,9 +116,9 @@ may still include a saving that the pieces would have made in full, if they were
 - A leftover that's now under the shortest leftover stays on the rack.
 - The counter's plan, quote and offers follow at once, in every tab. Past sales keep their papers.
 - A reserved leftover's length can't be changed, and the refusal names its order. Reopen that order,
-  correct the length, and reserve it again. The ticket doesn't mention this, but a reserved order is sold
-  for just the boards that were reserved. A shorter leftover might not hold its pieces, and any other
-  length would make its pull list and its offcut wrong.
+  correct the length, and reserve it again, at a fresh price. That's because a reserved order is sold for
+  just the boards that were reserved. A shorter leftover might not hold its pieces, and any other length
+  would make its pull list and its offcut wrong.
 
 ## Where the brief was silent
 
@@ -162,8 +163,8 @@ may still include a saving that the pieces would have made in full, if they were
 ## The code
 
 - `site/src/rules/` has the rules and their claims, with no vars or views. Start at `plan.stet`.
-  `search.stet` proposes its layouts, with `mix.stet` for larger orders. `shop.stet` sells and
-  reserves, and `reservation.stet` works out which wood is free.
+  `search.stet` proposes its layouts, with `mix.stet` for larger orders. `shop.stet` sells,
+  reserves and corrects a leftover, and `reservation.stet` works out which wood is free.
 - `site/src/state.stet` keeps what's saved. The files beside it are what the clerk can do.
 - `site/src/views/` and `site/styles/` draw it.
 
