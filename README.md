@@ -38,25 +38,34 @@ The first visit has a sample yard and order. Put your own in **Stock** and **Set
 
 | Rule | Proved | Only tested |
 |-|-|-|
-| Lengths are exact. | A length is a whole number of 64ths of an inch. Once its digits and units have been read, turning it into 64ths either is exact or is refused. | Reading the digits and units, and writing lengths out. |
-| Pieces and cuts never exceed their board. | Every board in a plan has room for its pieces, cuts and trims at the yard's settings, and is of the pieces' type. The stretches that it's drawn from add up to its length, and the saw ticket's steps cut each of its pieces once. | Their widths on the screen, and the ticket's words. |
-| Every piece appears once, or is listed as unavailable. | At the counter and in a sale, a finished row's pieces on boards and its unavailable ones add up to its quantity, and there are no other pieces. A row is listed as short just once, and only if it is. A piece is unavailable only if it fits on none of the plan's boards, and on no spare one in the yard that isn't reserved. A row with anything in it is either planned or listed as unfinished, and no two rows share a mark. | Splitting a paste into rows, reading a quantity, the reason given for a shortage, and what the page shows. |
-| An order is never sold while a row's type is still to be chosen. | Such a row is listed as unfinished, and never as unavailable. A sale or a reservation at the counter is refused just when a row is unfinished or the order no longer works out as the clerk saw it, and then nothing changes. The page sells, reserves and reopens only after a yes in a dialog. | Finding the types that a text could mean, and calling off a yes that the browser couldn't save. |
-| A leftover is never used twice. | No plan uses a leftover twice. A sale uses only leftovers that haven't been used, and marks them as used. Nothing that the rack can do brings a used tag back. | That this holds through saving, reloading and a second tab. |
-| The stock is what's in the yard. | A plan chooses from just the yard's stacks and leftovers, less what's reserved, with their lengths, prices and counts, and uses no more of a stack than is on hand. A sale takes just its ticket's boards off the stacks and the rack. The rack gains just the long offcuts that the customer doesn't take, each with its type and length, under a new tag that the ticket gives for that board. Remove and Discard act only after a yes in a dialog. | The rest of the Stock screen, and printing the tags. |
-| A correction changes only that leftover's length and price. | The leftover gets just the length that was read, and keeps its tag and type. No tag is made or lost, and nothing else in the shop changes, past sales included. A correction is refused just when it would change a reserved leftover's length, and then nothing changes. No other change in Stock or Settings alters a reserved leftover either. | Reading what's typed, that the page passes that length and the right tag, Enter, Escape and the refusals' words, the price that Stock shows, and all of this across tabs and reloads. |
-| The quote is for what's cut. | Its lines are just the plan's boards, at the yard's prices when it's sold or reserved. The yard's fee is charged for each piece that doesn't take a board whole. The tax and a leftover's price are to the nearest cent, and the total is the sum of these. | Writing the amounts out, and the pull list, which is made from those lines. |
-| No length changes without approval. | A row is planned at the length that its text was read as, unless it holds an approval. Typing never gives it one and changes no other row. A new quantity, board or length removes it, and so does Restore. An order on hold stays as it was. The page approves a row only after a yes in a dialog, and only if it's the same order, with the row as it was when the question was asked. An offered or approved length is shorter than the one asked for, by at most the yard's limit at that time, and a twentieth. | The dialog's words, that the page passes the right order, row and limit, and Undo and Redo, which bring back a row along with any approval that it had. |
-| Nobody is asked to shorten a row for nothing. | An offer's own plan has a board that wouldn't hold its pieces at the lengths that they have now. | That approving the offer takes just its amount off the quote. |
-| No wood is promised twice. | Whatever is done to the shop, every reserved leftover is on the rack and belongs to one order, and a stack's reserved boards never exceed its count. An order that's sold or reserved at the counter uses none of them. A short row has the numbers of just the orders whose reserved wood could hold its piece. | That the plan and the offers on the screen leave that wood out, that Stock refuses nothing else, and what Stock and the notes say. |
-| A reserved order is sold at most once, as it was reserved. | It has the plan and the quote that the clerk saw. Its sale has the same pieces, boards and amounts, with the present blade, trim and shortest leftover, changes the stock as any sale does, and uses the reservation up. That's refused just when the reservation is gone or a board no longer holds its pieces, and then nothing changes. | That no two orders get one number, all of this across tabs and reloads, and the refusals' words. |
-| Reserving, reopening and expiry lose nothing. | Each leaves every order that isn't blank just as it was, as many times as it was there, and leaves the stock and the sales alone. The last day is the set number of days after today. On any later day, and no earlier one, expiry frees the wood and puts the order on hold, marked. The page runs expiry before it sells or reopens a reserved order. | Reading the browser's date, noticing midnight, and clearing the mark. |
+| Lengths are exact. | Every length is a whole number of 64ths of an inch. A number of inches is turned into 64ths exactly, or is refused. | Working out those inches from what's typed, with its feet, fractions or metric units, and writing lengths out. |
+| Pieces and cuts never exceed their board. | Every board in a plan is of its pieces' type, and has room for them, their cuts and its trims. The parts of a board's drawing add up to its length. The saw ticket's steps cut each piece once. | The drawing's widths on the screen, and the ticket's words. |
+| Every piece appears once, or is listed as unavailable. | A finished row's pieces on boards and its unavailable pieces add up to its quantity, and there are no other pieces. A piece is unavailable only if it fits neither on one of the plan's boards nor on a spare, unreserved one. Only a row that's short is listed as short, and only once. Every row that isn't blank is planned or listed as unfinished, and no two rows share a mark. | Splitting a paste into rows, reading a quantity, the reason given for a shortage, and what the page shows. |
+| An order is never sold while a row's type is still to be chosen. | Such a row is listed as unfinished, and never as unavailable. At the counter, Send to saw and Reserve are refused if a row is unfinished, or if the order no longer works out as the clerk saw it. Otherwise they go ahead. A refusal changes nothing. | Finding the types that a text could mean, and so whether one is still to be chosen. |
+| A leftover is never used twice. | No plan uses a leftover twice. A sale uses only leftovers that are on the rack, and takes them off it. Selling, adding, removing or correcting a leftover never brings a used tag back. | The gaps below. |
+| The stock is what's in the yard. | A plan chooses from the yard's unreserved stacks and leftovers, at their lengths and prices, and uses no more boards than are on hand. A sale takes exactly its ticket's boards out of stock. The rack gains exactly the long offcuts that the customer doesn't take, each with its type and length, under the new tag that the ticket gives it. | The rest of the Stock screen, and printing the tags. |
+| A correction changes only that leftover's length and price. | The leftover gets exactly the length that was read, and keeps its tag and type. No tag is made or lost, and nothing else in the shop changes, past sales included. A length that has been read is refused only if it would change a reserved leftover, and then nothing changes. Nothing in Stock or Settings changes a reserved leftover's length or type. | Reading what's typed, Enter, Escape, the refusals' words, and the price that Stock shows. |
+| The quote is for what's cut. | It charges for exactly the plan's boards, at the yard's prices, and the yard's fee for each piece that doesn't take a board whole. A leftover's price and the tax are to the nearest cent. The total is the boards, the fees and the tax. | Writing the amounts out, and the pull list. |
+| No length changes without approval. | A row is planned at the length that was read from it, unless it has an approval. Typing never approves a row, and changes no other row. A new quantity, board or length removes an approval, and so does Restore. A yes approves only the order and the row that were asked about, and only if the row hasn't changed since. An offered or approved length is shorter than the one asked for, by no more than the yard's limit at the time, and no more than a twentieth. | Undo and Redo, which bring back a row along with any approval that it had. |
+| Nobody is asked to shorten a row for nothing. | Only in part. Every offer is checked, and is dropped unless its own plan has a board that needs the shorter pieces. Another plan might still save as much without shortening them. | That approving an offer takes exactly its amount off the quote. |
+| No wood is promised twice. | Every reserved leftover is on the rack and belongs to one order, and a stack's reserved boards never exceed its count. An order that's sold or reserved at the counter uses none of that wood. A short row names exactly the orders whose reserved wood could hold its piece. | That the plan and the offers on the screen leave that wood out, that Stock refuses no other change, and what Stock and the notes say. |
+| A reserved order is sold at most once, as it was reserved. | A reservation keeps the plan and the quote that the clerk saw. Its sale has the same pieces, boards and amounts, and today's blade, trim and shortest leftover. The sale changes the stock as any other does, and ends the reservation. It's refused only if the reservation is gone or a board no longer holds its pieces, and then nothing changes. | That no two orders get one number, and the refusals' words. |
+| Reserving, reopening and expiry lose nothing. | None of them loses, changes or doubles an order that isn't blank, and nor do New order and Resume. They leave the stock and the sales alone. A reservation's last day is the set number of days after it's made. After that day, and not before, its wood is freed and its order goes on hold, marked as expired. The page looks for expiries before it sells or reopens a reserved order. | Reading the browser's date, noticing midnight, and clearing the mark. |
+| Nothing drastic happens without a yes. | The page waits for a yes in a dialog before it sells, reserves, reopens, shortens a row, discards an order on hold, or removes a type, a stack or a leftover. | That the dialog asked the right question. |
 
-The proofs are about calls that return. They don't rule out a panic, and apart from placing the
-pieces, they don't show that a call ends. Where they ask for a yes, it's only tested that the
-question was the right one. What's read from the browser's storage is checked at run time, for its
-numbers' ranges, the rack's tags and wood that's promised twice. Otherwise it's trusted, so an approval,
-a reserved price or a past sale that's edited there by hand is taken as it is.
+These gaps are common to the rules:
+
+- Each proof is about one step, such as planning or selling. It's mostly only tested that the page and
+  a sale hand each step the right order, row, tag, length, settings and stock.
+- Saving, reloading and a second tab are only tested. So is calling off a sale, a reservation or a
+  reopening that the browser can't save, which is one more reason for a refusal.
+- Telling whether a row or an order is blank is only tested.
+- That Discard leaves the other orders on hold is neither proved nor tested.
+- The proofs don't rule out a crash or a freeze, except that placing the pieces on the search's
+  boards always ends.
+- What's read from the browser's storage is checked for its numbers' ranges, the rack's tags and wood
+  that's promised twice. The rest is trusted, so an approval, a reserved price or a past sale that's
+  edited there by hand is taken as it is.
 
 The search for the cheapest plan isn't proved. It only proposes layouts, and `rules/plan.stet` takes
 as much of them as is valid. With up to five pieces of a type it searches to the end, and its quote
@@ -76,7 +85,9 @@ still miss a cheaper plan, or a way to fit more pieces when stock is short. That
 of lengths: with 13 to 30, 2 of 200 orders were cheaper with some stacks left out. A mix has room for
 64 rows. Each length of the type in the order takes one, and each stack or length of leftover that
 could be used takes two. Beyond that, the leftovers are chosen board by board and only the stacks are
-mixed, and beyond about 56 lengths nothing is. Such a plan can be several percent dearer than the best.
+mixed, and beyond about 56 lengths nothing is. Such a plan can be several percent dearer than the best,
+or call a piece unavailable that another plan would fit. About 30 lengths of leftover of one type are
+enough for that, and the table's orders had only the sample yard's few leftovers.
 
 That an offer is made when one is due, which one it is, and what it saves, are only tested, against
 retyping the row at every length and reading the quote. With up to five pieces of a type, every
