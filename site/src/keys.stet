@@ -1,6 +1,7 @@
 // The keyboard shortcuts, which work at the counter.
 import widgets/shortcuts { Command }
 import ./desk
+import ./keystrokes
 import ./state
 import ./typing
 
@@ -17,8 +18,13 @@ var listener = shortcuts.Listener()
 
 pub fn press(event: KeyEvent) {
   if desk.screen != :counter { return }
-  key = KeyEvent { ..event, in_text_field: event.in_text_field and not typing.is_idle_in_cell }
-  shortcut = @listener.press(key, commands) else return
+
+  // Undo and Redo mean the order's, unless the field has typing of its own for them.
+  is_for_field =
+    keystrokes.can_undo() or (keystrokes.can_redo() and shortcuts.keys_of(event) != "mod+z")
+  shortcut =
+    @listener.press(KeyEvent { ..event, in_text_field: is_for_field }, commands) else return
+  if shortcut != :print { typing.cancel() }
   match shortcut {
     :undo => state.step_back()
     :redo => state.step_forward()

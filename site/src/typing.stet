@@ -3,6 +3,7 @@
 import unicode
 import extra/data_table/clipboard_text
 import widgets/toasts
+import ./keystrokes
 import ./rules/order { Field, Row, mark_of }
 import ./rules/yard { Yard }
 import ./state
@@ -20,9 +21,6 @@ pub live is_starting_row =
   @draft is some(it) and it.row_id == state.order.next_id and not unicode.trim(it.text).is_empty()
 
 pub live is_in_grid = @focused_row is not none
-
-// In a cell where nothing has been typed yet, Undo means the order's and not the field's own.
-pub live is_idle_in_cell = @is_in_grid and @draft is none
 
 pub live customer = @customer_draft else state.order.customer
 
@@ -58,9 +56,13 @@ pub fn text_in(row: Row, field: Field) -> Text? {
 
 pub fn set(row: Row, field: Field, text: Str) { @draft = Draft { row_id: row.id, field, text } }
 
-pub fn cancel() { @draft = none }
+pub fn cancel() {
+  keystrokes.end_entry()
+  (@draft, @customer_draft) = (none, none)
+}
 
 pub fn finish() {
+  keystrokes.end_entry()
   if replace(edit @customer_draft, none) is some(name) {
     state.change_order(order => order.customer = unicode.trim(name))
   }
