@@ -1,6 +1,6 @@
 import random
-import test_tabs { css }
-import ./helpers { open_empty, readings }
+import test_tabs { css, open_tab, wait }
+import ./helpers { add_row, enter, open_empty, readings }
 
 // A cut list is full of quote marks, as inches and as dittos.
 const quantities: List<Text> = ["2", "", "\""]
@@ -46,4 +46,58 @@ test "any six cells with quote marks in them are told apart, however they're lai
     expect cells_in(lines.map(line => line.join("\t") + line_end).join("")) == lines
     expect cells_in(clipboard_text.write(lines)) == lines
   }
+}
+
+// test/other_tabs.mjs has what needs a real change of tabs.
+test "half an entry that a hidden page saved doesn't outlast Escape or Undo" with test_tabs {
+  set_time_limit(3m)
+  tab = open_empty()
+  add_row(tab, "A", "2", "oak", "4 ft")
+  wait(1s)
+  tab.click("Shorten A")
+  tab.click("Customer approves")
+  before = tab.stored(:unsent, "shop")
+  field = each("Customer", "Quantity A", "Length A", "Length B")
+  tab.type(field, "3")
+  for key in ["0", "5"] {
+    tab.hide()
+    tab.show()
+    tab.press(key)
+  }
+
+  expect tab.value(field) == "305"
+  if field != "Customer" and each(true, false) {
+    tab.press("escape")
+  } else {
+    tab.press("enter")
+    tab.click("Undo")
+  }
+
+  expect tab.stored(:unsent, "shop") == before
+}
+
+test "nor does it if another tab has changed another row meanwhile" with test_tabs {
+  tab = open_empty()
+  add_row(tab, "A", "2", "oak", "45")
+  tab.type("Length A", "3")
+  tab.hide()
+  add_row(open_tab("/"), "B", "1", "oak", "10")
+  tab.show()
+  tab.press("0")
+  tab.press("enter")
+  expect readings(tab) == ["2 ft 6 in 30 in", "10 in"]
+  tab.click("Undo")
+  expect readings(tab) == ["3 ft 9 in 45 in", "10 in"]
+}
+
+test "half an entry doesn't overwrite what another tab has done to its row" with test_tabs {
+  tab = open_empty()
+  tab.type("Length A", "3")
+  tab.hide()
+  other = open_tab("/")
+  if each(true, false) { other.click("New order") }
+  enter(other, "Length A", "10")
+  tab.show()
+  tab.click("Note A")
+  expect tab.value("Length A") == "10" and other.value("Length A") == "10"
 }

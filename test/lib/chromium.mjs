@@ -99,7 +99,7 @@ class Tab {
       .map(it => [${name_of}(it), it.inputMode || it.role])`)
   }
 
-  saved() { return this.read(`Object.entries(localStorage).find(([key]) => key.includes("shop"))[1]`) }
+  saved() { return this.read(`Object.entries(localStorage).find(([key]) => key.includes("shop"))?.[1]`) }
 
   async click(label) {
     await this.read(`${control(label)}.scrollIntoView({ block: "center" })`)
@@ -126,6 +126,12 @@ class Tab {
 
   // Opens the page again, in a tab that comes to the front.
   open_beside() { return Tab.open(this.browserContextId, site) }
+
+  async close() {
+    await this.call("Page.close")
+    const is_this = it => it.targetId == this.targetId
+    while ((await send("Target.getTargets")).targetInfos.some(is_this)) await sleep(10)
+  }
 
   async come_back() {
     await send("Target.activateTarget", { targetId: this.targetId })
