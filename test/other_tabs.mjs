@@ -95,6 +95,25 @@ for (const [screen, within] of [
   })
 }
 
+await test("a setting is taken when it's left for another screen", async () => {
+  const tab = await new_order("2\noak\n70\n")
+  for (const it of ["Settings", "Sales tax, %"]) await tab.click(it)
+  await tab.press_ctrl("a")
+  await tab.type("10")
+  await tab.look_away()
+  await tab.click("Counter")
+  assert.equal(await total(tab), "Total $128.70")
+})
+
+await test("Ctrl+Z still takes back just the typing", async () => {
+  const tab = await new_order("2\noak\n70\n3")
+  await tab.look_away()
+  await tab.press_ctrl("z")
+  await tab.click("Customer")
+  assert.deepEqual([await tab.value("Length A"), await tab.value("Quantity B")], ["70", ""])
+  assert.deepEqual(await tab.texts(".cut-list .mark"), ["A", "B"])
+})
+
 await test("Enter still picks the first type that's listed", async () => {
   const tab = await new_order("2\n2x4")
   await tab.look_away()

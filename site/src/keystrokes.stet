@@ -22,9 +22,9 @@ fn current() -> Entry? {
 fn focused_text() -> Text? { document.active_element?.as<HTMLInputElement>()?.value }
 
 pub fn watch() {
-  window.on_focus(_ => end_entry(), capture: true)
-  window.on_beforeinput(event => before_edit(event), capture: true)
-  window.on_input(event => after_edit(event), capture: true)
+  document.on_focus(_ => end_entry(), capture: true)
+  document.on_beforeinput(event => before_edit(event), capture: true)
+  document.on_input(event => after_edit(event), capture: true)
 }
 
 fn before_edit(event: InputEvent) {

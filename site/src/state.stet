@@ -72,6 +72,11 @@ pub fn change_order(make_change: pure fn(edit Order)) {
   if before != @order { @history.record(before) }
 }
 
+// For a change that isn't an entry, and so is no step of Undo's.
+pub fn change_order_unrecorded<R: Owned>(make_change: pure fn(edit Order) -> R) -> R {
+  change(shop => make_change(edit shop.order))
+}
+
 pub live can_undo = @history.can_undo()
 pub live can_redo = @history.can_redo()
 

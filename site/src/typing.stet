@@ -4,34 +4,43 @@ import unicode
 import extra/data_table/clipboard_text
 import widgets/toasts
 import ./keystrokes
+import ./rules/draft { Draft, Place }
 import ./rules/order { Field, Row, mark_of }
 import ./rules/yard { Yard }
 import ./state
 
-data Draft { row_id: Int, field: Field, text: Text }
+var last_typed: Draft? = none
+live draft = if @last_typed is some(it) and it.is_for(state.order) { it } else { none }
 
-var draft: Draft? = none
-var customer_draft: Text? = none
 var focused_row: Int? = none
 
 // The drawing picks out this row's pieces.
 pub live focused_mark = state.order.position_of(@focused_row else 0).map(at => mark_of(at))
 
-pub live is_starting_row =
-  @draft is some(it) and it.row_id == state.order.next_id and not unicode.trim(it.text).is_empty()
+pub live is_starting_row = @draft is some(it)
+  and it.place is :cell(id, _)
+  and id == state.order.next_id
+  and not unicode.trim(it.text).is_empty()
 
 pub live is_in_grid = @focused_row is not none
 
-pub live customer = @customer_draft else state.order.customer
+pub live customer = text_at(:customer) else state.order.customer
 
-pub fn set_customer(text: Str) { @customer_draft = text }
+pub fn set_customer(text: Str) { set_at(:customer, text) }
 
-// A field isn't told that it has been left when the page is hidden, closed or reloaded.
-task finish_before_the_page_goes {
+// The page may be closed while the clerk is elsewhere, or its order be sold from another tab.
+task save_before_the_page_goes {
   loop {
-    await Window.wait_for(["visibilitychange", "pagehide"])
-    finish()
+    await Window.wait_for(["blur", "visibilitychange", "pagehide"])
+    save_early()
   }
+}
+
+// Each order has a grid of its own, and a field isn't told that it has been taken away.
+task leave_with_the_order {
+  restart on state.order.number
+
+  leave()
 }
 
 pub fn arrive(row: Row) { @focused_row = row.id }
@@ -49,27 +58,50 @@ pub fn keep_focus() {
   }
 }
 
-pub fn text_in(row: Row, field: Field) -> Text? {
+pub fn text_in(row: Row, field: Field) -> Text? { text_at(:cell(row.id, field)) }
+
+fn text_at(place: Place) -> Text? {
   typed = try @draft
-  if typed.row_id == row.id and typed.field == field { typed.text } else { none }
+  if typed.place == place { typed.text } else { none }
 }
 
-pub fn set(row: Row, field: Field, text: Str) { @draft = Draft { row_id: row.id, field, text } }
+pub fn set(row: Row, field: Field, text: Str) { set_at(:cell(row.id, field), text) }
+
+fn set_at(place: Place, text: Str) {
+  if @draft is some(it) and it.place != place { finish() }
+  @last_typed = Draft { number: state.order.number, place, text, early: @draft?.early }
+}
 
 pub fn cancel() {
   keystrokes.end_entry()
-  (@draft, @customer_draft) = (none, none)
+  typed = replace(edit @last_typed, none) else return
+  if typed.early is not none {
+    state.change_order_unrecorded(order => typed.take_back(edit order))
+  }
 }
 
 pub fn finish() {
-  keystrokes.end_entry()
-  if replace(edit @customer_draft, none) is some(name) {
-    state.change_order(order => order.customer = unicode.trim(name))
-  }
+  unfinished = copy @draft
+  cancel()
+  typed = unfinished else return
+  entry = entry_of(typed)
+  state.change_order(order => if order.number == typed.number {
+    typed.place.enter(edit order, entry)
+  })
+}
 
-  Draft { row_id, field, text } = replace(edit @draft, none) else return
-  entry = tidy(text, field, state.yard)
-  state.change_order(order => order.enter(row_id, field, entry))
+fn save_early() {
+  typed = copy (@draft else return)
+  entry = entry_of(typed)
+  @last_typed = state.change_order_unrecorded(order => typed.save_early(edit order, entry))
+}
+
+fn entry_of(typed: Draft) -> Text {
+  if typed.place is :cell(_, field) {
+    tidy(typed.text, field, state.yard)
+  } else {
+    unicode.trim(typed.text)
+  }
 }
 
 fn tidy(text: Str, field: Field, yard: Yard) -> Text {

@@ -54,7 +54,8 @@ pub view Counter() {
 view OrderSheet() {
   <section class="sheet" aria-label="Order">
     <OrderHeader/>
-    <Grid/>
+    // If another tab brings another order, the typing doesn't go on into that one's row.
+    <Grid key={state.order.number}/>
     <p class="hint">
       "Type lengths as they’re said: "
       <code>"3 ft 7 5/8"</code> ", " <code>"3' 7.5"</code> " or " <code>"43 5/8"</code>
