@@ -197,3 +197,40 @@ test "nor is wood that another tab reserves while the clerk is asked" {
   second.click(role(:button, yes))
   expect second.is_visible(refusal) and first.stored(:unsent, "shop") == saved
 }
+
+test "a size that the yard doesn't stock isn't taken for one with a fraction" {
+  set_time_limit(2m)
+  tab = open_empty()
+  tab.click("Stock")
+  for name in ["1x1 1/2 Maple", "1 1/2 Dowel", "2x2½ Teak"] { add_type(tab, name) }
+  tab.click("Counter")
+  boards = ["1x1 Maple", "1/2 Dowel", "1 Dowel", "2x2 Teak"]
+  tab.paste("Quantity A", boards.map(it => "2\t{it}\t40\r\n").join(""))
+  expect readings(tab) == List.filled(4, "3 ft 4 in 40 in 2 unavailable")
+  expect total(tab) == "Total $0.00"
+
+  for (typed, name) in [
+    ("1x1 1/2 m", "1x1 1/2 Maple"),
+    ("maple", "1x1 1/2 Maple"),
+    ("1 1/2 d", "1 1/2 Dowel"),
+    ("2x2½", "2x2½ Teak"),
+    ("2x4 t", "2x4 Treated"),
+  ] {
+    enter(tab, "Board A", typed)
+    expect tab.value("Board A") == name
+  }
+
+  tab.click("Stock")
+  add_type(tab, "1x1 Maple")
+  tab.click("Counter")
+  enter(tab, "Board A", "1x1 m")
+  expect tab.value("Board A") == "1x1 Maple"
+}
+
+// Adds a type with ten 8 ft boards.
+fn add_type(tab: BrowserTab, name: Str) {
+  enter(tab, "Name of the new type", name)
+  tab.type("New length of {name}", "8 ft")
+  tab.type("New price of {name}", "5")
+  enter(tab, "New count of {name}", "10")
+}
