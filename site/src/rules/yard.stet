@@ -185,20 +185,31 @@ pub fn Yard.remove_lumber(edit self, name: Str) {
   }
 }
 
-// The types that a clerk may mean, in the yard's order. Each typed word has to begin a word of the
-// name, so "2x4 t" finds "2x4 Treated".
+// The types that a clerk may mean, in the yard's order after any that's typed in full. Each typed
+// word has to begin a word of the name, so "2x4 t" finds "2x4 Treated".
 pub fn Yard.lumber_matching(self, typed: Str) -> List<Text> {
   wanted = words_of(typed)
   @lumber.keys()
-    .filter(name => wanted.all(word => words_of(name).any(it => is_short_for(word, it))))
-    .sorted_by(name => words_of(name) != wanted)
+    .filter(name => are_short_for(wanted, words_of(name)))
+    .sorted_by(name => (name != typed, words_of(name) != wanted))
+}
+
+// Each needs a word of its own, or "1x 1" would find 1x10.
+fn are_short_for(typed: [Text], words: [Text]) -> Bool {
+  typed.all(
+    start => typed.count(it => is_short_for(start, it))
+      <= words.count(it => is_short_for(start, it))
+  )
 }
 
 // A word may be cut short, but not a number: 1x1 is another size than 1x10 or 1x1-1/2.
 fn is_short_for(typed: Str, word: Str) -> Bool {
   rest = word.strip_prefix(typed) else return false
-  not (typed.bytes is [.., '0'..='9']
-    and rest.bytes is ['0'..='9', ..] | ['.' | '/' | '-', '0'..='9', ..])
+  match (typed.bytes, rest.bytes) {
+    ([.., '0'..='9'], ['0'..='9', ..] | ['.' | '/' | '-', '0'..='9', ..]) => false
+    ([.., '0'..='9', '.' | '/' | '-'], ['0'..='9', ..]) => false
+    else => true
+  }
 }
 
 // Whether a text isn't one of the yard's types, but could mean one or more of them.
@@ -222,7 +233,46 @@ pub fn Yard.has_lumber_like(self, name: Str) -> Bool {
 }
 
 fn words_of(name: Str) -> List<Text> {
-  spaced = unicode.words(unicode.name_key(name)).join(" ")
+  spaced = unicode.words(unicode.name_key(with_plain_fractions(name))).join(" ")
   plain = spaced.replace("×", "x").replace(" by ", "x").replace(" x ", "x")
-  plain.words().list().map(word => Text(word))
+  with_fractions_joined(plain).words().list().map(word => Text(word))
+}
+
+const small_numbers =
+  Map.of("¼½¾⅐⅑⅒⅓⅔⅕⅖⅗⅘⅙⅚⅛⅜⅝⅞⁰¹²³⁴⁵⁶⁷⁸⁹₀₁₂₃₄₅₆₇₈₉".chars.list(), c => (c, unicode.nfkc("{c}")))
+
+// Writes 2½ as 2 1/2, and any dash as a hyphen.
+fn with_plain_fractions(name: Str) -> Text {
+  var plain = "", follows_digit = false
+  for c in name.chars {
+    if small_numbers.get(c) is some(number) {
+      plain.add(if follows_digit { " {number}" } else { number })
+    } else {
+      plain.push_char(if c is '\u{2010}'..='\u{2014}' { '-' } else { c })
+    }
+
+    follows_digit = c.is_digit()
+  }
+
+  plain.replace("\u{2044}", "/")
+}
+
+// A whole number and the fraction after it are one number, so 1 1/2 and 1 - 1/2 become 1-1/2.
+fn with_fractions_joined(text: Str) -> Text {
+  (start, some(rest)) = text.cut('/') else return text
+  var joined: Text = start
+  for below in rest.split('/') {
+    (before, above) = unicode.split_suffix_where(joined, c => c.is_digit())
+    (whole, _) = unicode.split_suffix_where(before, c => c is ' ' | '-')
+    is_mixed =
+      ends_in_whole_number(whole) and not above.is_empty() and below.bytes is ['0'..='9', ..]
+    joined = if is_mixed { "{whole}-{above}/{below}" } else { "{joined}/{below}" }
+  }
+
+  joined
+}
+
+fn ends_in_whole_number(text: Str) -> Bool {
+  (before, digits) = unicode.split_suffix_where(text, c => c.is_digit())
+  not digits.is_empty() and before.bytes is not [.., '0'..='9', '.' | '/']
 }
