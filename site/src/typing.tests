@@ -1,6 +1,6 @@
 import random
-import test_tabs { css, open_tab, wait }
-import ./helpers { add_row, enter, open_empty, readings }
+import test_tabs { BrowserTab, css, open_tab, wait }
+import ./helpers { add_row, enter, open_empty, readings, total }
 
 // A cut list is full of quote marks, as inches and as dittos.
 const quantities: List<Text> = ["2", "", "\""]
@@ -23,7 +23,7 @@ test "each pasted line becomes a row of its own, with its own cells" (seed: u32)
     lines.map(cells => cells.join("\t")).join(["\n", "\r\n"][rng.below(2)])
   }
 
-  labels = ["Quantity", "Board", "Length", "Note"][first..]
+  labels = column_labels[first..]
   tab.paste("{labels[0]} A", text)
   expect tab.count(css(".cut-list tbody tr")) == lines.size + 1
   for at, cells in lines {
@@ -100,4 +100,32 @@ test "half an entry doesn't overwrite what another tab has done to its row" with
   tab.show()
   tab.click("Note A")
   expect tab.value("Length A") == "10" and other.value("Length A") == "10"
+}
+
+test "one pasted row that has only a length adds a row" with test_tabs {
+  tab = open_empty()
+  add_row(tab, "A", "2", "oak", "70")
+  expect total(tab) == "Total $125.48"
+  (field, text) = each(("Quantity B", "\t\t48"), ("Quantity A", "\t\t48"), ("Board B", "\t48"))
+  tab.paste(field, "{text}\r\n")
+  expect cells_of(tab) == ["2|1x10 Oak|70|", "|1x10 Oak|48|", "|||"]
+  expect total(tab) == "Total $188.22"
+}
+
+test "one pasted cell goes into its field" with test_tabs {
+  tab = open_empty()
+  add_row(tab, "A", "2", "oak", "70")
+  tab.paste("Length A", each("48", "48\r\n"))
+  tab.press("enter")
+  expect cells_of(tab) == ["2|1x10 Oak|48|", "|||"]
+}
+
+const column_labels: List<Text> = ["Quantity", "Board", "Length", "Note"]
+
+// Each row's cells, with a bar between them.
+fn cells_of(tab: BrowserTab) -> List<Text> {
+  List.filled_by(
+    tab.count(css(".cut-list tbody tr")),
+    at => column_labels.map(it => tab.value("{it} {mark_of(at)}")).join("|"),
+  )
 }
