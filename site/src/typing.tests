@@ -129,3 +129,31 @@ fn cells_of(tab: BrowserTab) -> List<Text> {
     at => column_labels.map(it => tab.value("{it} {mark_of(at)}")).join("|"),
   )
 }
+
+test "a line that has a tab is read alone as it is among others" with test_tabs {
+  set_time_limit(3m)
+  tab = open_empty()
+  add_row(tab, "A", "2", "oak", "70")
+  (first, line_end) = (each(0, 1, 2), each("", "\r\n"))
+  full: List<Text> = ["3", "1x4 Pine", "48", "Top"]
+  for end in first + 2..=4 {
+    // Each bit says whether a cell has its text, or is empty.
+    for bits in 0..1 << (end - first) {
+      var cells = List.filled(4, Text(""))
+      for at in first..end {
+        if (bits >> (at - first)) % 2 == 1 { cells[at] = full[at] }
+      }
+
+      board = if cells[1].is_empty() and not cells[2].is_empty() { "1x10 Oak" } else { cells[1] }
+      row = [cells[0], board, cells[2], cells[3]].join("|")
+      line = cells[first..end].join("\t")
+      for (text, count) in [("{line}{line_end}", 1), ("{line}\n{line}{line_end}", 2)] {
+        tab.paste("{column_labels[first]} A", text)
+        tab.focus("Customer")
+        added = List.filled(if bits == 0 { 0 } else { count }, row)
+        expect cells_of(tab) == ["2|1x10 Oak|70|"] + added + ["|||"]
+        if bits != 0 { tab.click("Undo") }
+      }
+    }
+  }
+}
