@@ -112,7 +112,7 @@ fn tidy(text: Str, field: Field, yard: Yard) -> Text {
 // Cells from a spreadsheet become new rows at the end, so they never overwrite a length. Their
 // first column is the one that they're pasted in. Returns false for text that's just one cell.
 pub fn paste_rows(text: Str, first: Field) -> Bool {
-  if not text.trim().has('\t') and not text.trim().has('\n') { return false }
+  if not text.has('\t') and not text.trim().has('\n') { return false }
   finish()
   (lines, yard, before) = (cells_in(text), copy state.yard, state.order.rows.size)
   state.change_order(
