@@ -133,3 +133,19 @@ test "an offer can't be taken while it's being worked out again" {
   wait(1s)
   expect tab.is_enabled("Shorten A")
 }
+
+fn shows_an_offer(tab: BrowserTab) -> Bool { tab.count(css(".offer, .to-offers")) > 0 }
+
+test "the empty order that follows one with an offer never shows it" {
+  tab = open_shelves()
+  expect tab.is_visible("Could save $58.00")
+  steps: List<Text> = each(["Send to saw", "Send it"], ["Reserve", "Reserve it"], ["New order"])
+  always(
+    () => not (tab.has_text(css(".sheet h2"), "Order 1002") and shows_an_offer(tab)),
+    () => {
+      for step in steps { tab.click(step) }
+      wait(1s)
+    },
+  )
+  expect tab.has_text(css(".sheet h2"), "Order 1002")
+}

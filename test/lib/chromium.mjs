@@ -8,7 +8,7 @@ import { extname, join } from "node:path"
 import { setTimeout as sleep } from "node:timers/promises"
 
 const types = { ".html": "text/html", ".js": "text/javascript", ".svg": "image/svg+xml" }
-const key_codes = { Tab: 9, Enter: 13, Escape: 27, a: 65, z: 90 }
+const key_codes = { Tab: 9, Enter: 13, Escape: 27, a: 65, v: 86, z: 90 }
 const ctrl = 2
 
 const server = createServer((request, response) => {
@@ -123,6 +123,13 @@ class Tab {
 
   // A line break stands for Enter.
   async type(text) { for (const key of text) await this.press(key == "\n" ? "Enter" : key) }
+
+  async paste(text) {
+    const permissions = ["clipboardReadWrite", "clipboardSanitizedWrite"]
+    await send("Browser.grantPermissions", { browserContextId: this.browserContextId, permissions })
+    await this.read(`navigator.clipboard.writeText(${JSON.stringify(text)})`)
+    await this.press_ctrl("v")
+  }
 
   // Opens the page again, in a tab that comes to the front.
   open_beside() { return Tab.open(this.browserContextId, site) }
