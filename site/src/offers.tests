@@ -1,5 +1,5 @@
 import test_tabs { BrowserTab, css, open_tab, wait }
-import ./helpers { add_row, enter, open_empty, readings, total }
+import ./helpers { add_row, enter, open_empty, readings, reserve, total }
 
 with test_tabs
 
@@ -148,4 +148,50 @@ test "the empty order that follows one with an offer never shows it" {
     },
   )
   expect tab.has_text(css(".sheet h2"), "Order 1002")
+}
+
+test "however an order comes to the counter, it has no offer until its own are ready" {
+  set_time_limit(3m)
+
+  // With 2, the two orders have the very same rows.
+  (quantity, saving) = each(("6", "$174.00"), ("2", "$58.00"))
+  way = each("resumed", "reopened", "resumed in another tab", "resumed, left and resumed")
+  tab = open_shelves()
+  tab.click("New order")
+  add_row(tab, "A", quantity, "oak", "4 ft")
+  wait(1s)
+  if way == "reopened" {
+    reserve(tab)
+    tab.click("Close")
+  }
+
+  resume(tab, 1001)
+  if way != "resumed, left and resumed" {
+    wait(1s)
+    expect tab.is_visible("Could save $58.00")
+  }
+
+  match way {
+    "reopened" => for step in ["Orders", "Reopen 1002", "Reopen it"] { tab.click(step) }
+    "resumed in another tab" => resume(open_tab("/"), 1002)
+    else => resume(tab, 1002)
+  }
+
+  expect tab.is_visible("Order 1002") and not shows_an_offer(tab)
+  wait(1s)
+  expect tab.is_visible("Could save {saving}") and tab.is_enabled("Shorten A")
+}
+
+fn resume(tab: BrowserTab, number: Int) {
+  tab.click("Orders")
+  tab.click("Resume {number}")
+}
+
+test "an offer goes at once with its row, and isn't shown for the row that takes its letter" {
+  tab = open_shelves()
+  if each(true, false) { add_row(tab, "B", "1", "pine", "10") }
+  wait(1s)
+  expect shows_an_offer(tab)
+  tab.click("Remove row A")
+  expect not shows_an_offer(tab)
 }
