@@ -3,24 +3,37 @@ import worker
 import widgets/dialog
 import widgets/toasts
 import ./rules/length { in_feet, in_inches }
-import ./rules/order { Row }
+import ./rules/order { Order, Row, mark_of }
 import ./rules/savings { Saving }
 import ./state
 
-pub var found: List<Saving> = []
+// `number` is the order's.
+data Search { number: Int, savings: List<Saving> }
+
+var latest: Search? = none
+
+pub live found = @latest?.offers_for(state.order) else []
+
+// An offer is shown only with its own order, and while its mark still names its row.
+fn Search.offers_for(self, order: Order) -> List<Saving> {
+  if order.number != @number { return [] }
+  @savings.filter(it => order.position_of(it.row.id).map(at => mark_of(at)) == it.request.mark)
+}
 
 // The offers are for an earlier state of the order, and can't be taken until new ones replace them.
 pub var is_stale = false
 
 // This plans the order many times over, so it's kept away from the clerk's typing.
 task look_for_savings {
-  restart on state.order.rows, state.free_yard
+  restart on state.order.number, state.order.rows, state.free_yard
 
   (order, yard) = (copy state.order, copy state.free_yard)
+  if @latest?.number != order.number { @latest = none }
   @is_stale = true
 
   // If the browser can't start a worker, the page does the work itself.
-  @found = await worker.run(() => savings.find_all(order, yard)) else savings.find_all(order, yard)
+  results = await worker.run(() => savings.find_all(order, yard)) else savings.find_all(order, yard)
+  @latest = Search { number: order.number, savings: results }
   @is_stale = false
 }
 
