@@ -8,7 +8,8 @@ pub type Place = customer | cell(row_id: Int, field: Field)
 pub data Draft { number: Int, place: Place, text: Text, early: EarlySave? = none }
 
 // The order without the entry, and with it.
-pub data EarlySave { before: Order, after: Order }
+pub type EarlySave { before: Order, after: Order }
+  claim @before.number == @after.number
 
 // Another tab may have brought another order to the counter, or worked on what was saved early.
 pub fn Draft.is_for(self, order: Order) -> Bool {
@@ -26,6 +27,14 @@ pub fn Draft.is_for(self, order: Order) -> Bool {
 pub fn Draft.save_early(self, edit order: Order, entry: Str) -> Draft? {
   claim if result is none { identical(order, old order) }
   claim (result is not none) == @is_for(old order)
+
+  // However often it's saved, what's kept to go back to is the order from before the first time.
+  claim if result is some(draft) {
+    draft.is_for(order) and draft.early is some(save) and save.after == order and match @early {
+      none => save.before == old order
+      some(earlier) => old order != earlier.after or save.before == earlier.before
+    }
+  }
 
   if not @is_for(order) { return none }
   @take_back(edit order)
