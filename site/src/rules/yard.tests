@@ -133,3 +133,9 @@ test "a yard that already has a size in two spellings can still be asked for eit
     expect yard.resolve(name) == name and yard.lumber_matching(name)[0] == name
   }
 }
+
+test "a type isn't listed again with its fraction written another way" {
+  yard = yard_of(["1x1 1/2 Ash"])
+  expect yard.has_lumber_like(each("1x1-1/2 Ash", "1x1½ ash"))
+    and not yard.has_lumber_like("1x1 Ash")
+}
