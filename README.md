@@ -9,7 +9,7 @@ no server, so the stock and the orders live in one browser, and aren't shared be
 
     stet run --watch    # serves it at http://127.0.0.1:8080, and needs Node 22.15 or later
     stet prove
-    stet test           # needs Chromium
+    stet test --scripts # needs Chromium
     stet release        # writes the site to site/dist
 
 ## Using it
@@ -18,7 +18,10 @@ The first visit has a sample yard and order. Put your own in **Stock** and **Set
 
 - Type a quantity, a board and a length, with Enter after each. `2x4 t` finds 2x4 Treated, but a
   number is typed in full, so `1x1` doesn't find 1x10. An empty quantity is one, and an empty board
-  is the one above. You can also paste rows from a spreadsheet.
+  takes the one above as its row's length is entered. You can also paste rows from a spreadsheet.
+- In a type's name, a whole number and the fraction after it are one number, with a space, a hyphen or
+  nothing between them. So `1 1/2`, `1-1/2` and `1½` find each other, and neither `1` nor `1/2` finds
+  them. Stock won't add a type that differs from another only in that way.
 - A length can be `3 ft 7 5/8`, `3' 7.5"` or `43 5/8`. A bare number is inches. In **Stock**, one
   that's under 48 for a stack, or under 24 for a leftover, is questioned, and nothing is added.
   **Settings** never questions one.
@@ -32,7 +35,9 @@ The first visit has a sample yard and order. Put your own in **Stock** and **Set
 - Every saw ticket and reserved quote has a pull list, with a line for each stack and leftover.
 - **New order** puts the current one on hold. **Orders** has those, the reserved orders, and the
   latest 100 sales. A reserved order is sent to the saw from there, or reopened to change or cancel it.
-- Ctrl+Z undoes an entry, Ctrl+Shift+Z redoes it, and Ctrl+P opens the quote.
+- Ctrl+Z takes back what's being typed in the field that has the focus. At the counter, if there's
+  nothing of that, it undoes a whole entry. Ctrl+Shift+Z redoes either, and Ctrl+P opens the quote.
+- After a look at another tab or window, typing carries on where it was, in any field.
 
 ## Its rules
 
@@ -47,6 +52,9 @@ The first visit has a sample yard and order. Put your own in **Stock** and **Set
 | A correction changes only that leftover's length and price. | The leftover gets exactly the length that was read, and keeps its tag and type. No tag is made or lost, and nothing else in the shop changes, past sales included. A length that has been read is refused only if it would change a reserved leftover, and then nothing changes. Nothing in Stock or Settings changes a reserved leftover's length or type. | Reading what's typed, Enter, Escape, the refusals' words, and the price that Stock shows. |
 | The quote is for what's cut. | It charges for exactly the plan's boards, at the yard's prices, and the yard's fee for each piece that doesn't take a board whole. A leftover's price and the tax are to the nearest cent. The total is the boards, the fees and the tax. | Writing the amounts out, and the pull list. |
 | No length changes without approval. | A row is planned at the length that was read from it, unless it has an approval. Typing never approves a row, and changes no other row. A new quantity, board or length removes an approval, and so does Restore. A yes approves only the order and the row that were asked about, and only if the row hasn't changed since. An offered or approved length is shorter than the one asked for, by no more than the yard's limit at the time, and no more than a twentieth. | Undo and Redo, which bring back a row along with any approval that it had. |
+| Undo, a paste or another tab gives no row a quantity or a length that wasn't entered for it. | Only in part. An entry that's saved while the clerk is elsewhere goes into no other order. Taking it back leaves the order as it was, unless another tab has changed that. | The rest: Undo and Redo in every field, pastes, and real changes of tab. |
+| A row gets no board of another size than was typed. | Nothing. | All of it, with each way of writing a fraction tried against the others. |
+| Every offer on the screen is for the order at the counter. | A search's offers are for rows of the order that it was given. | That an order shows none until its own are ready, however it came to the counter. |
 | Nobody is asked to shorten a row for nothing. | Only in part. Every offer is checked, and is dropped unless its own plan has a board that needs the shorter pieces. Another plan might still save as much without shortening them. | That approving an offer takes exactly its amount off the quote. |
 | No wood is promised twice. | Every reserved leftover is on the rack and belongs to one order, and a stack's reserved boards never exceed its count. An order that's sold or reserved at the counter uses none of that wood. A short row names exactly the orders whose reserved wood could hold its piece. | That the plan and the offers on the screen leave that wood out, that Stock refuses no other change, and what Stock and the notes say. |
 | A reserved order is sold at most once, as it was reserved. | A reservation keeps the plan and the quote that the clerk saw. Its sale has the same pieces, boards and amounts, and today's blade, trim and shortest leftover. The sale changes the stock as any other does, and ends the reservation. It's refused only if the reservation is gone or a board no longer holds its pieces, and then nothing changes. | That no two orders get one number, and the refusals' words. |
@@ -87,13 +95,17 @@ of lengths: with 13 to 30, 2 of 200 orders were cheaper with some stacks left ou
 could be used takes two. Beyond that, the leftovers are chosen board by board and only the stacks are
 mixed, and beyond about 56 lengths nothing is. Such a plan can be several percent dearer than the best,
 or call a piece unavailable that another plan would fit. About 30 lengths of leftover of one type are
-enough for that, and the table's orders had only the sample yard's few leftovers.
+enough for that, and the table's orders had only the sample yard's few leftovers. One order of 81
+lengths was 7% dearer than its rows as two orders, and 19 of 50 orders of 90 pieces that exactly
+filled their boards were short.
 
 That an offer is made when one is due, which one it is, and what it saves, are only tested, against
 retyping the row at every length and reading the quote. With up to five pieces of a type, every
 length is tried. A larger order tries each stock length and the shortest that's allowed, and halves
 its way up from that, so it may miss an offer in between. Where the search has missed a plan, an offer
 may still include a saving that the pieces would have made in full, if they were arranged another way.
+In orders of 40 rows, 38 of 120 offers did, for small amounts. Offers take about 9 s for 150 rows of one
+type and 34 s for 300. Nothing shows that they're still coming, and the order can be sold meanwhile.
 
 ## Reservations
 
@@ -123,13 +135,13 @@ may still include a saving that the pieces would have made in full, if they were
 - A correction changes only that leftover's length, up or down, and its price, which follows at the
   type's rate. No tag is made or lost, and the rest of the stock stays as it was.
 - The length is read as a new leftover's is, and is never rounded. A refused entry changes nothing, and
-  a notice says why. An empty one just puts the length back.
+  a notice says why. An empty one just puts the length back, and so does a reload in the middle of one.
 - A leftover that's now under the shortest leftover stays on the rack.
 - The counter's plan, quote and offers follow at once, in every tab. Past sales keep their papers.
 - A reserved leftover's length can't be changed, and the refusal names its order. Reopen that order,
-  correct the length, and reserve it again, at a fresh price. That's because a reserved order is sold for
-  just the boards that were reserved. A shorter leftover might not hold its pieces, and any other length
-  would make its pull list and its offcut wrong.
+  correct the length, and reserve it again, at a fresh price. That's because a reserved order is sold
+  for just the boards that were reserved. A shorter leftover might not hold its pieces, and any other
+  length would make its pull list and its offcut wrong.
 
 ## Where the brief was silent
 
@@ -137,12 +149,14 @@ may still include a saving that the pieces would have made in full, if they were
   as long as a board takes it whole, so 8 ft comes from an 8 ft board but 7 ft 11 3/4 doesn't.
 - A length that isn't a whole number of 64ths, such as 7.3 or 120 cm, is never rounded. The row
   offers the sixteenth on each side. `3 7`, `75/8` and `3 ft 14` are refused as likely slips.
-- Each pasted line is a row, apart from the lines of a cell that a spreadsheet has put in quotes. A
-  note that opens with a quote mark, followed by a line that's just `50"`, looks the same, and is read
-  as one cell. A ditto mark is kept as it is, and doesn't stand for the cell above.
+- A single pasted cell goes into its field. Otherwise each pasted line is a new row, even a lone line
+  that has a tab, apart from the lines of a cell that a spreadsheet has put in quotes. A note that
+  opens with a quote mark, followed by a line that's just `50"`, looks the same, and is read as one
+  cell. A ditto mark is kept as it is, and doesn't stand for the cell above.
 - A row has up to 999 pieces, of up to 100 ft.
-- A row whose board isn't one of the yard's types, but could mean one or more of them, such as a
-  pasted `2x4`, is unfinished until the clerk chooses. It isn't charged for, and is listed under "Not
+- A typed or pasted board that can mean just one type, such as `Cedar`, becomes it with no question. Any
+  other that isn't one of the yard's types, but could mean one or more of them, such as a pasted `2x4`,
+  leaves its row unfinished until the clerk chooses. It isn't charged for, and is listed under "Not
   included". This goes by the types as they are now, also for an order back from hold. A board that
   could mean none of them is unavailable. A past sale keeps the papers that it had.
 - The best plan leaves out the least wood, then costs the least, and then has the fewest boards. Its
@@ -161,15 +175,35 @@ may still include a saving that the pieces would have made in full, if they were
   more boards.
 - A yes is refused if the row has changed, another order has come to the counter, or the limit has
   been lowered past it, since the question was asked. Once given, an approval lasts until the row's
-  quantity, board or length is changed, even if the limit is lowered. The row is then cut as it was
-  typed. Undo brings an approval back without asking again.
+  quantity, board or length is changed, even if the limit is lowered or it no longer saves anything.
+  The row is then cut as it was typed. Undo brings an approval back without asking again.
+- After Keep or Restore, a row gets no offers until its length is changed.
 - Printing a quote reserves nothing, and only a sale has a saw ticket. An order can be sold without its
   unavailable pieces, but not while a row is unfinished, and not if the browser can't save the sale.
 - Sales can't be deleted, and a full storage blocks a sale. 100 sales of 130 rows take 3.5 of a
-  browser's 5 MB or so, and a reserved order takes more room than a sale.
-- What's being typed in the order is saved when its field is left, or the page is hidden or closed.
+  browser's 5 MB or so, and a reserved order takes more room than a sale. The oldest is only dropped
+  after 100. While the storage is full, a change in Stock shows, with a notice, but is gone after a
+  reload.
+- If what's saved can't be read, the page says so and shows the sample yard. The warning goes with the
+  next entry, and there's no backup to go back to.
+- What's being typed in the order is saved when its field is left, and also when the clerk goes to
+  another tab or window, or closes the page. It's still one entry for Escape and Undo, unless another
+  tab changes that row or brings another order. Stock and Settings wait for Enter, or for a move to
+  another part of the page.
 - Tabs of one browser share the order at the counter. A browser has no lock on its storage, so if two
-  tabs saved within a few milliseconds of each other, one change could be lost.
+  tabs saved within a few milliseconds of each other, one change could be lost, or both could show the
+  ticket of one sale.
+
+## Known faults
+
+The owner has left these as they are. REVIEWS.md has their inputs.
+
+- A board that's filled in later isn't carried down to rows that already have a length, and nor is one
+  to a row whose board is cleared and left with a click. Such a row shows the type in gray, but says
+  "Needs a board type."
+- After a refused number of days and Tab, a click on another setting puts the focus back in the days,
+  and what's typed is saved there.
+- "Customer takes the offcuts" stays ticked through New order, if the order has no rows and no name.
 
 ## The code
 
@@ -177,7 +211,10 @@ may still include a saving that the pieces would have made in full, if they were
   `search.stet` proposes its layouts, with `mix.stet` for larger orders. `shop.stet` sells,
   reserves and corrects a leftover, and `reservation.stet` works out which wood is free.
 - `site/src/state.stet` keeps what's saved. The files beside it are what the clerk can do.
+  `keystrokes.stet` and `looking_away.stet` stand between the browser and every field, for its Undo
+  and its changes of tab.
 - `site/src/views/` and `site/styles/` draw it.
+- `test/` drives the built site in Chromium, for real changes of tab and a large order.
 
 It uses Stet's look, data_table, panes, undo, combobox, dialog, tabs, toasts, tooltips, shortcuts and
 icons. The order is a data_table with fields of its own, and leaves out data_table's spreadsheet
