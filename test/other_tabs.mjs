@@ -161,4 +161,14 @@ await test("the rest of an entry doesn't go to an order that another tab has bro
   assert.deepEqual(await row_a(tab), ["2", "1x10 Oak", "3 ft 7"])
 })
 
+await test("the first cell that's moved to in such an order is selected", async () => {
+  const tab = await new_order("2")
+  const other = await tab.open_beside()
+  for (const it of ["Orders", "Resume 1001"]) await other.click(it)
+  await tab.come_back()
+  await tab.click("Quantity A")
+  await tab.type("3\n")
+  assert.equal(await tab.value("Quantity A"), "3")
+})
+
 await stop()

@@ -3,7 +3,8 @@
 // field, so its entry carries on.
 import browser
 
-var text_when_left: Text? = none
+// The field that the clerk looked away from, and its text at the time.
+var left: (HTMLInputElement, Text)? = none
 
 // The field whose change was held back. The browser won't report that change again.
 var unreported: HTMLInputElement? = none
@@ -17,31 +18,33 @@ pub fn watch() {
 
 fn field_of(event: Event) -> HTMLInputElement? { event.target?.as<HTMLInputElement>() }
 
-fn is_only_looking_away(field: HTMLInputElement) -> Bool {
-  not document.has_focus() and field.is_same_node(document.active_element)
+// A field stays the active one while its page is left.
+fn is_active(field: HTMLInputElement) -> Bool {
+  document.active_element?.as<HTMLInputElement>() == field
 }
 
 fn hear_change(event: Event) {
   field = field_of(event) else return
   @unreported = none
-  if not is_only_looking_away(field) { return }
+  if document.has_focus() or not is_active(field) { return }
   event.stop_propagation()
   @unreported = field
 }
 
 fn hear_blur(event: Event) {
   field = field_of(event) else return
-  if not is_only_looking_away(field) { return report_change() }
+  if not is_active(field) { return report_change() }
   event.stop_propagation()
-  @text_when_left = field.value
+  @left = (field, field.value)
 }
 
-// If another tab has changed the field's text, there's no entry to carry on.
+// If another tab has changed the field's text or taken it away, there's no entry to carry on.
 fn hear_focus(event: Event) {
   field = field_of(event) else return
-  if replace(edit @text_when_left, none) == field.value { event.stop_propagation() }
+  if replace(edit @left, none) == (field, field.value) { event.stop_propagation() }
 }
 
+// A change is reported by its field's id, and most fields have none.
 var ids_given = 0
 
 fn report_change() {
