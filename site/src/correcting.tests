@@ -1,7 +1,8 @@
 import json
 import test_tabs { BrowserTab, css, open_blank_tab, open_tab, wait }
 import ./helpers {
-  add_row, enter, open_empty, open_with_1001_reserved, rack_of, reserve, send_to_saw, subtotal,
+  add_row, enter, open_empty, open_with_1001_reserved, rack_of, reopen, reserve, send_to_saw,
+  subtotal,
 }
 import ./rules/shop { Shop }
 
@@ -170,9 +171,7 @@ test "a reserved leftover is corrected only once its order has been reopened" {
   expect notices(tab) == [reserved_refusal] and tab.stored(:unsent, "shop") == saved
   expect rack_of(tab, oak) == ["#5 2 ft 5 in, $10.88 reserved for order 1001"]
 
-  tab.click("Orders")
-  tab.click("Reopen 1001")
-  tab.click("Reopen it")
+  reopen(tab, 1001)
   correct(tab, 5, typed)
   expect rack_of(tab, oak) == [row]
 }

@@ -1,5 +1,7 @@
 import test_tabs { css, open_tab, wait }
-import ./helpers { add_row, enter, open_empty, readings, send_to_saw, total }
+import ./helpers {
+  add_row, approve, enter, held_orders, open_empty, readings, resume_held, send_to_saw, total,
+}
 
 with test_tabs
 
@@ -10,8 +12,7 @@ test "the quote has each piece as it will be cut, what's missing, and the charge
   add_row(tab, "A", "2", "oak", "4 ft")
   add_row(tab, "B", "1", "pine", "9 ft")
   wait(1s)
-  tab.click("Shorten A")
-  tab.click("Customer approves")
+  approve(tab, "A")
   tab.type("Note A", "Shelves")
   tab.click("Print quote")
   expect tab.texts(css(".paper header div"))[0] == "Quote 1001 Ada Obi"
@@ -129,9 +130,8 @@ test "an order on hold asks for a type once the yard has any that its row could 
   tab.click("Stock")
   enter(tab, "Name of the new type", "1x6 Teak")
   if each(true, false) { enter(tab, "Name of the new type", "2x4 Teak") }
-  tab.click("Orders")
-  expect tab.texts(css(".held tbody tr")) == ["1001 3 Discard Resume"]
-  tab.click("Resume 1001")
+  expect held_orders(tab) == ["1001 3 Discard Resume"]
+  resume_held(tab, 1001)
   expect readings(tab)[1] == "5 ft 10 in 70 in Choose a board type."
   tab.click("Send to saw")
   expect tab.is_visible("Finish or remove row B first.") and not tab.is_visible("Send it")

@@ -29,6 +29,11 @@ pub fn readings(tab: BrowserTab) -> List<Text> {
 
 pub fn total(tab: BrowserTab) -> Text { tab.texts(css(".grand-total")).join("") }
 
+pub fn approve(tab: BrowserTab, mark: Str) {
+  tab.click("Shorten {mark}")
+  tab.click("Customer approves")
+}
+
 pub fn send_to_saw(tab: BrowserTab) {
   tab.click("Send to saw")
   tab.click("Send it")
@@ -66,6 +71,13 @@ pub fn set_fields(tab: BrowserTab, screen: Str, entries: [(Str, Str)]) {
   for (label, text) in entries { enter(tab, label, text) }
 }
 
+// Fills in a type's form for a new stack, in Stock, and presses Enter.
+pub fn add_stack(tab: BrowserTab, lumber: Str, length: Str, price: Str, count: Str) {
+  tab.type("New length of {lumber}", length)
+  tab.type("New price of {lumber}", price)
+  enter(tab, "New count of {lumber}", count)
+}
+
 pub fn send_reserved(tab: BrowserTab, number: Int) {
   tab.click("Orders")
   tab.click("Send to saw {number}")
@@ -76,4 +88,20 @@ pub fn reserved_orders(tab: BrowserTab) -> List<Text> {
   tab.click("Orders")
   tab.texts(css(".reserved tbody tr", showing: "Reopen"))
     .map(it => it.replace(" Quote Reopen Send to saw", ""))
+}
+
+pub fn reopen(tab: BrowserTab, number: Int) {
+  tab.click("Orders")
+  tab.click("Reopen {number}")
+  tab.click("Reopen it")
+}
+
+pub fn held_orders(tab: BrowserTab) -> List<Text> {
+  tab.click("Orders")
+  tab.texts(css(".held tbody tr"))
+}
+
+pub fn resume_held(tab: BrowserTab, number: Int) {
+  tab.click("Orders")
+  tab.click("Resume {number}")
 }

@@ -1,5 +1,7 @@
 import test_tabs { BrowserTab, css, open_tab, wait }
-import ./helpers { add_row, enter, open_empty, readings, reserve, total }
+import ./helpers {
+  add_row, approve, enter, open_empty, readings, reopen, reserve, resume_held, subtotal, total,
+}
 
 with test_tabs
 
@@ -23,8 +25,7 @@ test "an offer changes nothing until the customer approves it" {
   tab.click("Cancel")
   expect readings(tab) == ["4 ft 48 in"] and total(tab) == "Total $125.48"
 
-  tab.click("Shorten A")
-  tab.click("Customer approves")
+  approve(tab, "A")
   wait(1s)
   expect readings(tab) == ["3 ft 11 9/16 in 47 9/16 in 7/16 in off, approved. Restore"]
   expect tab.value("Length A") == "4 ft" and total(tab) == "Total $63.28"
@@ -33,16 +34,14 @@ test "an offer changes nothing until the customer approves it" {
 
 test "an approval can be taken back" {
   tab = open_shelves()
-  tab.click("Shorten A")
-  tab.click("Customer approves")
+  approve(tab, "A")
   tab.click("Restore A")
   expect readings(tab) == ["4 ft 48 in"] and total(tab) == "Total $125.48"
 }
 
 test "an approval for two oak shelves doesn't cover more pieces, or another type" {
   tab = open_shelves()
-  tab.click("Shorten A")
-  tab.click("Customer approves")
+  approve(tab, "A")
   (cell, text) = each(("Quantity A", "7"), ("Board A", "cedar"))
   enter(tab, cell, text)
   expect readings(tab) == ["4 ft 48 in"]
@@ -91,10 +90,9 @@ test "a row that's just over a stock length is offered that board whole" {
   add_row(tab, "A", "2", "cedar", "96 1/2")
   wait(1s)
   expect tab.texts(css(".offer h3")) == ["Use cheaper boards: $22.00 less"]
-  expect tab.texts(css(".totals dd"))[0] == "$84.00"
-  tab.click("Shorten A")
-  tab.click("Customer approves")
-  expect tab.texts(css(".totals dd"))[0] == "$62.00" and tab.count(css(".toast")) == 0
+  expect subtotal(tab) == "$84.00"
+  approve(tab, "A")
+  expect subtotal(tab) == "$62.00" and tab.count(css(".toast")) == 0
 }
 
 test "a job's best plan is in the quote, and only the offer that it needs is shown" {
@@ -103,12 +101,11 @@ test "a job's best plan is in the quote, and only the offer that it needs is sho
   add_row(tab, "B", "14", "2x6", "38 1/2")
   add_row(tab, "C", "7", "2x6", "18")
   wait(1s)
-  expect tab.texts(css(".totals dd"))[0] == "$113.80" and total(tab) == "Total $122.05"
+  expect subtotal(tab) == "$113.80" and total(tab) == "Total $122.05"
   expect tab.texts(css(".offer h3")) == ["Save 3 whole boards: $2.15 less"]
   expect tab.texts(css(".offer p")) == ["Take 1/2 in off B, and cut each to 3 ft 2 in."]
-  tab.click("Shorten B")
-  tab.click("Customer approves")
-  expect tab.texts(css(".totals dd"))[0] == "$111.65"
+  approve(tab, "B")
+  expect subtotal(tab) == "$111.65"
 }
 
 test "the first visit has an offer to try" {
@@ -165,26 +162,21 @@ test "however an order comes to the counter, it has no offer until its own are r
     tab.click("Close")
   }
 
-  resume(tab, 1001)
+  resume_held(tab, 1001)
   if way != "resumed, left and resumed" {
     wait(1s)
     expect tab.is_visible("Could save $58.00")
   }
 
   match way {
-    "reopened" => for step in ["Orders", "Reopen 1002", "Reopen it"] { tab.click(step) }
-    "resumed in another tab" => resume(open_tab("/"), 1002)
-    else => resume(tab, 1002)
+    "reopened" => reopen(tab, 1002)
+    "resumed in another tab" => resume_held(open_tab("/"), 1002)
+    else => resume_held(tab, 1002)
   }
 
   expect tab.is_visible("Order 1002") and not shows_an_offer(tab)
   wait(1s)
   expect tab.is_visible("Could save {saving}") and tab.is_enabled("Shorten A")
-}
-
-fn resume(tab: BrowserTab, number: Int) {
-  tab.click("Orders")
-  tab.click("Resume {number}")
 }
 
 test "an offer goes at once with its row, and isn't shown for the row that takes its letter" {

@@ -1,7 +1,8 @@
 import test_tabs { BrowserTab, css, open_blank_tab, open_tab, wait }
 import ./helpers {
-  readings, reserved_orders, send_reserved, add_row, enter, open_empty, open_with_1001_reserved,
-  rack_of, reserve, set_fields, subtotal, total,
+  add_row, add_stack, approve, enter, held_orders, open_empty, open_with_1001_reserved, rack_of,
+  readings, reopen, reserve, reserved_orders, resume_held, send_reserved, set_fields, subtotal,
+  total,
 }
 
 with test_tabs
@@ -218,21 +219,17 @@ test "a reopened order keeps its approval and is priced afresh, and the other go
   tab = open_empty()
   add_row(tab, "A", "2", "oak", "4 ft")
   wait(1s)
-  tab.click("Shorten A")
-  tab.click("Customer approves")
+  approve(tab, "A")
   reserve(tab)
   expect tab.texts(css(".paper .totals dd"))[0] == "$59.00"
   tab.click("Close")
   set_fields(tab, "Stock", [(oak_price, "70")])
   tab.click("Counter")
   add_row(tab, "A", "1", "pine", "30")
-  tab.click("Orders")
-  tab.click("Reopen 1001")
-  tab.click("Reopen it")
+  reopen(tab, 1001)
   expect tab.is_visible("Order 1001") and subtotal(tab) == "$71.00" and tab.is_disabled("Undo")
   expect readings(tab) == ["3 ft 11 9/16 in 47 9/16 in 7/16 in off, approved. Restore"]
-  expect reserved_orders(tab) == []
-    and tab.texts(css(".held tbody tr")) == ["1002 1 Discard Resume"]
+  expect reserved_orders(tab) == [] and held_orders(tab) == ["1002 1 Discard Resume"]
   expect oak_in_stock(tab).0 == "9" and tab.count(css(".promised")) == 0
 }
 
@@ -249,9 +246,7 @@ test "an unfinished row holds a reservation back, and an unavailable piece stays
   tab.click("Close")
 
   tab.click("Stock")
-  tab.type("New length of 1x10 Oak", "12 ft")
-  tab.type("New price of 1x10 Oak", "90")
-  enter(tab, "New count of 1x10 Oak", "5")
+  add_stack(tab, "1x10 Oak", "12 ft", "90", "5")
   expect tab.value("On hand of 1x10 Oak 12 ft") == "5"
   send_reserved(tab, 1001)
   expect tab.texts(css(".pull-list tbody tr")) == ["1x10 Oak 3 boards of 8 ft"]
@@ -260,8 +255,6 @@ test "an unfinished row holds a reservation back, and an unavailable piece stays
 
 // The tests' clock starts just after 9:00 AM on Mar 1.
 const until_the_last_minute = 7 * 24h + 14h + 59m
-
-fn held_orders(tab: BrowserTab) -> List<Text> { tab.texts(css(".held tbody tr")) }
 
 test "a reservation lasts through its last day, and a yes after midnight is refused" {
   set_time_limit(2m)
@@ -310,10 +303,9 @@ test "an order that expires with the page closed is marked until it's resumed" {
   tab.reload()
   expect reserved_orders(tab) == []
     and held_orders(tab) == ["1001 Reservation expired 3 Discard Resume"]
-  tab.click("Resume 1001")
+  resume_held(tab, 1001)
   expect total(tab) == "Total $137.69"
   tab.click("New order")
-  tab.click("Orders")
   expect held_orders(tab) == ["1001 3 Discard Resume", "1002 Bo 0 Discard Resume"]
 }
 

@@ -1,6 +1,6 @@
 import random
 import test_tabs { BrowserTab, css, open_tab, wait }
-import ./helpers { add_row, enter, open_empty, readings, total }
+import ./helpers { add_row, approve, enter, open_empty, readings, total }
 
 // A cut list is full of quote marks, as inches and as dittos.
 const quantities: List<Text> = ["2", "", "\""]
@@ -54,8 +54,7 @@ test "half an entry that a hidden page saved doesn't outlast Escape or Undo" wit
   tab = open_empty()
   add_row(tab, "A", "2", "oak", "4 ft")
   wait(1s)
-  tab.click("Shorten A")
-  tab.click("Customer approves")
+  approve(tab, "A")
   before = tab.stored(:unsent, "shop")
   field = each("Customer", "Quantity A", "Length A", "Length B")
   tab.type(field, "3")
@@ -76,7 +75,8 @@ test "half an entry that a hidden page saved doesn't outlast Escape or Undo" wit
   expect tab.stored(:unsent, "shop") == before
 }
 
-test "nor does it if another tab has changed another row meanwhile" with test_tabs {
+test "half an entry doesn't outlast Undo, even if another tab has changed another row"
+    with test_tabs {
   tab = open_empty()
   add_row(tab, "A", "2", "oak", "45")
   tab.type("Length A", "3")

@@ -1,6 +1,6 @@
 import json
 import test_tabs { css, open_tab, role, wait }
-import ../helpers { add_row, enter, open_empty, send_to_saw, total }
+import ../helpers { add_row, enter, held_orders, open_empty, resume_held, send_to_saw, total }
 import ../rules/rack { Rack }
 import ../rules/sample
 import ../rules/saw { Saw }
@@ -22,9 +22,8 @@ test "an order on hold is priced afresh, without a leftover that's been sold sin
   add_row(tab, "A", "1", "cedar", "36")
   send_to_saw(tab)
   tab.click("Close")
-  tab.click("Orders")
-  expect tab.texts(css(".held tbody tr")) == ["1001 Ada 1 Discard Resume"]
-  tab.click("Resume 1001")
+  expect held_orders(tab) == ["1001 Ada 1 Discard Resume"]
+  resume_held(tab, 1001)
   expect tab.value("Customer") == "Ada" and total(tab) == "Total $33.78"
 }
 
@@ -33,8 +32,7 @@ test "a cell that's still being typed in goes on hold with its own order" {
   tab.type("Length A", "37")
   tab.click("New order")
   expect tab.value("Length A") == ""
-  tab.click("Orders")
-  tab.click("Resume 1001")
+  resume_held(tab, 1001)
   expect tab.value("Length A") == "37"
 }
 

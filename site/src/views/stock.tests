@@ -1,7 +1,7 @@
 import test_tabs { BrowserTab, css, open_tab, role }
 import ../helpers {
-  add_row, enter, open_empty, open_with_1001_reserved, rack_of, readings, reserve, send_to_saw,
-  total,
+  add_row, add_stack, enter, open_empty, open_with_1001_reserved, rack_of, readings, reserve,
+  send_to_saw, total,
 }
 
 with test_tabs
@@ -36,9 +36,7 @@ test "a new type can be stocked and sold" {
   tab = open_empty()
   tab.click("Stock")
   enter(tab, "Name of the new type", " 2x8  Ash ")
-  tab.type("New length of 2x8 Ash", "14 ft")
-  tab.type("New price of 2x8 Ash", "20")
-  enter(tab, "New count of 2x8 Ash", "3")
+  add_stack(tab, "2x8 Ash", "14 ft", "20", "3")
   enter(tab, "New leftover of 2x8 Ash", "3 ft 6")
   tab.click("Counter")
   add_row(tab, "A", "1", "ash", "13 ft")
@@ -64,21 +62,15 @@ test "a form that's wrong or half filled says so, and adds nothing" {
   expect tab.count(css(".stock tbody tr")) == 14 and tab.count(css(".rack li")) == 5
 }
 
-fn add_stack(tab: BrowserTab, length: Str) {
-  tab.type("New length of 2x4 Fir", length)
-  tab.type("New price of 2x4 Fir", "20")
-  enter(tab, "New count of 2x4 Fir", "3")
-}
-
 test "a stack of 24 is questioned, and is added once it has a unit" {
   tab = open_empty()
   tab.click("Stock")
   lengths = css("[aria-label='2x4 Fir'] tbody tr > :first-child")
-  add_stack(tab, "24")
+  add_stack(tab, "2x4 Fir", "24", "20", "3")
   expect tab.texts(css(".adder .problem")) == ["Is that 24 ft or 24 in? Add the unit."]
   expect tab.texts(lengths) == ["8 ft", "10 ft", "12 ft", "16 ft"]
 
-  for length in ["24 ft", "24 in", "48"] { add_stack(tab, length) }
+  for length in ["24 ft", "24 in", "48"] { add_stack(tab, "2x4 Fir", length, "20", "3") }
   expect tab.texts(lengths) == ["2 ft", "4 ft", "8 ft", "10 ft", "12 ft", "16 ft", "24 ft"]
   expect tab.count(css(".adder .problem")) == 0
 }
@@ -179,7 +171,7 @@ test "a leftover, stack or type with reserved wood isn't removed" {
   expect tab.stored(:unsent, "shop") == saved
 }
 
-test "nor is wood that another tab reserves while the clerk is asked" {
+test "wood isn't removed if another tab reserves it while the clerk is asked" {
   set_time_limit(2m)
   first = open_empty()
   add_row(first, "A", "2", "oak", "70")
@@ -230,7 +222,5 @@ test "a size that the yard doesn't stock isn't taken for one with a fraction" {
 // Adds a type with ten 8 ft boards.
 fn add_type(tab: BrowserTab, name: Str) {
   enter(tab, "Name of the new type", name)
-  tab.type("New length of {name}", "8 ft")
-  tab.type("New price of {name}", "5")
-  enter(tab, "New count of {name}", "10")
+  add_stack(tab, name, "8 ft", "5", "10")
 }
