@@ -83,6 +83,21 @@ test "on any screen, Undo and Redo reach no field but the one that has the focus
   }
 }
 
+test "Ctrl+Z on another screen doesn't reach the order" {
+  set_time_limit(2m)
+  tab = open_empty()
+  add_row(tab, "A", "4", "oak", "45")
+  for screen in ["Orders", "Stock", "Settings"] {
+    tab.click(screen)
+    tab.press("ctrl+z")
+  }
+
+  tab.click("Counter")
+  expect tab.value("Length A") == "45" and total(tab) == "Total $126.56"
+  tab.click("Undo")
+  expect tab.value("Length A") == ""
+}
+
 test "Ctrl+Z behind a question changes nothing" {
   tab = open_empty()
   add_row(tab, "A", "4", "oak", "45")

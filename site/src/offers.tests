@@ -123,6 +123,30 @@ test "an offer says whether it saves boards, or only uses cheaper ones" {
     == ["Save 3 whole boards: $174.00 less", "Use cheaper boards: $3.75 less"]
 }
 
+test "just the three best offers show, and the next comes up when one is turned down" {
+  tab = open_empty()
+  add_row(tab, "A", "2", "1x10 Oak", "4 ft")
+  add_row(tab, "B", "2", "4x4 Cedar", "96 1/2")
+  add_row(tab, "C", "2", "2x4 Treated", "4 ft")
+  add_row(tab, "D", "1", "2x4 Fir", "58 1/2")
+  wait(1s)
+  expect total(tab) == "Total $233.27"
+  expect tab.texts(css(".offer h3")) == [
+    "Save a whole board: $58.00 less",
+    "Use cheaper boards: $22.00 less",
+    "Use cheaper boards: $3.75 less",
+  ]
+
+  tab.click("Keep A as it is")
+  wait(1s)
+  expect tab.texts(css(".offer h3")) == [
+    "Use cheaper boards: $22.00 less",
+    "Use cheaper boards: $3.75 less",
+    "Save a whole board: $3.31 less",
+  ]
+  expect tab.is_visible("Could save $22.00") and total(tab) == "Total $233.27"
+}
+
 test "an offer can't be taken while it's being worked out again" {
   tab = open_shelves()
   enter(tab, "Quantity A", "4")

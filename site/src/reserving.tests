@@ -149,6 +149,22 @@ test "a reserved order is sold at its own price, and the order at the counter st
   expect not tab.is_disabled("Undo")
 }
 
+test "a reserved order's offcuts go to the customer who asked for them" {
+  tab = open_empty()
+  add_row(tab, "A", "1", "oak", "60")
+  tab.click("Customer takes the offcuts")
+  reserve(tab)
+  expect tab.texts(css(".paper .totals dd"))[2] == "$62.74"
+  tab.click("Close")
+  expect not tab.is_checked("Customer takes the offcuts")
+
+  send_reserved(tab, 1001)
+  expect tab.texts(css(".steps li"))
+    == ["Trim 1/4 in off the end", "A 1 × 60 in (5 ft)", "2 ft 11 1/2 in for the customer"]
+  tab.click("Close")
+  expect oak_in_stock(tab) == ("8", ["#5 2 ft 5 in, $10.88"])
+}
+
 const answers: List<(Text, Text)> = [("Send to saw 1001", "Send it"), ("Reopen 1001", "Reopen it")]
 
 test "a yes is refused once another tab has sold or reopened the order" {

@@ -1,5 +1,5 @@
 import json
-import test_tabs { css, open_tab, role, wait }
+import test_tabs { BrowserTab, css, open_tab, role, wait }
 import ../helpers { add_row, enter, held_orders, open_empty, resume_held, send_to_saw, total }
 import ../rules/rack { Rack }
 import ../rules/sample
@@ -48,7 +48,27 @@ test "an order on hold is discarded only after a yes" {
   expect tab.is_visible("New order puts the one at the counter here.")
 }
 
-test "sales are listed from the latest, and their paperwork can be printed again" {
+test "discarding an order leaves the others on hold" {
+  tab = open_empty()
+  for (customer, quantity, lumber, length) in [
+    ("Ada", "1", "oak", "70"), ("Bo", "2", "pine", "30"), ("Cy", "3", "cedar", "20"),
+  ] {
+    enter(tab, "Customer", customer)
+    add_row(tab, "A", quantity, lumber, length)
+    tab.click("New order")
+  }
+
+  tab.click("Orders")
+  tab.click("Discard 1002")
+  tab.click("Discard")
+  tab.reload()
+  expect held_orders(tab) == ["1003 Cy 3 Discard Resume", "1001 Ada 1 Discard Resume"]
+  resume_held(tab, 1001)
+  expect tab.value("Customer") == "Ada" and total(tab) == "Total $62.74"
+}
+
+// Ada buys at 9:00 AM, and Bo a minute later.
+fn open_with_two_sales() -> BrowserTab {
   tab = open_empty()
   for (customer, lumber) in [("Ada", "oak"), ("Bo", "pine")] {
     enter(tab, "Customer", customer)
@@ -58,6 +78,11 @@ test "sales are listed from the latest, and their paperwork can be printed again
     wait(1m)
   }
 
+  tab
+}
+
+test "sales are listed from the latest, and their paperwork can be printed again" {
+  tab = open_with_two_sales()
   tab.reload()
   tab.click("Orders")
   expect tab.texts(css(".sold tbody tr")) == [
@@ -66,6 +91,14 @@ test "sales are listed from the latest, and their paperwork can be printed again
   ]
   tab.click("Paperwork for 1001")
   expect tab.texts(css(".job h3")) == ["1x10 Oak: 1 board of 8 ft"]
+}
+
+test "a search of the sales lists just those that match" {
+  tab = open_with_two_sales()
+  tab.click("Orders")
+  tab.type(css(".orders input[type=search]"), "ada")
+  wait(1s)
+  expect tab.texts(css(".sold tbody tr")) == ["1001 Ada Mar 1, 2027, 9:00 AM $62.21 Paperwork"]
 }
 
 test "a sale's papers keep the name that the yard had then" {

@@ -1,5 +1,5 @@
 import test_tabs { css, wait }
-import ../helpers { add_row, enter, open_empty, total }
+import ../helpers { add_row, enter, open_empty, set_fields, total }
 
 with test_tabs
 
@@ -47,4 +47,11 @@ test "a setting that can't be used is put back" {
   expect tab.is_visible("Blade width wasn’t changed. It has to be from 0 in to 1 ft.")
   expect ["Blade width", "Shortest leftover", "End trim"].map(label => tab.value(label))
     == ["1/8 in", "2 ft", "1/4 in"]
+}
+
+test "a yard's name that's just a space is put back" {
+  tab = open_empty()
+  set_fields(tab, "Settings", [("Name of the yard", " ")])
+  expect tab.value("Name of the yard") == "Millbrook Lumber"
+  expect tab.texts(css("h1")) == ["Millbrook Lumber"]
 }

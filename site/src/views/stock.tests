@@ -62,6 +62,17 @@ test "a form that's wrong or half filled says so, and adds nothing" {
   expect tab.count(css(".stock tbody tr")) == 14 and tab.count(css(".rack li")) == 5
 }
 
+test "a type needs a name, and a stack needs a count" {
+  tab = open_empty()
+  saved = tab.stored(:unsent, "shop")
+  tab.click("Stock")
+  enter(tab, "Name of the new type", " ")
+  add_stack(tab, "1x10 Oak", "12 ft", "90", "")
+  expect tab.texts(css(".adder .problem"))
+    == ["Say how many are on hand.", "Give the type a name, such as 2x8 Fir."]
+  expect tab.count(css(".stock tbody tr")) == 14 and tab.stored(:unsent, "shop") == saved
+}
+
 test "a stack of 24 is questioned, and is added once it has a unit" {
   tab = open_empty()
   tab.click("Stock")
