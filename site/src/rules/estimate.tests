@@ -1,13 +1,9 @@
 import random
-import ./helpers { drawn_yard, order_of }
+import ./helpers { PlanScore, add_row, drawn_yard, estimate_of, order_of }
 import ./length { foot, in_inches, inch }
 import ./rack { Leftover }
 import ./sample
 import ./yard { Lumber, Stack }
-
-fn estimate_of(order: Order) -> Estimate {
-  Estimate(order, plan_for(order.requests(sample.yard()), sample.yard()), sample.yard())
-}
 
 test "the quote adds up boards, a leftover, cutting and tax" {
   estimate = estimate_of(order_of([("4", "1x10 Oak", "45"), ("1", "1x10 Oak", "25")]))
@@ -69,7 +65,7 @@ test "a rack full of leftovers that are too short doesn't change the price" {
   }
 
   order = order_of([("42", "2x4 Fir", "63"), ("23", "2x4 Fir", "47")])
-  expect Estimate(order, plan_for(order.requests(yard), yard), yard).quote.subtotal() == 234.19
+  expect estimate_of(order, yard: yard).quote.subtotal() == 234.19
 }
 
 test "a job that just fits the stock has nothing unavailable" {
@@ -77,7 +73,7 @@ test "a job that just fits the stock has nothing unavailable" {
   yard.lumber["1x10 Oak"].stacks[8 * foot].on_hand = 20
   expect yard.rack.remove(5)
   order = order_of([("14", "1x10 Oak", "46"), ("21", "1x10 Oak", "34"), ("41", "1x10 Oak", "12")])
-  estimate = Estimate(order, plan_for(order.requests(yard), yard), yard)
+  estimate = estimate_of(order, yard: yard)
   expect estimate.shortages == [] and estimate.quote.subtotal() == 1_198.00
 }
 
@@ -90,10 +86,12 @@ test "each row's pieces are all drawn at their length, or are counted as unavail
 ) {
   var order = Order(1)
   for (count, kind, eighths) in rows {
-    id = order.next_id
-    order.enter(id, :quantity, "{count}")
-    order.enter(id, :lumber, sample.yard().resolve(kind.name))
-    order.enter(id, :length, "{eighths / 8} {eighths % 8}/8")
+    add_row(
+      edit order,
+      "{count}",
+      sample.yard().resolve(kind.name),
+      "{eighths / 8} {eighths % 8}/8",
+    )
   }
 
   estimate = estimate_of(order)
@@ -110,12 +108,9 @@ test "each row's pieces are all drawn at their length, or are counted as unavail
   }
 }
 
-// The wood that's left out, the subtotal in cents, and the number of boards.
-type Standing = (Int, Int, Int)
-
 // Goes through the boards one at a time, and tries every set of pieces on each. A set has a bit for
 // each piece, and `cheapest` has the cents and boards for each set that can be had so far.
-fn best_possible(lengths: [Length], yard: Yard) -> Standing {
+fn best_possible(lengths: [Length], yard: Yard) -> PlanScore {
   sets = 1 << lengths.size
   members = List.filled_by(sets, set => pieces_in(set, lengths))
   var cheapest = List<(Int, Int)?>.filled(sets, none)
@@ -163,15 +158,10 @@ fn drawn_lengths(edit rng: random.Rng, count: Int, yard: Yard) -> List<Length> {
   })
 }
 
-fn quoted(lengths: [Length], yard: Yard) -> Standing {
+fn quoted(lengths: [Length], yard: Yard) -> PlanScore {
   var order = Order(1)
-  for length in lengths {
-    id = order.next_id
-    order.enter(id, :lumber, "pine")
-    order.enter(id, :length, in_inches(length))
-  }
-
-  estimate = Estimate(order, plan_for(order.requests(yard), yard), yard)
+  for length in lengths { add_row(edit order, "", "pine", in_inches(length)) }
+  estimate = estimate_of(order, yard: yard)
   left_out = estimate.shortages.sum(it => it.count * it.request.length)
   (left_out, estimate.quote.subtotal().units, estimate.board_count())
 }

@@ -1,10 +1,7 @@
 import random
+import ./helpers { need, usual_saw }
 import ./length { Length, foot, inch }
 import ./money { Usd }
-
-fn need(length: Length, count: Int) -> Need {
-  Need { length, count, can_go_whole: false, is_cheaper_whole: false }
-}
 
 fn stack(length: Length, price: Price, on_hand: Size) -> Supply {
   Supply { lumber: "pine", length, price, origin: :stock(on_hand) }
@@ -18,33 +15,35 @@ fn boards(needs: [Need], supplies: [Supply], saw: Saw, fee: Price) -> List<Text>
   })
 }
 
-const usual = Saw { blade: 8, trim: 16 }
-
 test "short pieces are spread over the gaps that long ones leave" {
-  expect boards([need(60 * inch, 3), need(15 * inch, 6)], [stack(8 * foot, 5.00, 9)], usual, 0.50)
-    == List.filled(3, Text("96: 1x60 2x15"))
+  expect boards(
+    [need(60 * inch, 3), need(15 * inch, 6)],
+    [stack(8 * foot, 5.00, 9)],
+    usual_saw,
+    0.50,
+  ) == List.filled(3, Text("96: 1x60 2x15"))
 }
 
 test "a tie goes to fewer boards, and a piece goes whole if that saves its fee" {
   supplies = [stack(4 * foot, 2.00, 9), stack(9 * foot, 4.00, 9)]
-  expect boards([need(4 * foot, 2)], supplies, usual, 0.00) == ["108: 2x48"]
-  expect boards([need(4 * foot, 2)], supplies, usual, 0.01) == ["48: 1x48", "48: 1x48"]
+  expect boards([need(4 * foot, 2)], supplies, usual_saw, 0.00) == ["108: 2x48"]
+  expect boards([need(4 * foot, 2)], supplies, usual_saw, 0.01) == ["48: 1x48", "48: 1x48"]
 }
 
 test "two needs of one length can both go whole" {
-  expect boards([need(4 * foot, 1), need(4 * foot, 1)], [stack(4 * foot, 2.00, 9)], usual, 0.50)
+  expect boards([need(4 * foot, 1), need(4 * foot, 1)], [stack(4 * foot, 2.00, 9)], usual_saw, 0.50)
     == ["48: 1x48", "48: 1x48"]
 }
 
 test "the smallest piece is cut, even from the dearest board" {
-  expect boards([need(1, 1)], [stack(inch, 99_999.99, 9)], usual, 4.50).size == 1
+  expect boards([need(1, 1)], [stack(inch, 99_999.99, 9)], usual_saw, 4.50).size == 1
 }
 
 test "the last board takes the most wood, whatever its fees" {
   expect boards(
     [need(94 * inch, 1), need(47 * inch + 1, 2)],
     [stack(8 * foot, 1.00, 1)],
-    usual,
+    usual_saw,
     50.00,
   ) == ["96: 2x47"]
 }

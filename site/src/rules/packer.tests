@@ -1,8 +1,5 @@
 import random
-
-fn need(length: Length, count: Int) -> Need {
-  Need { length, count, can_go_whole: false, is_cheaper_whole: false }
-}
+import ./helpers { need }
 
 fn worth_of(pattern: Pattern, worths: [F64]) -> F64 {
   pattern.picks.sum(((at, count)) => worths[at] * F64(count))

@@ -1,4 +1,5 @@
-const usual = Saw { blade: 8, trim: 16 }
+import ./helpers { usual_saw }
+
 const leftover = Supply { lumber: "oak", length: 1000, price: 1.00, origin: :leftover(7) }
 const stack = Supply { lumber: "oak", length: 2000, price: 5.00, origin: :stock(1) }
 
@@ -11,7 +12,7 @@ fn outline(plan: Plan) -> List<(Int, List<Int>)> {
 }
 
 test "a good proposal is followed" {
-  plan = Plan(oak([300, 900, 800]), [leftover, stack], usual, [
+  plan = Plan(oak([300, 900, 800]), [leftover, stack], usual_saw, [
     Layout { supply: stack, lengths: [900, 800] },
     Layout { supply: leftover, lengths: [300] },
   ])
@@ -20,7 +21,7 @@ test "a good proposal is followed" {
 }
 
 test "a proposal can't use a leftover twice, overfill a board or invent a piece" {
-  plan = Plan(oak([900, 900]), [leftover, stack], usual, [
+  plan = Plan(oak([900, 900]), [leftover, stack], usual_saw, [
     Layout { supply: leftover, lengths: [50, 900, 900] },
     Layout { supply: leftover, lengths: [900] },
     Layout { supply: Supply { ..stack, length: 5000 }, lengths: [900] },
@@ -30,7 +31,7 @@ test "a proposal can't use a leftover twice, overfill a board or invent a piece"
 
 test "what's too long, of another type or beyond the stock is unavailable" {
   pine = Piece { mark: "B", lumber: "pine", length: 10 }
-  plan = Plan(oak([3000, 1500, 1500]) + [pine], [leftover, stack], usual, [])
+  plan = Plan(oak([3000, 1500, 1500]) + [pine], [leftover, stack], usual_saw, [])
   expect outline(plan) == [(2000, [1500])]
   expect plan.unavailable == oak([3000, 1500]) + [pine]
 }

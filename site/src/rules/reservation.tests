@@ -1,5 +1,6 @@
 import json
 import random
+import ./helpers { add_row, noon }
 import ./length { foot, inch }
 import ./money { Usd }
 import ./plan { Board }
@@ -10,22 +11,12 @@ import ./yard { OutOfDate }
 
 const oak = "1x10 Oak"
 const oak_stack = Source.stack(oak, 8 * foot)
-const noon = Moment.checked_from_ms(1_803_902_400_000) else panic("this is in range")
 
 fn march(day: Int) -> Date { Date.of(2027, 3, day) else panic("March has no such day") }
 
 // Each row has its quantity and its length.
-fn type_oak(edit shop: Shop, rows: [(Str, Str)]) {
-  for (quantity, length) in rows {
-    id = shop.order.next_id
-    shop.order.enter(id, :lumber, oak)
-    shop.order.enter(id, :quantity, quantity)
-    shop.order.enter(id, :length, length)
-  }
-}
-
 fn reserve_oak(edit shop: Shop, rows: [(Str, Str)]) -> Reservation {
-  type_oak(edit shop, rows)
+  for (quantity, length) in rows { add_row(edit shop.order, quantity, oak, length) }
   shop.reserve(shop.estimate(), noon, march(1))
 }
 
@@ -48,19 +39,19 @@ test "reserving fixes the quote and starts a new order, and nothing leaves the s
 
 test "another order is planned and sold without the reserved wood" {
   var shop = shop_with_1001()
-  type_oak(edit shop, [("1", "28")])
+  add_row(edit shop.order, "1", oak, "28")
   expect shop.estimate().quote.subtotal() == 58.50
 
-  type_oak(edit shop, [("8", "8 ft")])
+  add_row(edit shop.order, "8", oak, "8 ft")
   expect shop.sell(shop.estimate(), noon).estimate.board_count() == 7
   expect shop.yard.on_hand(oak_stack) == 2 and shop.yard.on_hand(:leftover(5)) == 1
 }
 
 test "an order that's unfinished, or isn't as it was seen, isn't reserved" {
   var shop = shop_with_1001()
-  type_oak(edit shop, [("1", "70")])
+  add_row(edit shop.order, "1", oak, "70")
   seen = shop.estimate()
-  type_oak(edit shop, [("1", "")])
+  add_row(edit shop.order, "1", oak, "")
   before = copy shop
   expect shop.reserve(seen, noon, march(1)) fails OutOfDate {}
   expect shop.reserve(shop.estimate(), noon, march(1)) fails Unfinished {}
@@ -110,9 +101,8 @@ test "a reserved leftover can't be made shorter or longer until its order is reo
 test "a short row names just the orders whose wood could hold its piece" {
   var shop = Shop(sample.yard(), Order(1001))
   for row in [("1", "28"), ("4", "90"), ("5", "90")] { _ = reserve_oak(edit shop, [row]) }
-  type_oak(edit shop, [("1", "28"), ("1", "28 1/2"), ("1", "9 ft")])
-  shop.order.enter(4, :length, "20")
-  shop.order.enter(4, :lumber, "teak")
+  for length in ["28", "28 1/2", "9 ft"] { add_row(edit shop.order, "1", oak, length) }
+  add_row(edit shop.order, "", "teak", "20")
   expect shop.estimate().shortages.map(it => (it.reason, it.reserved_for)) == [
     (:ran_out, [1001, 1002, 1003]),
     (:ran_out, [1002, 1003]),
@@ -125,7 +115,7 @@ test "a type whose only wood is a reserved leftover is still stocked" {
   var shop = Shop(sample.yard(), Order(1001))
   shop.change_yard(it => it.remove_stack(oak, 8 * foot))
   _ = reserve_oak(edit shop, [("1", "28")])
-  type_oak(edit shop, [("1", "28"), ("1", "30")])
+  for length in ["28", "30"] { add_row(edit shop.order, "1", oak, length) }
   expect shop.estimate().shortages.map(it => (it.reason, it.reserved_for))
     == [(:ran_out, [1001]), (:too_long(29 * inch), [])]
 }
@@ -169,11 +159,12 @@ test "an order that's reopened and reserved again isn't the one that the clerk w
   expect shop.sell_reserved(seen, noon + 2m) fails NotReserved {}
 }
 
-// A ledger that's kept by hand, from the ticket's words. It knows a board by its tag, or 0 for a
-// new one, and has each order that has been typed, by its number.
+// A slow model of README.md's rules for reservations, kept apart from Shop so that one slip can't
+// change both. It knows a board by its tag, or 0 for a new one, and has each order that has been
+// typed, by its number.
 data Ledger { boards: Int, orders: Map<Int, Entry> }
-data Entry { order: Order, standing: Standing }
-type Standing = open | reserved(Promise) | expired | sold
+data Entry { order: Order, status: Status }
+type Status = open | reserved(Promise) | expired | sold
 data Promise { seen: Reservation, last_day: Int, wood: List<Int>, total: Usd }
 
 fn wood_in(quote: Quote) -> List<Int> {
@@ -183,13 +174,13 @@ fn wood_in(quote: Quote) -> List<Int> {
 }
 
 fn Ledger.promises(self) -> List<Promise> {
-  @orders.filter_map((_, entry) => if entry.standing is :reserved(it) { it } else { none })
+  @orders.filter_map((_, entry) => if entry.status is :reserved(it) { it } else { none })
 }
 
 fn Ledger.promised(self) -> List<Int> { @promises().flat_map(it => it.wood) }
 
-fn Ledger.numbers(self, is_such: fn(Standing) -> Bool) -> List<Int> {
-  @orders.filter((_, entry) => is_such(entry.standing)).keys().sorted()
+fn Ledger.numbers(self, is_such: fn(Status) -> Bool) -> List<Int> {
+  @orders.filter((_, entry) => is_such(entry.status)).keys().sorted()
 }
 
 fn Ledger.expect_same(self, shop: Shop) {
@@ -230,14 +221,14 @@ test "through a month's trade, the shop agrees with a ledger" (seed: u32) {
     number = shop.order.number
     match rng.below(10) {
       0..=2 => {
-        type_oak(edit shop, [("{1 + rng.below(2)}", "{[20, 28, 40, 60, 96][rng.below(5)]}")])
-        ledger.orders[number] = Entry { order: shop.order, standing: :open }
+        add_row(edit shop.order, "{1 + rng.below(2)}", oak, "{[20, 28, 40, 60, 96][rng.below(5)]}")
+        ledger.orders[number] = Entry { order: shop.order, status: :open }
       }
       3 | 4 if not shop.order.is_blank() => {
         quote = shop.estimate().quote
         if rng.below(4) == 0 {
           _ = shop.sell(shop.estimate(), now)
-          ledger.orders[number].standing = :sold
+          ledger.orders[number].status = :sold
           ledger.boards -= wood_in(quote).count(tag => tag == 0)
         } else {
           seen = shop.reserve(shop.estimate(), now, march(day))
@@ -248,7 +239,7 @@ test "through a month's trade, the shop agrees with a ledger" (seed: u32) {
             total: quote.total(),
           }
 
-          ledger.orders[number].standing = :reserved(promise)
+          ledger.orders[number].status = :reserved(promise)
           questions.push(promise)
         }
       }
@@ -257,33 +248,33 @@ test "through a month's trade, the shop agrees with a ledger" (seed: u32) {
         promise = questions[questions.size - 1 - rng.below(min(3, questions.size))]
         edit entry = ledger.orders[promise.seen.order.number]
         before = copy shop
-        if entry.standing != :reserved(promise) {
+        if entry.status != :reserved(promise) {
           expect shop.sell_reserved(promise.seen, now) fails NotReserved {}
           expect shop.reopen(promise.seen) fails NotReserved {}
           expect shop == before
         } else if rng.below(2) == 0 {
           quote = shop.sell_reserved(promise.seen, now).estimate.quote
           expect wood_in(quote) == promise.wood and quote.total() == promise.total
-          entry.standing = :sold
+          entry.status = :sold
           ledger.boards -= promise.wood.count(tag => tag == 0)
         } else {
           shop.reopen(promise.seen)
           expect shop.order == entry.order
-          entry.standing = :open
+          entry.status = :open
         }
       }
       7 => {
         day = min(day + rng.below(4), 31)
         shop.expire(march(day))
         for _, edit entry in ledger.orders {
-          if entry.standing is :reserved(promise) and promise.last_day < day {
-            entry.standing = :expired
+          if entry.status is :reserved(promise) and promise.last_day < day {
+            entry.status = :expired
           }
         }
       }
       8 if shop.held.last()?.number is some(oldest) => {
         shop.resume(oldest)
-        ledger.orders[oldest].standing = :open
+        ledger.orders[oldest].status = :open
       }
       else => {
         (count, price, new_days) = (rng.below(12), Usd.units(100 * rng.below(90)), 1 + rng.below(4))

@@ -1,6 +1,6 @@
 import random
 import ./estimate { Estimate }
-import ./helpers { drawn_yard, order_of }
+import ./helpers { add_row, drawn_yard, estimate_of, order_of }
 import ./length { foot, in_inches, inch }
 import ./sample
 
@@ -10,7 +10,7 @@ fn offers(order: Order, yard: Yard = sample.yard()) -> List<Text> {
 }
 
 fn subtotal(order: Order, yard: Yard = sample.yard()) -> Usd {
-  Estimate(order, plan_for(order.requests(yard), yard), yard).quote.subtotal()
+  estimate_of(order, yard: yard).quote.subtotal()
 }
 
 test "the offer is the least shortening that saves the board" {
@@ -62,18 +62,16 @@ test "the customer isn't asked twice about a row" {
 
 test "approving an offer takes just its amount off the whole order" (seed: u32) {
   var rng = random.new(seed), order = Order(1)
-  for id in 1..=3 {
-    order.enter(id, :length, "{30 + rng.below(20)}")
-    order.enter(id, :quantity, "{1 + rng.below(3)}")
-    order.enter(id, :lumber, ["1x10 Oak", "1x4 Pine"][rng.below(2)])
+  for _ in 0..3 {
+    (inches, quantity) = (30 + rng.below(20), 1 + rng.below(3))
+    add_row(edit order, "{quantity}", ["1x10 Oak", "1x4 Pine"][rng.below(2)], "{inches}")
   }
 
   // A stock length may be sold whole before the offer and not after it, or the other way round.
   var yard = sample.yard()
   yard.settings.cutting_fee = Usd.units([50, 0, 400][rng.below(3)])
   if rng.below(2) == 0 {
-    order.enter(4, :lumber, "1x4 Pine")
-    order.enter(4, :length, ["6 ft", "73"][rng.below(2)])
+    add_row(edit order, "", "1x4 Pine", ["6 ft", "73"][rng.below(2)])
   }
 
   before = subtotal(order, yard: yard)
@@ -155,7 +153,7 @@ test "a tie goes to more boards, and more off is never offered for less money" {
 fn quoted_at(order: Order, row: Row, length: Length, yard: Yard) -> Estimate {
   var retyped = copy order
   retyped.enter(row.id, :length, in_inches(length))
-  Estimate(retyped, plan_for(retyped.requests(yard), yard), yard)
+  estimate_of(retyped, yard: yard)
 }
 
 data Due { length: Int, cents: Int, boards: Int }
@@ -204,12 +202,10 @@ fn drawn_order(edit rng: random.Rng, pieces: Int, yard: Yard) -> Order {
   var order = Order(1), left = pieces
   boards = yard.supplies("pine")
   while left > 0 {
-    (id, quantity) = (order.next_id, 1 + rng.below(left))
+    quantity = 1 + rng.below(left)
     share = boards[rng.below(boards.size)].length / (1 + rng.below(3))
     length = if rng.below(5) == 0 { (10 + rng.below(70)) * inch } else { share + rng.below(80) }
-    order.enter(id, :lumber, "pine")
-    order.enter(id, :quantity, "{quantity}")
-    order.enter(id, :length, in_inches(length))
+    add_row(edit order, "{quantity}", "pine", in_inches(length))
     left -= quantity
   }
 

@@ -1,4 +1,5 @@
 import random
+import ./helpers { PlanScore, usual_saw }
 import ./length { foot, inch }
 import ./money { Price, Usd }
 import ./plan { Piece, Plan }
@@ -6,13 +7,11 @@ import ./quote { Quote }
 import ./rack { Leftover }
 import ./sample
 
-const usual = Saw { blade: 8, trim: 16 }
-
 fn stack(feet: Int, price: Price, on_hand: Size = 999) -> Supply {
   Supply { lumber: "pine", length: feet * foot, price, origin: :stock(on_hand) }
 }
 
-fn planned(lengths: [Length], supplies: [Supply], saw: Saw = usual, fee: Price = 0.50) -> Plan {
+fn planned(lengths: [Length], supplies: [Supply], saw: Saw = usual_saw, fee: Price = 0.50) -> Plan {
   pieces = lengths.map(length => Piece { mark: "A", lumber: "pine", length })
   Plan(pieces, supplies, saw, propose(lengths, supplies, saw, fee))
 }
@@ -48,14 +47,8 @@ test "no pieces, or no boards, make an empty plan" {
   expect outcome(planned(List.filled(100, Length(inch)), [])) == (100 * inch, 0)
 }
 
-// Tries every piece on every board, and on none. Returns the length that's missing, the subtotal in
-// cents and the number of boards.
-fn best_by_brute_force(
-  lengths: [Length],
-  boards: [Supply],
-  saw: Saw,
-  fee: Price,
-) -> (Int, Int, Int) {
+// Tries every piece on every board, and on none.
+fn best_by_brute_force(lengths: [Length], boards: [Supply], saw: Saw, fee: Price) -> PlanScore {
   var best = (lengths.sum(), 0, 0)
   for code in 0..(boards.size + 1).pow(lengths.size) {
     var wood = List.filled(boards.size + 1, 0), count = copy wood, rest = code
@@ -129,10 +122,7 @@ fn drawn_supplies(edit rng: random.Rng) -> List<Supply> {
     .map(supply => Supply { ..supply, lumber: "pine" })
 }
 
-// The length that's missing, the subtotal in cents and the number of boards.
-type Standing = (Int, Int, Int)
-
-fn standing(rows: [Row], supplies: [Supply]) -> Standing {
+fn plan_score(rows: [Row], supplies: [Supply]) -> PlanScore {
   plan = planned(lengths_in(rows), supplies)
   (outcome(plan).0, Quote(plan.boards, 0.50, 0.000).subtotal().units, plan.boards.size)
 }
@@ -143,7 +133,7 @@ fn fillings(rows: [Row], board: Length) -> List<(Int, Int, Int)> {
   for a in 0..=rows[0].1 {
     for b in 0..=rows[1].1 {
       for c in reverse 0..=min(rows[2].1, board / rows[2].0) {
-        if usual.fits(board, a * rows[0].0 + b * rows[1].0 + c * rows[2].0, a + b + c) {
+        if usual_saw.fits(board, a * rows[0].0 + b * rows[1].0 + c * rows[2].0, a + b + c) {
           found.push((a, b, c))
           break
         }
@@ -155,8 +145,8 @@ fn fillings(rows: [Row], board: Length) -> List<(Int, Int, Int)> {
 }
 
 // The exact answer for two or three rows, if a stack of `plenty` or more never ran out. A table has
-// the best standing for each smaller order. It starts with no boards, and gains one at a time.
-fn best_by_table(given: [Row], supplies: [Supply], plenty: Int) -> Standing {
+// the best score for each smaller order. It starts with no boards, and gains one at a time.
+fn best_by_table(given: [Row], supplies: [Supply], plenty: Int) -> PlanScore {
   rows = given + [(Length(foot), 0)]
   (size_b, size_c) = (rows[1].1 + 1, rows[2].1 + 1)
   orders = List.filled_by(
@@ -189,7 +179,7 @@ fn best_by_table(given: [Row], supplies: [Supply], plenty: Int) -> Standing {
 
 // Endless stacks are far quicker to work out, and a real plan that ties with them is the best.
 fn is_the_best(rows: [Row], supplies: [Supply]) -> Bool {
-  found = standing(rows, supplies)
+  found = plan_score(rows, supplies)
   for plenty in [2, 25, Int.max_value()] {
     best = best_by_table(rows, supplies, plenty)
     if found < best { panic("the table missed a plan") }
@@ -224,7 +214,7 @@ test "the many like leftovers that a sale leaves are part of the mix" {
 
 test "the stacks are still mixed when the rack has too many lengths to mix" {
   supplies = fir_with_leftovers(List.filled_by(40, at => Length(2 * foot + 8 * at)))
-  search = Search(lengths_in([(52 * inch, 57), (13 * inch, 42)]), supplies, usual, 0.50)
+  search = Search(lengths_in([(52 * inch, 57), (13 * inch, 42)]), supplies, usual_saw, 0.50)
   expect not mix.can_plan(search.needs, search.spare)
 
   first = (copy search).board_by_board()
@@ -233,11 +223,11 @@ test "the stacks are still mixed when the rack has too many lengths to mix" {
 
 // Whether it would be a better quote if the yard had only some of its stacks.
 fn is_better_with_less(rows: [Row], supplies: [Supply]) -> Bool {
-  (missing, cents, _) = standing(rows, supplies)
+  (missing, cents, _) = plan_score(rows, supplies)
   stacks = supplies.filter(supply => supply.origin is :stock(_))
   for set in 1..(1 << stacks.size) - 1 {
     fewer = supplies.filter(it => stacks.find(it) is not some(at) or ((set >> at) & 1) == 1)
-    other = standing(rows, fewer)
+    other = plan_score(rows, fewer)
     if (other.0, other.1) < (missing, cents) { return true }
   }
 
@@ -262,7 +252,7 @@ fn drawn_filling(edit rng: random.Rng, lengths: [Length], board: Length) -> List
     var pieces = List<Length>()
     for _ in 0..40 {
       length = lengths[rng.below(lengths.size)]
-      if usual.fits(board, pieces.sum() + length, pieces.size + 1) { pieces.push(length) }
+      if usual_saw.fits(board, pieces.sum() + length, pieces.size + 1) { pieces.push(length) }
     }
 
     if pieces.sum() > fullest.sum() { fullest = pieces }

@@ -1,10 +1,8 @@
-import ./helpers { order_of }
+import ./helpers { add_row, noon, order_of }
 import ./length { inch }
 import ./order { mark_of }
 import ./sample
 import ./yard { Lumber }
-
-const noon = Moment.checked_from_ms(1_800_000_000_000) else panic("this is in range")
 
 fn Shop.sell_now(edit self) -> Sale { @sell(@estimate(), noon) }
 
@@ -71,11 +69,7 @@ test "through a day's trade, no leftover is on two saw tickets" (turns: List<Tur
   var shop = sample.shop(), used = Set<Int>()
   for turn in turns[..min(turns.size, 14)] {
     match turn {
-      :order(inches) => {
-        id = shop.order.next_id
-        shop.order.enter(id, :lumber, "2x4 Fir")
-        shop.order.enter(id, :length, "{inches}")
-      }
+      :order(inches) => add_row(edit shop.order, "", "2x4 Fir", "{inches}")
       :hold => shop.start_order()
       :resume => shop.resume(shop.held.last()?.number else 0)
       :sell => for batch in shop.sell_now().estimate.batches {
@@ -110,10 +104,8 @@ test "each piece is cut, unavailable or unfinished, and an unfinished order isn'
   has_yard_changed: Bool,
 ) {
   var shop = Shop(sample.yard(), Order(1))
-  for at, (count, typed, has_length) in rows {
-    shop.order.enter(at + 1, :quantity, "{count}")
-    shop.order.enter(at + 1, :length, if has_length { "70" } else { "7 0" })
-    shop.order.enter(at + 1, :lumber, typed.text)
+  for (count, typed, has_length) in rows {
+    add_row(edit shop.order, "{count}", typed.text, if has_length { "70" } else { "7 0" })
   }
 
   if has_yard_changed {
