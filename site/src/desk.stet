@@ -6,7 +6,8 @@ import ./rules/estimate { Estimate }
 import ./rules/length { in_feet }
 import ./rules/plan { Board }
 import ./rules/reservation { Reservation }
-import ./rules/shop { Sale, TooTight }
+import ./rules/sale { Sale }
+import ./rules/shop { TooTight }
 import ./state { NotSaved }
 import ./typing
 import ./views/parts { dollars }

@@ -7,8 +7,9 @@ import ./rules/estimate { Estimate, plan_for }
 import ./rules/length { Length }
 import ./rules/order { Order }
 import ./rules/reservation { Reservation, free_part }
+import ./rules/sale { Sale }
 import ./rules/sample
-import ./rules/shop { Sale, Shop }
+import ./rules/shop { Shop }
 import ./rules/yard { Yard }
 
 // This area outlasts a crash, which could otherwise put a sold leftover back on the rack.

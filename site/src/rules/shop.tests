@@ -1,6 +1,7 @@
 import ./helpers { add_row, noon, order_of }
 import ./length { inch }
 import ./order { mark_of }
+import ./rack { Leftover }
 import ./sample
 import ./yard { Lumber }
 

@@ -2,9 +2,10 @@ import json
 import test_tabs { BrowserTab, css, open_tab, role, wait }
 import ../helpers { add_row, enter, held_orders, open_empty, resume_held, send_to_saw, total }
 import ../rules/rack { Rack }
+import ../rules/sale { Sale }
 import ../rules/sample
 import ../rules/saw { Saw }
-import ../rules/shop { Sale, Shop }
+import ../rules/shop { Shop }
 import ../rules/yard { Settings, Yard }
 
 with test_tabs

@@ -1,6 +1,6 @@
 // The saw ticket: for each board, what to fetch, what to cut, and what to do with the rest.
 import ../rules/length { foot, in_feet, in_inches }
-import ../rules/shop { Sale }
+import ../rules/sale { Sale }
 import ./drawing { Plank, Source, offcut_text }
 import ./parts { Mark }
 import ./pull_list { PullList }
