@@ -6,8 +6,7 @@ import ./money { Usd }
 import ./plan { Board }
 import ./quote { Quote }
 import ./sample
-import ./shop { NotReserved, Shop, TooTight, Unfinished, WoodReserved }
-import ./yard { OutOfDate }
+import ./shop { NotReserved, OutOfDate, Shop, TooTight, Unfinished, WoodReserved }
 
 const oak = "1x10 Oak"
 const oak_stack = Source.stack(oak, 8 * foot)

@@ -10,7 +10,7 @@ import ./reservation {
   Reservation, boards_reserved, count_reserved, free_part, is_reserved, orders_with,
 }
 import ./sale { Sale, is_for_a_batch, new_leftovers }
-import ./yard { OutOfDate, Yard }
+import ./yard { Yard }
 
 part shop/stock_edits, shop/selling, shop/reserving, shop/holding
 
@@ -65,13 +65,23 @@ pub fn Shop.estimate(self) -> Estimate {
   Estimate(@order, plan_for(@order.requests(free), free), free, @reserved)
 }
 
+// The order, the stock or the settings have changed since the clerk saw the estimate.
+pub data OutOfDate {}
+
 // The order has a row that has to be finished or removed first.
 pub data Unfinished {}
 
 // An order can be sold or reserved if it's finished, and still works out as the clerk saw it.
-fn Shop.check(self, seen: Estimate) {
+fn Shop.refuse_unless_ready(self, seen: Estimate) {
   if seen != @estimate() { fail OutOfDate {} }
   if not seen.unfinished.is_empty() { fail Unfinished {} }
+}
+
+// Puts a blank order with the next number at the counter, and returns the one that was there.
+fn Shop.start_next_order(edit self) -> Order {
+  previous = replace(edit @order, Order(@next_number))
+  @next_number += 1
+  previous
 }
 
 // How many times the shop has just this order, at the counter, on hold or reserved.

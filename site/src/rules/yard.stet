@@ -28,7 +28,7 @@ pub data Settings is Json {
 pub data Yard is Json { settings: Settings, lumber: Map<Text, Lumber>, rack: Rack }
 
 // The plan needs a board that has gone since it was made.
-pub data OutOfDate {}
+pub data BoardGone {}
 
 // The most that may come off a piece. An inch is slight on a stud, but not on a three-inch block.
 pub fn Settings.most_off(self, asked: Length) -> Int { min(@max_shortening, asked / 20) }
@@ -155,7 +155,7 @@ pub fn Yard.take_boards(edit self, batches: [Batch]) {
     }
 
     supply = batch.board.supply
-    if batch.count > @on_hand(supply.source()) { fail OutOfDate {} }
+    if batch.count > @on_hand(supply.source()) { fail BoardGone {} }
     match supply.origin {
       :leftover(tag) => _ = @rack.remove(tag)
       :stock(_) => @lumber[supply.lumber].stacks[supply.length].on_hand -= batch.count

@@ -24,14 +24,14 @@ test "a plan's boards leave the yard, and it can't be taken twice" {
   plan = oak_plan(yard, [90, 25])
   yard.take_boards(plan)
   expect yard.supplies("1x10 Oak").map(it => it.origin) == [:stock(8)]
-  expect yard.take_boards(plan) fails OutOfDate {}
+  expect yard.take_boards(plan) fails BoardGone {}
 }
 
 test "a plan is refused once its stack has run out" {
   var yard = sample.yard()
   plan = oak_plan(yard, List.filled(5, 90))
   yard.take_boards(plan)
-  expect yard.take_boards(plan) fails OutOfDate {}
+  expect yard.take_boards(plan) fails BoardGone {}
 }
 
 test "a tag isn't given out again" {

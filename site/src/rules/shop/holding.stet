@@ -7,8 +7,8 @@ pub fn Shop.start_order(edit self) {
   claim @order.is_blank()
 
   if @order.is_blank() { return }
-  @held.insert(0, replace(edit @order, Order(@next_number)))
-  @next_number += 1
+  set_aside = @start_next_order()
+  @held.insert(0, set_aside)
 }
 
 pub fn Shop.resume(edit self, number: Int) {

@@ -20,7 +20,7 @@ pub fn Shop.reserve(edit self, seen: Estimate, now: Moment, today: Date) -> Rese
 
   claim @has_same_orders_and_stock(old self)
 
-  @check(seen)
+  @refuse_unless_ready(seen)
   reservation = Reservation {
     order: @order,
     estimate: seen,
@@ -30,8 +30,7 @@ pub fn Shop.reserve(edit self, seen: Estimate, now: Moment, today: Date) -> Rese
   }
 
   @reserved.push(reservation)
-  @order = Order(@next_number)
-  @next_number += 1
+  _ = @start_next_order()
   reservation
 }
 

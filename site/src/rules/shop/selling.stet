@@ -40,10 +40,9 @@ pub fn Shop.sell(edit self, seen: Estimate, now: Moment) -> Sale {
 
   claim @reserved == old @reserved
 
-  @check(seen)
-  sale = @cut(seen, now)
-  @order = Order(@next_number)
-  @next_number += 1
+  @refuse_unless_ready(seen)
+  sale = @record_sale(seen, now)
+  _ = @start_next_order()
   sale
 }
 
@@ -90,14 +89,14 @@ pub fn Shop.sell_reserved(edit self, seen: Reservation, now: Moment) -> Sale {
   if not boards.is_empty() { fail TooTight { boards } }
 
   _ = @reserved.remove(at)
-  @cut(
+  @record_sale(
     Estimate { ..seen.estimate, saw: settings.saw, shortest_leftover: settings.shortest_leftover },
     now,
   )
 }
 
 // Takes an estimate's boards out of stock, racks its offcuts, and keeps the sale.
-fn Shop.cut(edit self, estimate: Estimate, now: Moment) -> Sale {
+fn Shop.record_sale(edit self, estimate: Estimate, now: Moment) -> Sale {
   proved require every batch in estimate.batches { batch.count >= 1 }
   proved require every source: Source {
     boards_from(source, estimate.batches) + boards_reserved(source, @reserved)
