@@ -108,7 +108,8 @@ fn tokens(typed: Str) -> List<Token> {
 }
 
 // Phones and word processors swap quotes and fractions for prettier ones. Two single quotes are
-// inches, so they have to be replaced before one alone is.
+// inches, so they have to be replaced before one alone is. It has just the fractions that are
+// marked on a tape, so ⅓ is refused, though `type_names.small_numbers` takes that in a type's name.
 const spellings: List<(Text, Text)> = [
   ("’", "'"), ("‘", "'"), ("\u{2032}", "'"), ("”", "\""), ("“", "\""), ("\u{2033}", "\""),
   ("''", "\""), ("'", " ft "), ("\"", " in "),

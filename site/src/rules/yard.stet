@@ -1,12 +1,13 @@
-// What the yard has to sell, and how it cuts and charges.
+// What the yard has to sell, and how it cuts and charges. It leaves the reading of its types' names
+// to type_names.stet.
 import json { Json }
-import unicode
 import ./estimate { Batch, boards_from }
 import ./length { Gap, Length, foot }
 import ./money { Price, TaxRate, Usd }
 import ./plan { Source, Supply }
 import ./rack { Leftover, Rack }
 import ./saw { Allowance, Saw }
+import ./type_names
 
 pub data Stack is Json { price: Price, on_hand: Size }
 
@@ -185,31 +186,8 @@ pub fn Yard.remove_lumber(edit self, name: Str) {
   }
 }
 
-// The types that a clerk may mean, in the yard's order after any that's typed in full. Each typed
-// word has to begin a word of the name, so "2x4 t" finds "2x4 Treated".
 pub fn Yard.lumber_matching(self, typed: Str) -> List<Text> {
-  wanted = words_of(typed)
-  @lumber.keys()
-    .filter(name => are_short_for(wanted, words_of(name)))
-    .sorted_by(name => (name != typed, words_of(name) != wanted))
-}
-
-// Each needs a word of its own, or "1x 1" would find 1x10.
-fn are_short_for(typed: [Text], words: [Text]) -> Bool {
-  typed.all(
-    start => typed.count(it => is_short_for(start, it))
-      <= words.count(it => is_short_for(start, it))
-  )
-}
-
-// A word may be cut short, but not a number: 1x1 is another size than 1x10 or 1x1-1/2.
-fn is_short_for(typed: Str, word: Str) -> Bool {
-  rest = word.strip_prefix(typed) else return false
-  match (typed.bytes, rest.bytes) {
-    ([.., '0'..='9'], ['0'..='9', ..] | ['.' | '/' | '-', '0'..='9', ..]) => false
-    ([.., '0'..='9', '.' | '/' | '-'], ['0'..='9', ..]) => false
-    else => true
-  }
+  type_names.matching(@lumber.keys(), typed)
 }
 
 // Whether a text isn't one of the yard's types, but could mean one or more of them.
@@ -217,62 +195,8 @@ pub fn Yard.is_unclear(self, typed: Str) -> Bool {
   not typed.is_blank() and not @lumber.has(typed) and not @lumber_matching(typed).is_empty()
 }
 
-// The type that a text can only mean, or else the text itself.
-pub fn Yard.resolve(self, typed: Str) -> Text {
-  match @lumber_matching(typed) {
-    _ if typed.is_blank() => ""
-    [only] => only
-    [first, ..] if words_of(first) == words_of(typed) => first
-    else => typed.trim()
-  }
-}
+pub fn Yard.resolve(self, typed: Str) -> Text { type_names.resolve(@lumber.keys(), typed) }
 
-// Whether the yard already has a type that a clerk couldn't tell from this name.
 pub fn Yard.has_lumber_like(self, name: Str) -> Bool {
-  @lumber.any((other, _) => words_of(other) == words_of(name))
-}
-
-fn words_of(name: Str) -> List<Text> {
-  spaced = unicode.words(unicode.name_key(with_plain_fractions(name))).join(" ")
-  plain = spaced.replace("×", "x").replace(" by ", "x").replace(" x ", "x")
-  with_fractions_joined(plain).words().list().map(word => Text(word))
-}
-
-const small_numbers =
-  Map.of("¼½¾⅐⅑⅒⅓⅔⅕⅖⅗⅘⅙⅚⅛⅜⅝⅞⁰¹²³⁴⁵⁶⁷⁸⁹₀₁₂₃₄₅₆₇₈₉".chars.list(), c => (c, unicode.nfkc("{c}")))
-
-// Writes 2½ as 2 1/2, and any dash as a hyphen.
-fn with_plain_fractions(name: Str) -> Text {
-  var plain = "", follows_digit = false
-  for c in name.chars {
-    if small_numbers.get(c) is some(number) {
-      plain.add(if follows_digit { " {number}" } else { number })
-    } else {
-      plain.push_char(if c is '\u{2010}'..='\u{2014}' { '-' } else { c })
-    }
-
-    follows_digit = c.is_digit()
-  }
-
-  plain.replace("\u{2044}", "/")
-}
-
-// A whole number and the fraction after it are one number, so 1 1/2 and 1 - 1/2 become 1-1/2.
-fn with_fractions_joined(text: Str) -> Text {
-  (start, some(rest)) = text.cut('/') else return text
-  var joined: Text = start
-  for below in rest.split('/') {
-    (before, above) = unicode.split_suffix_where(joined, c => c.is_digit())
-    (whole, _) = unicode.split_suffix_where(before, c => c is ' ' | '-')
-    is_mixed =
-      ends_in_whole_number(whole) and not above.is_empty() and below.bytes is ['0'..='9', ..]
-    joined = if is_mixed { "{whole}-{above}/{below}" } else { "{joined}/{below}" }
-  }
-
-  joined
-}
-
-fn ends_in_whole_number(text: Str) -> Bool {
-  (before, digits) = unicode.split_suffix_where(text, c => c.is_digit())
-  not digits.is_empty() and before.bytes is not [.., '0'..='9', '.' | '/']
+  @lumber.any((other, _) => type_names.are_alike(other, name))
 }
