@@ -1,6 +1,7 @@
 // The keyboard shortcuts, which work at the counter.
 import widgets/shortcuts { Command }
 import ./desk
+import ./grid_focus
 import ./keystrokes
 import ./state
 import ./typing
@@ -31,5 +32,5 @@ pub fn press(event: KeyEvent) {
     :print => desk.show_quote()
   }
 
-  typing.keep_focus()
+  grid_focus.keep_in_grid()
 }

@@ -1,5 +1,6 @@
 // An order is kept as it was typed, so a half-finished row or a mistake stays there to be mended.
 import json { Json }
+import unicode
 import ./length { Length }
 import ./plan { Piece }
 import ./tape
@@ -32,6 +33,12 @@ pub type Order {
 }
 
 pub Order is Json
+
+// What's kept of a typed or pasted cell. A board that can mean just one type becomes that type.
+pub fn Field.tidy(self, text: Str, yard: Yard) -> Text {
+  trimmed = unicode.trim(text)
+  if self == :lumber { yard.resolve(trimmed) } else { trimmed }
+}
 
 pub fn Row.text(self, field: Field) -> Str {
   match field {

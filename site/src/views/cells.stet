@@ -1,6 +1,8 @@
 // The fields of the order's grid.
 import browser
 import widgets/combobox
+import ../grid_focus
+import ../pasting
 import ../rules/order { Field, Row }
 import ../rules/yard { Yard }
 import ../state
@@ -17,28 +19,28 @@ pub view Cell(row: Row, mark: Str, field: Field, on.key: KeyEvent, ...input) {
   live text = typing.text_in(row, field) else row.text(field)
 
   <input
-    id={typing.cell_id(row.id, field)}
+    id={grid_focus.cell_id(row.id, field)}
     aria-label="{label_of(field)} {mark}"
     autocomplete="off"
     spellcheck="false"
     value={@text}
     on.input={typing.set(row, field, value)}
     on.focus={
-      typing.arrive(row)
+      grid_focus.arrive(row)
       browser.event_of(event.handle)?.target?.as<HTMLInputElement>()?.select()
     }
-    on.blur={typing.leave()}
+    on.blur={grid_focus.leave()}
     on.keydown={on.key(event)}
-    on.paste={if typing.paste_rows(event.text, field) { event.prevent_default() }}
+    on.paste={if pasting.paste_rows(event.text, field) { event.prevent_default() }}
     ...
   />
 }
 
 pub fn press(event: KeyEvent, row: Row, field: Field) {
   match event.key {
-    "Enter" => typing.move_on(row, field)
-    "ArrowDown" => typing.move(row, 1, field)
-    "ArrowUp" => typing.move(row, -1, field)
+    "Enter" => grid_focus.move_on(row, field)
+    "ArrowDown" => grid_focus.move(row, 1, field)
+    "ArrowUp" => grid_focus.move(row, -1, field)
     "Escape" => typing.cancel()
     else => return
   }
@@ -53,7 +55,7 @@ pub view LumberCell(row: Row, mark: Str, above: Str) {
 
   fn pick(name: Str) {
     typing.set(row, :lumber, name)
-    typing.move_on(row, :lumber)
+    grid_focus.move_on(row, :lumber)
   }
 
   <Cell

@@ -2,6 +2,7 @@
 import icons { Icon }
 import extra/panes { Pane, Panes }
 import ../desk
+import ../grid_focus
 import ../state
 import ../typing
 import ./grid { Grid }
@@ -26,7 +27,7 @@ pub view Counter() {
       if has_room_for_panes() == @is_wide { continue }
 
       // The order is drawn afresh, and its fields don't hear that they've lost the focus.
-      typing.leave()
+      grid_focus.leave()
       @is_wide = not @is_wide
     }
   }
@@ -77,7 +78,7 @@ view OrderHeader() {
       value={typing.customer}
       on.input={typing.set_customer(value)}
       on.blur={typing.finish()}
-      on.keydown.enter={Window.focus(typing.cell_id(state.order.next_id, :quantity))}
+      on.keydown.enter={grid_focus.go_to_new_row()}
     />
     <div class="history">
       <button

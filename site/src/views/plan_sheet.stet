@@ -1,8 +1,8 @@
 // The cutting plan of the order at the counter.
 import icons { Icon }
+import ../grid_focus
 import ../rules/length { in_inches }
 import ../state
-import ../typing
 import ./drawing { Drawing }
 import ./quote { Omissions }
 
@@ -11,10 +11,10 @@ import ./quote { Omissions }
 pub view PlanSheet(follows_focus: Bool) {
   live saw = state.estimate.saw
   live batch_to_show =
-    batch_with(typing.focused_mark) else batch_with(state.estimate.requests.last()?.mark)
+    batch_with(grid_focus.focused_mark) else batch_with(state.estimate.requests.last()?.mark)
 
   task follow_the_clerk {
-    run while follows_focus and typing.is_in_grid
+    run while follows_focus and grid_focus.is_in_grid
     restart on @batch_to_show
 
     if @batch_to_show is some(at) { Window.scroll_into_view("batch-{at}") }
@@ -34,7 +34,7 @@ pub view PlanSheet(follows_focus: Bool) {
         "Each board and its cuts will be drawn here as you type."
       </p>
     } else {
-      <Drawing estimate={state.estimate} picked={typing.focused_mark}/>
+      <Drawing estimate={state.estimate} picked={grid_focus.focused_mark}/>
     }
   </section>
 }

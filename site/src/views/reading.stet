@@ -1,4 +1,5 @@
 // Says how a row has been understood, or what's wrong with it.
+import ../grid_focus
 import ../offers
 import ../rules/length { Length, foot, in_feet, in_inches }
 import ../rules/order { Request, Row, max_quantity }
@@ -63,7 +64,7 @@ view Approval(row: Row, request: Request) {
 view Marks(row: Row, lengths: List<Int>) {
   fn choose(text: Str) {
     typing.set(row, :length, text)
-    typing.move_on(row, :length)
+    grid_focus.move_on(row, :length)
   }
 
   <span class="marks">
