@@ -5,13 +5,12 @@ import widgets/toasts
 import widgets/tooltips
 import ./desk
 import ./keys
-import ./keystrokes
-import ./looking_away
 import ./rules/order { Order }
 import ./rules/rack { Rack }
 import ./rules/shop { Shop }
 import ./rules/yard { Yard }
 import ./state
+import ./text_fields
 import ./views/counter { Counter }
 import ./views/orders { Orders }
 import ./views/papers { Papers }
@@ -38,14 +37,7 @@ claim before Rack.remove(_, _) { dialog.confirm returned true }
 claim before Shop.discard(_, _) { dialog.confirm returned true }
 
 view Page() {
-  <div
-    class="app"
-    on.mount={
-      looking_away.watch()
-      keystrokes.watch()
-    }
-    on.keydown={keys.press(event)}
-  >
+  <div class="app" on.mount={text_fields.watch()} on.keydown={keys.press(event)}>
     <header class="top-bar">
       <h1><Icon name={icons.ruler}/>{state.yard.settings.name}</h1>
       <tabs.Tabs

@@ -2,8 +2,8 @@
 import widgets/shortcuts { Command }
 import ./desk
 import ./grid_focus
-import ./keystrokes
 import ./state
+import ./text_fields
 import ./typing
 
 type Shortcut = undo | redo | print
@@ -22,7 +22,7 @@ pub fn press(event: KeyEvent) {
 
   // Undo and Redo mean the order's, unless the field has typing of its own for them.
   is_for_field =
-    keystrokes.can_undo() or (keystrokes.can_redo() and shortcuts.keys_of(event) != "mod+z")
+    text_fields.can_undo() or (text_fields.can_redo() and shortcuts.keys_of(event) != "mod+z")
   shortcut =
     @listener.press(KeyEvent { ..event, in_text_field: is_for_field }, commands) else return
   if shortcut != :print { typing.cancel() }

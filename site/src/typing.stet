@@ -1,10 +1,10 @@
 // The field that's being typed in. Its text joins the order when the clerk moves on, so the plan
 // doesn't jump about through "3", "3 f" and "3 ft 7 5/".
 import unicode
-import ./keystrokes
 import ./rules/draft { Draft, Place }
 import ./rules/order { Field, Row }
 import ./state
+import ./text_fields
 
 var last_typed: Draft? = none
 live draft = if @last_typed is some(it) and it.is_for(state.order) { it } else { none }
@@ -41,7 +41,7 @@ fn set_at(place: Place, text: Str) {
 }
 
 pub fn cancel() {
-  keystrokes.end_entry()
+  text_fields.forget_keystrokes()
   typed = replace(edit @last_typed, none) else return
   if typed.early is not none {
     state.change_order_unrecorded(order => typed.take_back(edit order))

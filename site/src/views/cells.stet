@@ -6,6 +6,7 @@ import ../pasting
 import ../rules/order { Field, Row }
 import ../rules/yard { Yard }
 import ../state
+import ../text_fields
 import ../typing
 
 table label_of(field: Field) -> Str {
@@ -27,7 +28,7 @@ pub view Cell(row: Row, mark: Str, field: Field, on.key: KeyEvent, ...input) {
     on.input={typing.set(row, field, value)}
     on.focus={
       grid_focus.arrive(row)
-      browser.event_of(event.handle)?.target?.as<HTMLInputElement>()?.select()
+      text_fields.target_of(event.handle)?.select()
     }
     on.blur={grid_focus.leave()}
     on.keydown={on.key(event)}

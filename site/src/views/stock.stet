@@ -10,6 +10,7 @@ import ../rules/reservation { count_reserved, orders_with }
 import ../rules/yard { Lumber }
 import ../state
 import ../stockroom
+import ../text_fields
 import ./parts { column, dollars, every_row, name_orders }
 
 pub view Stock() {
@@ -206,7 +207,7 @@ view LeftoverLength(tag: Int, length: Length) {
     size={max(@text.size, 1)}
     value={@text}
     on.input={@draft = value}
-    on.focus={field_of(event.handle)?.select()}
+    on.focus={text_fields.target_of(event.handle)?.select()}
     on.blur={finish()}
     on.keydown={
       match event.key {
@@ -216,15 +217,11 @@ view LeftoverLength(tag: Int, length: Length) {
       }
 
       // Another try then replaces the length that has come back, and isn't added to it.
-      field = field_of(event.handle)
+      field = text_fields.target_of(event.handle)
       await next_draw()
       field?.select()
     }
   />
-}
-
-fn field_of(event: EventHandle) -> HTMLInputElement? {
-  browser.event_of(event)?.target?.as<HTMLInputElement>()
 }
 
 view NewLumber() {
