@@ -64,8 +64,7 @@ fn after_edit(event: Event) {
 }
 
 // When the clerk looks at another tab or window, the browser tells the active field that it has
-// been changed and left, and later that it has been entered. These listeners hold those events
-// back.
+// been changed and left, and later that it has been entered. These listeners hold that back.
 fn watch_looks_away() {
   window.on_change(event => hear_change(event), capture: true)
   window.on_blur(event => hear_blur(event), capture: true)

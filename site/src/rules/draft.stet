@@ -1,6 +1,8 @@
 // An entry that's still being typed. A page that's out of sight may be closed without warning, so
 // it saves the entry early, and takes that back out of the order when the entry ends.
+import unicode
 import ./order { Field, Order, Row }
+import ./yard { Yard }
 
 pub type Place = customer | cell(row_id: Int, field: Field)
 
@@ -10,6 +12,14 @@ pub data Draft { number: Int, place: Place, text: Text, early: EarlySave? = none
 // The order without the entry, and with it.
 pub type EarlySave { before: Order, after: Order }
   claim @before.number == @after.number
+
+// The text as it goes into the order.
+pub fn Draft.tidied_text(self, yard: Yard) -> Text {
+  match @place {
+    :customer => unicode.trim(@text)
+    :cell(_, field) => field.tidy(@text, yard)
+  }
+}
 
 // Another tab may have brought another order to the counter, or worked on what was saved early.
 pub fn Draft.is_for(self, order: Order) -> Bool {
@@ -24,7 +34,7 @@ pub fn Draft.is_for(self, order: Order) -> Bool {
 }
 
 // Returns the draft that carries on, which replaces any earlier save of its own.
-pub fn Draft.save_early(self, edit order: Order, entry: Str) -> Draft? {
+pub fn Draft.save_early(self, edit order: Order, tidied: Str) -> Draft? {
   claim if result is none { identical(order, old order) }
   claim (result is not none) == @is_for(old order)
 
@@ -39,7 +49,7 @@ pub fn Draft.save_early(self, edit order: Order, entry: Str) -> Draft? {
   if not @is_for(order) { return none }
   @take_back(edit order)
   before = copy order
-  @place.enter(edit order, entry)
+  @place.enter(edit order, tidied)
   Draft { ..self, early: EarlySave { before, after: copy order } }
 }
 
