@@ -7,16 +7,17 @@ import ./rules/order { Order, Row, mark_of }
 import ./rules/savings { Saving }
 import ./state
 
-// `number` is the order's.
-data Search { number: Int, savings: List<Saving> }
+// What the search for savings found for one order.
+data Findings { order_number: Int, savings: List<Saving> }
 
-var latest: Search? = none
+var latest: Findings? = none
 
 pub live found = @latest?.offers_for(state.order) else []
 
-// An offer is shown only with its own order, and while its mark still names its row.
-fn Search.offers_for(self, order: Order) -> List<Saving> {
-  if order.number != @number { return [] }
+// An offer is shown only with its own order, and while its mark still names its row. This goes by
+// the order as it is now, so it doesn't depend on how soon the task below is restarted.
+fn Findings.offers_for(self, order: Order) -> List<Saving> {
+  if order.number != @order_number { return [] }
   @savings.filter(it => order.position_of(it.row.id).map(at => mark_of(at)) == it.request.mark)
 }
 
@@ -28,12 +29,15 @@ task look_for_savings {
   restart on state.order.number, state.order.rows, state.free_yard
 
   (order, yard) = (copy state.order, copy state.free_yard)
-  if @latest?.number != order.number { @latest = none }
+
+  // `offers_for` only hides another order's offers. They're dropped too, or they'd show again if
+  // that order came back before this search had ended, though the yard may have changed since.
+  if @latest?.order_number != order.number { @latest = none }
   @is_stale = true
 
   // If the browser can't start a worker, the page does the work itself.
   results = await worker.run(() => savings.find_all(order, yard)) else savings.find_all(order, yard)
-  @latest = Search { number: order.number, savings: results }
+  @latest = Findings { order_number: order.number, savings: results }
   @is_stale = false
 }
 
@@ -51,11 +55,13 @@ pub action ask_customer(saving: Saving) {
 
   // Another tab may have changed the order, the row or the limit while the question was open.
   settings = copy state.yard.settings
-  state.change_order(order => order.approve(number, saving.row, saving.shorter, settings))
+  state.change_order_with_undo(order => order.approve(number, saving.row, saving.shorter, settings))
   approved = Row { ..saving.row, answer: :approved(saving.shorter) }
   if state.order.number != number or not state.order.rows.has(approved) {
     toasts.show("The order or the limit has changed, so nothing was shortened.", kind: :warning)
   }
 }
 
-pub fn keep_as_asked(row_id: Int) { state.change_order(order => order.keep_as_asked(row_id)) }
+pub fn keep_as_asked(row_id: Int) {
+  state.change_order_with_undo(order => order.keep_as_asked(row_id))
+}

@@ -12,7 +12,7 @@ pub fn paste_rows(text: Str, first: Field) -> Bool {
   if not text.has('\t') and not text.trim().has('\n') { return false }
   typing.finish()
   (lines, yard, before) = (cells_in(text), copy state.yard, state.order.rows.size)
-  state.change_order(
+  state.change_order_with_undo(
     order => for cells in lines {
       id = order.next_id
       for at, field in Field.all[Int(first)..] {

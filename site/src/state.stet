@@ -15,7 +15,8 @@ import ./rules/yard { Yard }
 // This area outlasts a crash, which could otherwise put a sold leftover back on the rack.
 live store = storage.slot("shop", sample.shop(), area: :unsent, on.outside_change: @history.clear())
 
-// Undo covers only the order at the counter, so it can never put a sold leftover back.
+// Undo covers only the order at the counter, so it can never put a sold leftover back. It's cleared
+// by `switch_order`, and by any change from another tab, which it would otherwise overwrite.
 var history = undo.History<Order>.new(max_steps: 200)
 
 var today = day_of(Clock.now())
@@ -36,13 +37,27 @@ task watch_the_date {
 }
 
 // Every change starts from the shop as it is at this moment, however late the task above is.
-fn change<R: Owned, E>(make_change: pure fn(edit Shop) -> R fails E) -> R {
+fn change_shop<R: Owned, E>(make_change: pure fn(edit Shop) -> R fails E) -> R {
   day = day_of(Clock.now())
   @today = day
   @store.change(shop => {
     shop.expire(day)
     make_change(edit shop)
   })
+}
+
+pub data NotSaved {}
+
+// A reload would undo a sale or a promise that wasn't saved, and its wood could go twice. So such a
+// change is called off.
+fn change_shop_only_if_saved<R: Owned, E>(make_change: pure fn(edit Shop) -> R fails E) -> R {
+  (before, outcome) = change_shop(shop => (copy shop, make_change(edit shop)))
+  if @store.has_failed {
+    @store.change(shop => shop = copy before)
+    fail NotSaved {}
+  }
+
+  outcome
 }
 
 pub live is_unreadable = @store.is_unreadable
@@ -63,8 +78,8 @@ live requests = @order.requests(@free_yard)
 live plan = plan_for(@requests, @free_yard)
 pub live estimate = Estimate(@order, @plan, @free_yard, @reserved)
 
-pub fn change_order(make_change: pure fn(edit Order)) {
-  before = change(shop => {
+pub fn change_order_with_undo(make_change: pure fn(edit Order)) {
+  before = change_shop(shop => {
     before = copy shop.order
     make_change(edit shop.order)
     before
@@ -73,9 +88,9 @@ pub fn change_order(make_change: pure fn(edit Order)) {
   if before != @order { @history.record(before) }
 }
 
-// For a change that isn't an entry, and so is no step of Undo's.
-pub fn change_order_unrecorded<R: Owned>(make_change: pure fn(edit Order) -> R) -> R {
-  change(shop => make_change(edit shop.order))
+// For an early save of half an entry, which Undo mustn't stop at.
+pub fn change_order_without_undo<R: Owned>(make_change: pure fn(edit Order) -> R) -> R {
+  change_shop(shop => make_change(edit shop.order))
 }
 
 pub live can_undo = @history.can_undo()
@@ -92,68 +107,51 @@ pub fn step_forward() {
 }
 
 fn restore(version: Order) {
-  change(shop => if shop.order.number == version.number { shop.order = copy version })
+  change_shop(shop => if shop.order.number == version.number { shop.order = copy version })
 }
 
 pub fn change_yard(make_change: pure fn(edit Yard)) {
-  change(shop => shop.change_yard(make_change))
+  change_shop(shop => shop.change_yard(make_change))
 }
 
 pub fn correct_leftover(tag: Int, length: Length) {
-  change(shop => shop.correct_leftover(tag, length))
+  change_shop(shop => shop.correct_leftover(tag, length))
 }
 
-pub fn start_order() {
-  change(shop => shop.start_order())
+pub fn discard(number: Int) { change_shop(shop => shop.discard(number)) }
+
+// The order at the counter stays, and so does its Undo.
+pub fn sell_reserved(seen: Reservation) -> Sale {
+  now = Clock.now()
+  change_shop_only_if_saved(shop => shop.sell_reserved(seen, now))
+}
+
+// Runs a step that puts another order at the counter, which starts with nothing to undo. If the
+// step is refused, the order stays and keeps its Undo.
+fn switch_order<R: Owned, E>(step: fn() -> R fails E) -> R {
+  outcome = step()
   @history.clear()
+  outcome
 }
 
-pub fn resume(number: Int) {
-  change(shop => shop.resume(number))
-  @history.clear()
-}
+pub fn start_order() { switch_order(() => change_shop(shop => shop.start_order())) }
 
-pub fn discard(number: Int) { change(shop => shop.discard(number)) }
+pub fn resume(number: Int) { switch_order(() => change_shop(shop => shop.resume(number))) }
 
 // The order may no longer work out as it was `seen`, as when another tab has sold a leftover.
 pub fn sell(seen: Estimate) -> Sale {
   now = Clock.now()
-  sale = commit(shop => shop.sell(seen, now))
-  @history.clear()
-  sale
+  switch_order(() => change_shop_only_if_saved(shop => shop.sell(seen, now)))
 }
 
 pub fn reserve(seen: Estimate) -> Reservation {
   now = Clock.now()
   day = day_of(now)
-  reservation = commit(shop => shop.reserve(seen, now, day))
-  @history.clear()
-  reservation
-}
-
-// The order at the counter stays, and so does its Undo.
-pub fn sell_reserved(seen: Reservation) -> Sale {
-  now = Clock.now()
-  commit(shop => shop.sell_reserved(seen, now))
+  switch_order(() => change_shop_only_if_saved(shop => shop.reserve(seen, now, day)))
 }
 
 pub fn reopen(seen: Reservation) {
-  commit(shop => shop.reopen(seen))
-  @history.clear()
-}
-
-pub data NotSaved {}
-
-// A reload would undo a sale or a promise that wasn't saved, and its wood could go twice. So such a
-// change is called off.
-fn commit<R: Owned, E>(make_change: pure fn(edit Shop) -> R fails E) -> R {
-  (before, outcome) = change(shop => (copy shop, make_change(edit shop)))
-  if @store.has_failed {
-    @store.change(shop => shop = copy before)
-    fail NotSaved {}
-  }
-
-  outcome
+  switch_order(() => change_shop_only_if_saved(shop => shop.reopen(seen)))
 }
 
 // A browser that doesn't know its time zone goes by UTC.

@@ -51,7 +51,7 @@ pub fn finish() {
   take_back_early_save(typed)
   if was_overtaken { return }
   tidied = typed.tidied_text(state.yard)
-  state.change_order(order => if order.number == typed.number {
+  state.change_order_with_undo(order => if order.number == typed.number {
     typed.place.enter(edit order, tidied)
   })
 }
@@ -78,11 +78,11 @@ fn save_early() {
   if @is_overtaken { return }
   typed = copy (@draft else return)
   tidied = typed.tidied_text(state.yard)
-  @draft = state.change_order_unrecorded(order => typed.save_early(edit order, tidied))
+  @draft = state.change_order_without_undo(order => typed.save_early(edit order, tidied))
 }
 
 fn take_back_early_save(typed: Draft) {
   if typed.early is not none {
-    state.change_order_unrecorded(order => typed.take_back(edit order))
+    state.change_order_without_undo(order => typed.take_back(edit order))
   }
 }

@@ -105,7 +105,9 @@ view OrderHeader() {
 }
 
 view QuoteSheet() {
-  fn set_takes_offcuts(takes: Bool) { state.change_order(order => order.takes_offcuts = takes) }
+  fn set_takes_offcuts(takes: Bool) {
+    state.change_order_with_undo(order => order.takes_offcuts = takes)
+  }
 
   <section class="sheet" aria-label="Quote">
     <header>

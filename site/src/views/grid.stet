@@ -79,4 +79,4 @@ view Plain(row: Row, mark: Str, field: Field, ...Cell) {
   <Cell row={row} mark={mark} field={field} on.key={press(value, row, field)} .../>
 }
 
-fn remove(id: Int) { state.change_order(order => order.remove(id)) }
+fn remove(id: Int) { state.change_order_with_undo(order => order.remove(id)) }
