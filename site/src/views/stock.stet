@@ -9,7 +9,7 @@ import ../rules/money { Price }
 import ../rules/reservation { count_reserved, orders_with }
 import ../rules/yard { Lumber }
 import ../state
-import ../stockroom
+import ../stockroom { Mistake }
 import ../text_fields
 import ./parts { column, dollars, every_row, name_orders }
 
@@ -34,7 +34,9 @@ view LumberCard(name: Str, lumber: Lumber) {
     </header>
     <Stacks name={name} lumber={lumber}/>
     <NewStack name={name}/>
+    <LeftoverRate name={name} rate={lumber.leftover_rate}/>
     <Leftovers name={name} lumber={lumber}/>
+    <NewLeftover name={name}/>
   </section>
 }
 
@@ -96,18 +98,13 @@ view NewStack(name: Str) {
   var length = ""
   var price: Price? = none
   var on_hand: Size? = none
-  var advice = ""
 
   fn add() {
-    stockroom.add_stack(name, @length, @price, @on_hand) catch mistake {
-      @advice = mistake.advice
-      return
-    }
-
-    (@length, @price, @on_hand, @advice) = ("", none, none, "")
+    stockroom.add_stack(name, @length, @price, @on_hand)
+    (@length, @price, @on_hand) = ("", none, none)
   }
 
-  <form class="adder" on.submit={add()}>
+  <AddForm add={add}>
     <input aria-label="New length of {name}" placeholder="Length" value={edit @length}/>
     <input
       aria-label="New price of {name}"
@@ -122,25 +119,10 @@ view NewStack(name: Str) {
       value={edit @on_hand}
     />
     <button aria-label="Add a length of {name}">"Add"</button>
-    <Advice text={@advice}/>
-  </form>
+  </AddForm>
 }
 
-view Leftovers(name: Str, lumber: Lumber) {
-  var length = ""
-  var advice = ""
-
-  live tags = state.yard.rack.leftovers.keys().sorted()
-
-  fn add() {
-    stockroom.add_leftover(name, @length) catch mistake {
-      @advice = mistake.advice
-      return
-    }
-
-    (@length, @advice) = ("", "")
-  }
-
+view LeftoverRate(name: Str, rate: Price) {
   <header class="rack-header">
     <h3>"Leftovers"</h3>
     <label class="rate">
@@ -148,11 +130,16 @@ view Leftovers(name: Str, lumber: Lumber) {
       <input
         aria-label="Leftover rate for {name}"
         inputmode="decimal"
-        value={lumber.leftover_rate}
+        value={rate}
         on.change={stockroom.set_leftover_rate(name, value)}
       />
     </label>
   </header>
+}
+
+view Leftovers(name: Str, lumber: Lumber) {
+  live tags = state.yard.rack.leftovers.keys().sorted()
+
   <ul class="rack">
     for tag in @tags {
       leftover = state.yard.rack.leftovers.get(tag) else continue
@@ -175,15 +162,6 @@ view Leftovers(name: Str, lumber: Lumber) {
       </li>
     }
   </ul>
-  <form class="adder" on.submit={add()}>
-    <input
-      aria-label="New leftover of {name}"
-      placeholder="Length of a leftover"
-      value={edit @length}
-    />
-    <button aria-label="Add a leftover of {name}">"Add"</button>
-    <Advice text={@advice}/>
-  </form>
 }
 
 view LeftoverLength(tag: Int, length: Length) {
@@ -224,29 +202,52 @@ view LeftoverLength(tag: Int, length: Length) {
   />
 }
 
-view NewLumber() {
-  var name = ""
-  var advice = ""
+view NewLeftover(name: Str) {
+  var length = ""
 
   fn add() {
-    stockroom.add_lumber(@name) catch mistake {
-      @advice = mistake.advice
-      return
-    }
+    stockroom.add_leftover(name, @length)
+    @length = ""
+  }
 
-    (@name, @advice) = ("", "")
+  <AddForm add={add}>
+    <input
+      aria-label="New leftover of {name}"
+      placeholder="Length of a leftover"
+      value={edit @length}
+    />
+    <button aria-label="Add a leftover of {name}">"Add"</button>
+  </AddForm>
+}
+
+view NewLumber() {
+  var name = ""
+
+  fn add() {
+    stockroom.add_lumber(@name)
+    @name = ""
   }
 
   <section class="sheet new-lumber">
     <h2>"Another type"</h2>
-    <form class="adder" on.submit={add()}>
+    <AddForm add={add}>
       <input aria-label="Name of the new type" placeholder="2x8 Fir" value={edit @name}/>
       <button>"Add type"</button>
-      <Advice text={@advice}/>
-    </form>
+    </AddForm>
   </section>
 }
 
-view Advice(text: Str) {
-  if not text.is_empty() { <p class="problem" role="alert">{text}</p> }
+// If `add` fails, what was typed stays in the fields, with advice under them.
+view AddForm(add: later nonblocking fn() fails Mistake, children: view()) {
+  var advice = ""
+
+  fn submit() {
+    @advice = ""
+    add() catch mistake { @advice = mistake.advice }
+  }
+
+  <form class="adder" on.submit={submit()}>
+    children()
+    if not @advice.is_empty() { <p class="problem" role="alert">{@advice}</p> }
+  </form>
 }
