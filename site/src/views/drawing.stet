@@ -16,7 +16,7 @@ pub view Drawing(estimate: Estimate, picked: Text?) {
         for at, batch in estimate.batches if batch.board.supply.lumber == lumber key at {
           <figure id="batch-{at}" class="batch">
             <figcaption>
-              <Source batch={batch}/>
+              <BatchWood batch={batch}/>
               " "
               <span class="muted">{offcut_text(estimate, batch)}</span>
             </figcaption>
@@ -44,7 +44,8 @@ view Ruler(feet: Int) {
   </div>
 }
 
-pub view Source(batch: Batch) {
+// The boards or the leftover that a batch is cut from.
+pub view BatchWood(batch: Batch) {
   supply = batch.board.supply
 
   <b class="source">

@@ -6,18 +6,18 @@ import ../rules/order { Field, Order, Row, mark_of }
 import ../state
 import ../typing
 import ./cells { Cell, LumberCell, press }
-import ./parts { Mark, column, every_row }
+import ./parts { Mark, drawn_column, every_row }
 import ./reading { Reading }
 
 data Line is fields.Fields { id: Int, position: Size }
 
 const columns = [
-  column("mark", "Mark"),
-  column("quantity", "Qty"),
-  column("lumber", "Board"),
-  column("length", "Length"),
-  column("reading", "Cut to"),
-  column("note", "Note"),
+  drawn_column("mark", "Mark"),
+  drawn_column("quantity", "Qty"),
+  drawn_column("lumber", "Board"),
+  drawn_column("length", "Length"),
+  drawn_column("reading", "Cut to"),
+  drawn_column("note", "Note"),
   data_table.actions_column("Remove"),
 ]
 

@@ -8,7 +8,7 @@ import ../rules/money { Usd }
 import ../rules/reservation { Reservation }
 import ../rules/shop { max_sales }
 import ../state
-import ./parts { dollars, every_row }
+import ./parts { dollars, every_row, unsorted_column }
 
 pub view Orders() {
   <div class="stack orders">
@@ -37,10 +37,10 @@ pub view Orders() {
 data ReservedOrder is fields.Fields { number: Int, customer: Text, total: Usd, last_day: Date }
 
 const reserved_columns = [
-  data_table.column("number", "Order", sortable: false, width: 90),
-  data_table.column("customer", "Customer", sortable: false),
-  data_table.column("total", "Total", sortable: false),
-  data_table.column("last_day", "Last day", sortable: false),
+  unsorted_column("number", "Order", width: 90),
+  unsorted_column("customer", "Customer"),
+  unsorted_column("total", "Total"),
+  unsorted_column("last_day", "Last day"),
   data_table.actions_column("Actions", width: 290),
 ]
 
@@ -102,9 +102,9 @@ view ReservedActions(reservation: Reservation) {
 data HeldOrder is fields.Fields { number: Int, customer: Text, pieces: Int }
 
 const held_columns = [
-  data_table.column("number", "Order", sortable: false, width: 90),
-  data_table.column("customer", "Customer", sortable: false),
-  data_table.column("pieces", "Pieces", sortable: false),
+  unsorted_column("number", "Order", width: 90),
+  unsorted_column("customer", "Customer"),
+  unsorted_column("pieces", "Pieces"),
   data_table.actions_column("Actions", width: 190),
 ]
 

@@ -10,7 +10,7 @@ import ../rules/estimate { Estimate }
 import ../rules/length { in_feet, in_inches }
 import ../rules/order { Request }
 import ../state
-import ./parts { every_row }
+import ./parts { every_row, unsorted_column }
 import ./pull_list { PullList }
 import ./quote { Omissions, QuoteTable }
 import ./ticket { TicketBody }
@@ -95,11 +95,11 @@ view Paper(sheet: Sheet, estimate: Estimate, yard_name: Str, at: Moment, childre
 data Item is fields.Fields { mark: Text, count: Text, lumber: Text, length: Text, note: Text }
 
 const columns = [
-  data_table.column("mark", "Mark", sortable: false),
-  data_table.column("count", "Qty", sortable: false, numeric: true),
-  data_table.column("lumber", "Board", sortable: false),
-  data_table.column("length", "Length", sortable: false),
-  data_table.column("note", "Note", sortable: false),
+  unsorted_column("mark", "Mark"),
+  unsorted_column("count", "Qty", numeric: true),
+  unsorted_column("lumber", "Board"),
+  unsorted_column("length", "Length"),
+  unsorted_column("note", "Note"),
 ]
 
 view QuoteBody(estimate: Estimate) {

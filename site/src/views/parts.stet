@@ -7,9 +7,19 @@ import ../rules/money { Usd }
 // so any of them can take the focus or be printed.
 pub const every_row = data_table.Query { page_size: 1_000_000 }
 
-// The page draws all its own cells, and keeps its rows in their own order.
-pub fn column(name: Str, label: Str, numeric: Bool = false) -> data_table.Column {
-  data_table.column(name, label, numeric: numeric, cell_class: "is-{name}", has_data: false)
+// A column that shows a field of its rows, in a table that keeps them in the order they're given.
+pub fn unsorted_column(
+  field: Str,
+  label: Str,
+  numeric: Bool = false,
+  width: data_table.Width? = none,
+) -> data_table.Column {
+  data_table.column(field, label, sortable: false, width: width, numeric: numeric)
+}
+
+// A column with no field behind it, whose cells the view draws. They have the class `is-NAME`.
+pub fn drawn_column(name: Str, label: Str) -> data_table.Column {
+  data_table.column(name, label, cell_class: "is-{name}", has_data: false)
 }
 
 // A row's letter, in the color that its pieces have in the drawing.

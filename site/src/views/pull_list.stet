@@ -3,13 +3,13 @@ import fields
 import extra/data_table
 import ../rules/length { in_feet }
 import ../rules/quote { Line, Quote }
-import ./parts { every_row }
+import ./parts { every_row, unsorted_column }
 
 data Pull is fields.Fields { lumber: Text, wood: Text }
 
 const columns = [
-  data_table.column("lumber", "Board", sortable: false),
-  data_table.column("wood", "Pull", sortable: false),
+  unsorted_column("lumber", "Board"),
+  unsorted_column("wood", "Pull"),
 ]
 
 pub view PullList(quote: Quote) {

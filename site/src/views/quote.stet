@@ -5,15 +5,15 @@ import extra/data_table
 import ../rules/estimate { Estimate, Reason }
 import ../rules/length { in_feet }
 import ../rules/quote { Line, Quote }
-import ./parts { Mark, dollars, every_row, name_orders }
+import ./parts { Mark, dollars, every_row, name_orders, unsorted_column }
 
 data Charge is fields.Fields { item: Text, count: Text, each: Text, amount: Text }
 
 const columns = [
-  data_table.column("item", "Item", sortable: false),
-  data_table.column("count", "Qty", sortable: false, numeric: true),
-  data_table.column("each", "Each", sortable: false, numeric: true),
-  data_table.column("amount", "Amount", sortable: false, numeric: true),
+  unsorted_column("item", "Item"),
+  unsorted_column("count", "Qty", numeric: true),
+  unsorted_column("each", "Each", numeric: true),
+  unsorted_column("amount", "Amount", numeric: true),
 ]
 
 pub view QuoteTable(quote: Quote) {

@@ -11,7 +11,7 @@ import ../rules/yard { Lumber }
 import ../state
 import ../stockroom { Mistake }
 import ../text_fields
-import ./parts { column, dollars, every_row, name_orders }
+import ./parts { dollars, drawn_column, every_row, name_orders }
 
 pub view Stock() {
   <div class="stock">
@@ -43,9 +43,9 @@ view LumberCard(name: Str, lumber: Lumber) {
 data StackRow is fields.Fields { length: Length, price: Price, on_hand: Size }
 
 const columns = [
-  column("length", "Length"),
-  column("price", "Price, $"),
-  column("on_hand", "On hand"),
+  drawn_column("length", "Length"),
+  drawn_column("price", "Price, $"),
+  drawn_column("on_hand", "On hand"),
   data_table.actions_column("Remove"),
 ]
 

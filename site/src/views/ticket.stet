@@ -1,7 +1,7 @@
 // The saw ticket: for each board, what to fetch, what to cut, and what to do with the rest.
 import ../rules/length { foot, in_feet, in_inches }
 import ../rules/sale { Sale }
-import ./drawing { Plank, Source, offcut_text }
+import ./drawing { BatchWood, Plank, offcut_text }
 import ./parts { Mark }
 import ./pull_list { PullList }
 
@@ -16,7 +16,7 @@ pub view TicketBody(sale: Sale) {
   <PullList quote={estimate.quote}/>
   for at, batch in estimate.batches key at {
     <section class="job">
-      <h3>"{batch.board.supply.lumber}: " <Source batch={batch}/></h3>
+      <h3>"{batch.board.supply.lumber}: " <BatchWood batch={batch}/></h3>
       <Plank estimate={estimate} board={batch.board}/>
       <Steps sale={sale} at={at}/>
     </section>
