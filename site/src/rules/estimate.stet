@@ -159,10 +159,8 @@ pub fn Estimate.new(
     and result.shortest_leftover == yard.settings.shortest_leftover
     and result.takes_offcuts == order.takes_offcuts
 
-  // What's drawn, charged and printed has just the plan's boards.
+  // What's drawn, charged and printed has just the plan's boards, each as often as the plan has it.
   claim every batch in result.batches { batch.count >= 1 and batch.board.is_sound(result.saw) }
-  claim every batch in result.batches { plan.boards.has(batch.board) }
-  claim every board in plan.boards { result.batches.any(batch => batch.board == board) }
   claim every board: Board {
     result.batches.sum(batch => if batch.board == board { batch.count } else { 0 })
       == plan.boards.count_of(board)
